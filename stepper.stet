@@ -7,6 +7,8 @@ pub module
 
 must not panic
 
+import ./ticks
+
 // The highest frequency whose energy, at one step for each tick, fits in an Int. At this frequency
 // the longest possible interval still fits in a u32.
 pub const max_timer_frequency = 2_147_483_647
@@ -46,15 +48,24 @@ PlanError is Shown {
 // How many of a move's steps are in each phase. A triangular move has no cruising steps.
 pub data Phases { accelerating: u32, cruising: u32, decelerating: u32 }
 
-// A planned move.
-pub type Profile { pub readonly move: Move, cruise_from: u32, brake_from: u32 }
+// A planned move, and how far it has got. It's a plain value, so a copy can be run ahead to preview
+// the move.
+pub type Profile {
+  pub readonly move: Move,
+  pub readonly position: u32,  // The number of intervals that have been given out.
+  cruise_from: u32,
+  brake_from: u32,
+  cruise_interval: u32,
+}
   claim @move.is_possible()
+  claim @position <= @move.steps
   claim @move.has_phases(@cruise_from, @brake_from)
+  claim @cruise_interval == ticks.interval(@move.tick_energy(), energy_at(@move.cruise_speed))
 
 // Checks a move, and divides it into phases.
 pub fn plan(move: Move) -> Profile fails PlanError {
   claim succeeds == move.is_possible()
-  claim if succeeds { result.move == move }
+  claim if succeeds { result.move == move and result.position == 0 }
 
   if move.cruise_speed == 0 { fail :zero_cruise_speed }
   if move.acceleration == 0 { fail :zero_acceleration }
@@ -69,7 +80,8 @@ pub fn plan(move: Move) -> Profile fails PlanError {
   }
 
   (cruise_from, brake_from) = move.phase_boundaries()
-  Profile { move, cruise_from, brake_from }
+  cruise_interval = ticks.interval(move.tick_energy(), energy_at(move.cruise_speed))
+  Profile { move, position: 0, cruise_from, brake_from, cruise_interval }
 }
 
 pub fn Profile.phases(self) -> Phases {
@@ -80,6 +92,57 @@ pub fn Profile.phases(self) -> Phases {
     cruising: @brake_from - @cruise_from,
     decelerating: @move.steps - @brake_from,
   }
+}
+
+pub fn Profile.remaining_steps(self) -> u32 { @move.steps - @position }
+
+pub Profile is Iterator {
+  // Returns the ticks to wait before the next pulse, or none once the move is over.
+  fn next(edit self) -> u32? {
+    claim never allocates
+    claim never frees
+    claim terminates
+    claim (result is none) == (old @position == @move.steps)
+    claim if result is some(interval) { @move.has_interval(old @position, interval) }
+    claim @position == min(old @position + 1, @move.steps)
+    claim self == Profile { ..old self, position: @position }
+
+    step = @position
+    if step == @move.steps { return none }
+    @position += 1
+    @interval_at(step)
+  }
+}
+
+// Returns the longest interval in the whole move, or none if it has no steps. Check this before
+// driving a timer that's narrower than 32 bits.
+pub fn Profile.longest_interval(self) -> u32? {
+  if @move.steps == 0 { return none }
+  max(@interval_at(0), @interval_at(@move.steps - 1))
+}
+
+fn Profile.interval_at(self, step: u32) -> u32 {
+  proved require step < @move.steps
+  claim @move.has_interval(step, result)
+
+  if @cruise_from <= step < @brake_from { return @cruise_interval }
+  energy = if step < @cruise_from { @accelerating_energy(step) } else { @braking_energy(step) }
+  ticks.interval(@move.tick_energy(), energy)
+}
+
+fn Profile.accelerating_energy(self, step: u32) -> Int {
+  proved require step < @cruise_from
+  claim result == @move.energy(step)
+
+  energy_at(@move.start_speed) + @move.acceleration * (4 * Int(step) + 1)
+}
+
+fn Profile.braking_energy(self, step: u32) -> Int {
+  proved require @brake_from <= step < @move.steps
+  claim result == @move.energy(step)
+
+  prove @move.energy(step) == @move.falling_energy(step)
+  @move.deceleration * (4 * Int(@move.steps - step) - 3)
 }
 
 // Returns the first step after the acceleration, and the first step of the deceleration.
@@ -111,6 +174,12 @@ fn steps_to_gain(energy: i128, gain_per_step: i128) -> i128 {
   if energy <= 0 { 0 } else { (energy - 1) / gain_per_step + 1 }
 }
 
+fn Move.tick_energy(self) -> Int {
+  proved require @is_possible()
+
+  energy_at(@timer_frequency)
+}
+
 fn energy_at(speed: u32) -> Int {
   proved require speed <= max_timer_frequency
 
@@ -125,6 +194,10 @@ pub spec fn Move.is_possible(self) -> Bool {
     and @deceleration >= 1
     and @start_speed <= @cruise_speed
     and @start_speed * @start_speed <= 2 * @deceleration * @steps
+}
+
+pub spec fn Move.has_interval(self, step: Int, interval: Int) -> Bool {
+  ticks.is_interval(interval, 2 * @timer_frequency * @timer_frequency, @energy(step))
 }
 
 // The energy of a step, counted from 0, is the lowest that the two ramps and the cruise speed

@@ -1,3 +1,5 @@
+import sim
+
 const plotter = Move {
   steps: 10_000,
   cruise_speed: 4000,
@@ -50,3 +52,90 @@ test "a move needs its braking distance, and no more" {
 
 expect "{PlanError.cannot_stop(40)}"
   == "the move is too short to stop from above 40 steps per second"
+
+fn intervals_of(move: Move) -> List<u32> { plan(move).list() }
+
+test "a move from rest to rest starts and ends with the times that physics gives" {
+  intervals = intervals_of(plotter)
+  expect intervals.size == 10_000
+  expect intervals[..3] == [15_812, 7072, 5271]     // sqrt(2 / 8000) seconds is 15,811.4 ticks.
+  expect intervals[9997..] == [3727, 5000, 11_181]  // sqrt(2 / 16,000) seconds is 11,180.3 ticks.
+  expect intervals[1000..9500].all(interval => interval == 250)
+}
+
+test "the shortest moves" {
+  expect intervals_of(Move { ..plotter, steps: 0 }).is_empty()
+  expect intervals_of(Move { ..plotter, steps: 1 }) == [15_812]
+  expect intervals_of(Move { ..plotter, steps: 2 }) == [15_812, 11_181]
+  expect intervals_of(Move { ..plotter, steps: 3 }) == [15_812, 7072, 11_181]
+}
+
+test "a cruise interval that isn't a whole number of ticks is rounded up" {
+  expect intervals_of(Move { ..plotter, cruise_speed: 3000 }).min() == 334
+}
+
+test "a finished move stays finished" {
+  var profile = plan(Move { ..plotter, steps: 2 })
+  expect profile.next() == 15_812
+  expect (profile.position, profile.remaining_steps()) == (1, 1)
+  expect profile.next() == 11_181
+  expect profile.next() is none
+  expect profile.next() is none
+  expect (profile.position, profile.remaining_steps()) == (2, 0)
+}
+
+test "the slowest move on the fastest timer fits in 32 bits" {
+  move = Move { ..plotter, steps: 1, acceleration: 1, timer_frequency: max_timer_frequency }
+  expect intervals_of(move) == [3_037_000_499]
+}
+
+// Returns a number from 1 to `limit`, with every order of magnitude about as likely.
+fn any_up_to(limit: Int) -> u32 {
+  if Sim.below(16) == 0 { return u32(limit) }
+  u32(1 + Sim.below(min(limit, 1 << Sim.below(limit.bit_width() + 1))))
+}
+
+fn any_move(max_steps: Int) -> Move {
+  steps = any_up_to(max_steps)
+  timer_frequency = any_up_to(max_timer_frequency)
+  cruise_speed = any_up_to(timer_frequency)
+  acceleration = any_up_to(u32.max_value())
+  deceleration = any_up_to(u32.max_value())
+  stoppable_speed = (Int(deceleration).saturating_mul(2 * Int(steps))).isqrt()
+  start_speed = if Sim.below(2) == 0 { 0 } else { any_up_to(min(cruise_speed, stoppable_speed)) }
+  Move { steps, start_speed, cruise_speed, acceleration, deceleration, timer_frequency }
+}
+
+// The plain version has no phases or square roots. It searches for the shortest interval that keeps
+// to every speed limit, where v² = u² + 2ax.
+fn model_interval(move: Move, step: Int) -> Int {
+  (start, cruise) = (i128(move.start_speed), i128(move.cruise_speed))
+  quarter_steps_done = i128(4 * step + 1)
+  quarter_steps_left = i128(4 * (move.steps - step) - 3)
+  doubled_limits = [
+    2 * cruise * cruise,
+    2 * start * start + move.acceleration * quarter_steps_done,
+    move.deceleration * quarter_steps_left,
+  ]
+
+  limit = doubled_limits.min() else panic("there are three")
+  frequency = i128(move.timer_frequency)
+  (1 << 32).partition_point(time => limit * time * time < 2 * frequency * frequency)
+}
+
+test "every interval is the plain version's" (_run: u64) {
+  move = any_move(200)
+  intervals = intervals_of(move)
+  expect intervals.size == move.steps
+  for step, interval in intervals { expect interval == model_interval(move, step) }
+  expect plan(move).longest_interval() == intervals.max()
+}
+
+test "a move of billions of steps is right around each of its corners" (_run: u64) {
+  profile = plan(any_move(u32.max_value()))
+  for corner in [0, profile.cruise_from, profile.brake_from, profile.move.steps] {
+    for step in max(Int(corner) - 3, 0)..min(Int(corner) + 3, profile.move.steps) {
+      expect profile.interval_at(u32(step)) == model_interval(profile.move, step)
+    }
+  }
+}
