@@ -117,8 +117,18 @@ pub Profile is Iterator {
 // Returns the longest interval in the whole move, or none if it has no steps. Check this before
 // driving a timer that's narrower than 32 bits.
 pub fn Profile.longest_interval(self) -> u32? {
+  claim (result is none) == (@move.steps == 0)
+  claim if result is some(longest) {
+    every step in 0..@move.steps { @interval_at(u32(step)) <= longest }
+  }
+
   if @move.steps == 0 { return none }
-  max(@interval_at(0), @interval_at(@move.steps - 1))
+  (first, last) = (@interval_at(0), @interval_at(@move.steps - 1))
+  prove every step in 0..@move.steps { @interval_at(u32(step)) <= max(first, last) } by {
+    ends_are_slowest(@move, first, last, step, @interval_at(u32(step)))
+  }
+
+  max(first, last)
 }
 
 fn Profile.interval_at(self, step: u32) -> u32 {
@@ -223,4 +233,17 @@ spec fn Move.has_phases(self, cruise_from: Int, brake_from: Int) -> Bool {
     and (every step in 0..cruise_from { @energy(step) == @rising_energy(step) })
     and (every step in cruise_from..brake_from { @energy(step) == @cruise_energy() })
     and (every step in brake_from..@steps { @energy(step) == @falling_energy(step) })
+}
+
+proof fn ends_are_slowest(move: Move, first: Int, last: Int, step: Int, interval: Int) {
+  require move.is_possible(), 0 <= step < move.steps, move.has_interval(step, interval)
+  require move.has_interval(0, first), move.has_interval(move.steps - 1, last)
+  claim interval <= max(first, last)
+
+  if move.energy(0) <= move.energy(step) {
+    ticks.slower_is_longer(move.tick_energy(), first, move.energy(0), interval, move.energy(step))
+  } else {
+    last_energy = move.energy(move.steps - 1)
+    ticks.slower_is_longer(move.tick_energy(), last, last_energy, interval, move.energy(step))
+  }
 }

@@ -139,3 +139,31 @@ test "a move of billions of steps is right around each of its corners" (_run: u6
     }
   }
 }
+
+// The claims measure a change of speed over distance. This measures it over time instead.
+test "speed never changes faster per second than the move allows" (_run: u64) {
+  move = any_move(200)
+  intervals = intervals_of(move)
+  for step in 1..intervals.size {
+    (earlier, later) = (Int(intervals[step - 1]), Int(intervals[step]))
+    expect gains_at_most(move, earlier - 1, later, move.acceleration)
+    expect gains_at_most(move, later - 1, earlier, move.deceleration)
+  }
+}
+
+// Whether f / fast - f / slow <= rate * (slow + fast) / 2f, which is the time between the middles
+// of the two steps.
+fn gains_at_most(move: Move, slow: Int, fast: Int, rate: u32) -> Bool {
+  if slow <= fast { return true }
+  frequency = i128(move.timer_frequency)
+  speed_gain = 2 * frequency * frequency * (slow - fast)
+  speed_gain <= i128(rate) * slow * fast * (slow + fast)
+}
+
+test "a move takes the time that the textbook gives, or at most 0.5% longer" {
+  (steps, seconds) = each((10_000, 2.875), (1500, 0.75), (3000, 1.125))
+  move = Move { ..plotter, steps: u32(steps), timer_frequency: 100_000_000 }
+  var total = 0
+  for interval in plan(move) { total += interval }
+  expect seconds <= F64(total) / 1e8 <= seconds * 1.005
+}

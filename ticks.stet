@@ -14,3 +14,15 @@ pub fn interval(tick_energy: Int, energy: Int) -> u32 {
 
   u32(((tick_energy - 1) / energy).isqrt() + 1)
 }
+
+pub proof fn slower_is_longer(
+  tick_energy: Int,
+  slow: Int,
+  slow_energy: Int,
+  fast: Int,
+  fast_energy: Int,
+) {
+  require is_interval(slow, tick_energy, slow_energy), is_interval(fast, tick_energy, fast_energy)
+  require 1 <= slow_energy <= fast_energy
+  claim slow >= fast
+}

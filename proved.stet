@@ -1,0 +1,128 @@
+// The package's promises about a whole move, stated in ticks and speeds and not in the terms that
+// the code uses. This file is only here for its proofs, and the package's users can't import it.
+import ./stepper { Move }
+import ./ticks
+
+// Runs a move as a caller would, until it gives no more intervals.
+pub fn run(move: Move) -> List<u32> {
+  claim terminates
+  claim succeeds == move.is_possible()
+  claim if succeeds { result.size == move.steps }
+
+  // No step is faster than the cruise speed.
+  claim if succeeds {
+    every interval in result { interval * move.cruise_speed >= move.timer_frequency }
+  }
+
+  // The last step takes at least sqrt(2 / deceleration) seconds, as it does when braking to a stop.
+  claim if succeeds and result.last() is some(last) {
+    last * last * move.deceleration >= 2 * move.timer_frequency * move.timer_frequency
+  }
+
+  // From rest, the first step likewise takes at least sqrt(2 / acceleration) seconds.
+  claim if succeeds and move.start_speed == 0 and result.first() is some(first) {
+    first * first * move.acceleration >= 2 * move.timer_frequency * move.timer_frequency
+  }
+
+  claim if succeeds {
+    every step, interval in result { follows_start(move, interval, step + 1) }
+  }
+
+  // This covers every two steps, and not just neighbors, so the tick of slack can't add up.
+  claim if succeeds {
+    every late in 0..result.size {
+      every early in 0..late { follows(move, result[early], result[late], late - early) }
+    }
+  }
+
+  var profile = stepper.plan(move), intervals = List<u32>()
+  while profile.next() is some(interval) {
+    invariant profile.move == move and intervals.size == profile.position
+    invariant every step, given in intervals { move.has_interval(step, given) }
+    decreases move.steps - profile.position
+
+    intervals.push(interval)
+  }
+
+  prove every step, interval in intervals {
+    interval * move.cruise_speed >= move.timer_frequency and follows_start(move, interval, step + 1)
+  } by {
+    one_step(move, step, interval)
+  }
+
+  prove every late in 0..intervals.size {
+    every early in 0..late {
+      follows(move, intervals[early], intervals[late], late - early)
+    }
+  } by {
+    two_steps(move, early, intervals[early], late, intervals[late])
+  }
+
+  intervals
+}
+
+// Whether the motor can get from one interval to another in `distance` steps, given that the slower
+// of the two may have been rounded up by a tick.
+spec fn follows(move: Move, earlier: Int, later: Int, distance: Int) -> Bool {
+  gains_at_most(move.timer_frequency, earlier - 1, later, 2 * move.acceleration * distance)
+    and gains_at_most(move.timer_frequency, later - 1, earlier, 2 * move.deceleration * distance)
+}
+
+// (frequency / fast)² - (frequency / slow)² <= gain, multiplied out.
+spec fn gains_at_most(frequency: Int, slow: Int, fast: Int, gain: Int) -> Bool {
+  frequency * frequency * (slow * slow - fast * fast) <= gain * slow * slow * fast * fast
+}
+
+// Whether the motor can get from the start speed to an interval in `distance` steps.
+spec fn follows_start(move: Move, interval: Int, distance: Int) -> Bool {
+  highest_speed_squared = move.start_speed * move.start_speed + 2 * move.acceleration * distance
+  lowest_speed_squared = move.start_speed * move.start_speed - 2 * move.deceleration * distance
+  frequency_squared = move.timer_frequency * move.timer_frequency
+
+  frequency_squared <= interval * interval * highest_speed_squared
+    and frequency_squared >= (interval - 1) * (interval - 1) * lowest_speed_squared
+}
+
+proof fn one_step(move: Move, step: Int, interval: Int) {
+  require move.is_possible(), 0 <= step < move.steps, move.has_interval(step, interval)
+  claim interval * move.cruise_speed >= move.timer_frequency
+  claim follows_start(move, interval, step + 1)
+
+  // The ramps stay within what the start speed allows, and the rest is rounding.
+  start_energy = 2 * move.start_speed * move.start_speed
+  highest = start_energy + 4 * move.acceleration * (step + 1)
+  lowest = start_energy - 4 * move.deceleration * (step + 1)
+  tick_energy = 2 * move.timer_frequency * move.timer_frequency
+  rounding_keeps_bounds(interval, tick_energy, move.energy(step), lowest, highest)
+  rounding_keeps_bounds(interval, tick_energy, move.energy(step), 0, move.cruise_energy())
+}
+
+proof fn rounding_keeps_bounds(interval: Int, tick_energy: Int, energy: Int, low: Int, high: Int) {
+  require ticks.is_interval(interval, tick_energy, energy), low <= energy <= high
+  claim (interval - 1) * (interval - 1) * low < tick_energy <= interval * interval * high
+}
+
+proof fn two_steps(move: Move, early: Int, earlier: Int, late: Int, later: Int) {
+  require move.is_possible(), 0 <= early < late < move.steps
+  require move.has_interval(early, earlier), move.has_interval(late, later)
+  claim follows(move, earlier, later, late - early)
+
+  (frequency, distance) = (move.timer_frequency, late - early)
+  (before, after) = (move.energy(early), move.energy(late))
+  rounding_gains_nothing(frequency, earlier, before, later, after, 2 * move.acceleration * distance)
+  rounding_gains_nothing(frequency, later, after, earlier, before, 2 * move.deceleration * distance)
+}
+
+proof fn rounding_gains_nothing(
+  frequency: Int,
+  slow: Int,
+  slow_energy: Int,
+  fast: Int,
+  fast_energy: Int,
+  gain: Int,
+) {
+  require ticks.is_interval(slow, 2 * frequency * frequency, slow_energy)
+  require ticks.is_interval(fast, 2 * frequency * frequency, fast_energy)
+  require fast_energy <= slow_energy + 2 * gain
+  claim gains_at_most(frequency, slow - 1, fast, gain)
+}
