@@ -114,6 +114,45 @@ pub Profile is Iterator {
   }
 }
 
+// Writes the next intervals to the start of `out`, and returns how many there are. That's less than
+// `out.size` only when the move ends, and the rest of `out` is then left as it was.
+pub fn Profile.fill(edit self, edit out: [u32]) -> Size {
+  claim same as Profile.plain_fill
+  claim never allocates
+  claim never frees
+  claim terminates
+
+  count = min(out.size, @remaining_steps())
+  @write_intervals(edit out[..count])
+
+  // After each pass, the plain loop has moved one step on, and written the same interval.
+  prove every at in 0..count + 1 {
+    Profile.plain_fill.after(at).self == Profile { ..self, position: u32(@position + at) }
+  }
+
+  prove every at in 0..count { @move.has_interval(@position + at, out[at]) }
+  prove every at in 0..count {
+    @move.has_interval(@position + at, Profile.plain_fill.after(at + 1).out[at])
+  }
+
+  prove every at in 0..count { Profile.plain_fill.after(at + 1).out[at] == out[at] } by {
+    interval_is_unique(@move, @position + at, Profile.plain_fill.after(at + 1).out[at], out[at])
+  }
+
+  prove every at in 0..count + 1 {
+    Profile.plain_fill.after(at).out == out[..at] + (old out)[at..]
+  }
+
+  @position += u32(count)
+  count
+}
+
+// Says what `fill` has to do.
+fn Profile.plain_fill(edit self, edit out: [u32]) -> Size {
+  for at in 0..out.size { out[at] = @next() else return at }
+  out.size
+}
+
 // Returns the longest interval in the whole move, or none if it has no steps. Check this before
 // driving a timer that's narrower than 32 bits.
 pub fn Profile.longest_interval(self) -> u32? {
@@ -138,6 +177,29 @@ fn Profile.interval_at(self, step: u32) -> u32 {
   if @cruise_from <= step < @brake_from { return @cruise_interval }
   energy = if step < @cruise_from { @accelerating_energy(step) } else { @braking_energy(step) }
   ticks.interval(@move.tick_energy(), energy)
+}
+
+// Writes the intervals that start at the current position, a phase at a time.
+fn Profile.write_intervals(self, edit out: [u32]) {
+  proved require @position + out.size <= @move.steps
+  claim every at, interval in out { @move.has_interval(@position + at, interval) }
+
+  cruise_at = (Int(@cruise_from) - @position).clamp(0, out.size)
+  brake_at = (Int(@brake_from) - @position).clamp(0, out.size)
+
+  if cruise_at > 0 {
+    energy = @accelerating_energy(@position)
+    slope = 4 * Int(@move.acceleration)
+    ticks.fill_ramp(@move.tick_energy(), energy, slope, edit out[..cruise_at])
+  }
+
+  out[cruise_at..brake_at].fill(@cruise_interval)
+
+  if brake_at < out.size {
+    energy = @braking_energy(u32(@position + brake_at))
+    slope = -4 * Int(@move.deceleration)
+    ticks.fill_ramp(@move.tick_energy(), energy, slope, edit out[brake_at..])
+  }
 }
 
 fn Profile.accelerating_energy(self, step: u32) -> Int {
@@ -246,4 +308,15 @@ proof fn ends_are_slowest(move: Move, first: Int, last: Int, step: Int, interval
     last_energy = move.energy(move.steps - 1)
     ticks.slower_is_longer(move.tick_energy(), last, last_energy, interval, move.energy(step))
   }
+}
+
+// A step has only one interval, so two calls that are both right agree.
+proof fn interval_is_unique(move: Move, step: Int, one: Int, other: Int) {
+  require move.is_possible(), 0 <= step < move.steps
+  require move.has_interval(step, one), move.has_interval(step, other)
+  claim one == other
+
+  energy = move.energy(step)
+  ticks.slower_is_longer(move.tick_energy(), one, energy, other, energy)
+  ticks.slower_is_longer(move.tick_energy(), other, energy, one, energy)
 }

@@ -167,3 +167,40 @@ test "a move takes the time that the textbook gives, or at most 0.5% longer" {
   for interval in plan(move) { total += interval }
   expect seconds <= F64(total) / 1e8 <= seconds * 1.005
 }
+
+test "a batch that passes the end of the move leaves the rest of the array alone" {
+  var profile = plan(Move { ..plotter, steps: 3 }), buffer = [u32(7); 5]
+  expect profile.fill(edit buffer[..0]) == 0
+  expect profile.fill(edit buffer) == 3
+  expect buffer == [15_812, 7072, 11_181, 7, 7]
+  expect profile.fill(edit buffer) == 0
+  expect buffer == [15_812, 7072, 11_181, 7, 7]
+  expect profile.next() is none
+}
+
+// Fills one batch, and compares it with single calls on a copy of the profile.
+fn check_batch(edit profile: Profile, size: Size) {
+  var single = copy profile, buffer = List.filled(size, u32(0))
+  count = profile.fill(edit buffer)
+  for at, interval in buffer {
+    expect single.next() == if at < count { interval } else { none }
+  }
+
+  expect profile == single
+}
+
+test "batches of any size, mixed with single calls, give the same intervals" (_run: u64) {
+  var profile = plan(any_move(2000))
+  while profile.remaining_steps() > 0 {
+    check_batch(edit profile, any_up_to(600))
+    if Sim.below(2) == 0 { _ = profile.next() }
+  }
+}
+
+test "batches are right around each corner of a move of billions of steps" (_run: u64) {
+  planned = plan(any_move(u32.max_value()))
+  for corner in [0, planned.cruise_from, planned.brake_from, planned.move.steps] {
+    var profile = Profile { ..planned, position: corner.saturating_sub(u32(Sim.below(100))) }
+    check_batch(edit profile, Sim.below(200))
+  }
+}

@@ -15,6 +15,21 @@ pub fn interval(tick_energy: Int, energy: Int) -> u32 {
   u32(((tick_energy - 1) / energy).isqrt() + 1)
 }
 
+// Writes the intervals of a run of steps, each of which has `slope` more energy than the one
+// before.
+pub fn fill_ramp(tick_energy: Int, first_energy: Int, slope: Int, edit out: [u32]) {
+  proved require is_ramp(tick_energy, first_energy, slope, out.size)
+  claim every at, ticks in out { is_interval(ticks, tick_energy, first_energy + slope * at) }
+
+  for at in 0..out.size { out[at] = interval(tick_energy, first_energy + slope * at) }
+}
+
+pub spec fn is_ramp(tick_energy: Int, first_energy: Int, slope: Int, size: Int) -> Bool {
+  size >= 1
+    and 1 <= first_energy <= tick_energy
+    and 1 <= first_energy + slope * (size - 1) <= tick_energy
+}
+
 pub proof fn slower_is_longer(
   tick_energy: Int,
   slow: Int,
