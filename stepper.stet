@@ -105,6 +105,8 @@ pub Profile is Iterator {
     claim (result is none) == (old @position == @move.steps)
     claim if result is some(interval) { @move.has_interval(old @position, interval) }
     claim @position == min(old @position + 1, @move.steps)
+    claim result is none or old @position < @position <= @move.steps  // So a caller's loop ends.
+    claim @move == old @move
     claim self == Profile { ..old self, position: @position }
 
     step = @position
@@ -118,6 +120,8 @@ pub Profile is Iterator {
 // `out.size` only when the move ends, and the rest of `out` is then left as it was.
 pub fn Profile.fill(edit self, edit out: [u32]) -> Size {
   claim same as Profile.plain_fill
+  claim result == min(out.size, (old self).remaining_steps())
+  claim @position == old @position + result and @move == old @move
   claim never allocates
   claim never frees
   claim terminates

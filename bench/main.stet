@@ -1,6 +1,10 @@
 // Times single calls and batches, on a move that's all ramps and on one that mostly cruises.
 import stepper { Move, Profile }
 
+type BatchSize = u16 where it >= 1
+
+const batch_sizes: List<BatchSize> = [4, 8, 16, 64, 1024]
+
 // The sum of the intervals is returned so that the work can't be optimized away.
 fn run_singly(profile: Profile) -> Int {
   var total = 0
@@ -8,9 +12,11 @@ fn run_singly(profile: Profile) -> Int {
   total
 }
 
-fn run_in_batches(take profile: Profile, size: Size) -> Int {
-  var total = 0, buffer = List.filled(size, u32(0))
+fn run_in_batches(planned: Profile, size: BatchSize) -> Int {
+  var profile = planned, total = 0, buffer = List.filled(size, u32(0))
   while profile.remaining_steps() > 0 {
+    decreases profile.remaining_steps()
+
     count = profile.fill(edit buffer)
     total += sum(buffer[..count])
   }
@@ -59,7 +65,7 @@ fn main() -> u8 {
   for (name, move) in [("Triangle", triangle), ("Trapezoid", trapezoid)] {
     Console.print("{name} of {steps} steps")
     time("single calls", move, profile => run_singly(profile))
-    for size in [4, 8, 16, 64, 1024] {
+    for size in batch_sizes {
       time("batches of {size}", move, profile => run_in_batches(profile, size))
     }
   }
