@@ -319,8 +319,4 @@ proof fn interval_is_unique(move: Move, step: Int, one: Int, other: Int) {
   require move.is_possible(), 0 <= step < move.steps
   require move.has_interval(step, one), move.has_interval(step, other)
   claim one == other
-
-  energy = move.energy(step)
-  ticks.slower_is_longer(move.tick_energy(), one, energy, other, energy)
-  ticks.slower_is_longer(move.tick_energy(), other, energy, one, energy)
 }

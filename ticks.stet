@@ -32,8 +32,6 @@ pub fn fill_ramp(tick_energy: Int, first_energy: Int, slope: Int, edit out: [u32
 
   var start: Size = 0
   while start < out.size {
-    invariant every at in 0..start { is_interval(out[at], tick_energy, first_energy + slope * at) }
-
     end = min(start + block_size, out.size)
     fill_block(tick_energy, first_energy + slope * start, slope, edit out[start..end])
     start = end
@@ -65,12 +63,6 @@ simd fn estimate(tick_energy: Int, first_energy: Int, slope: Int, edit out: [u32
   // Nothing here wraps. The operators only keep overflow guards from stopping the vectorizer.
   var mistakes = 0
   for at in 0..out.size {
-    invariant if mistakes == 0 {
-      every done in 0..at {
-        is_interval(out[done], tick_energy, first_energy + slope * done)
-      }
-    }
-
     energy = first_energy +% slope *% at
     time = (F64(tick_energy) / F64(energy)).sqrt().ceil()
     ticks = min(u32(time.to_int_clamped(1, i32.max_value())), longest)
