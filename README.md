@@ -45,7 +45,9 @@ Each interval is worked out from its step's number, so errors don't build up, an
 demo/main.stet drives an axis both ways and draws its speed. Build it with `stet build demo/main.stet -o tmp/demo`.
 
 ## What's proved
-These hold for every move that `plan` accepts, and it accepts exactly the moves described above.
+`plan` accepts exactly the moves described above, and the reason that it gives for a refusal is true. After `:cannot_stop`, the same move is accepted from every start speed up to the one reported, and from none above it.
+
+These hold for every move that `plan` accepts.
 - A move gives exactly its step count of intervals.
 - It ends at rest: the last step takes at least as long as braking to a stop over one step. From rest, the first takes at least as long as accelerating over one.
 - No step is faster than the cruise speed.
@@ -57,7 +59,7 @@ These hold for every move that `plan` accepts, and it accepts exactly the moves 
 
 ## What's only tested
 - That the planned curve takes the textbook's time, and that the limits also hold when a change of speed is measured over time and not distance.
-- Which reason a refusal gives, the speed in `:cannot_stop`, the counts that `phases()` reports, and that some step takes `longest_interval()`.
+- The wording of a refusal, the counts that `phases()` reports, and that some step takes `longest_interval()`.
 
 Nothing has been tried on a real motor.
 

@@ -61,6 +61,25 @@ pub fn run(move: Move) -> List<u32> {
   intervals
 }
 
+// Plans a move again with another start speed, as a caller would after `:cannot_stop`. Returns
+// whether that's accepted at every speed up to the one that was reported, and at none above it.
+pub fn retry_goes_as_reported(move: Move, start_speed: u32) -> Bool {
+  claim result
+
+  _ = stepper.plan(move) catch reason {
+    if reason is :cannot_stop(highest) {
+      return is_accepted(Move { ..move, start_speed }) == (start_speed <= highest)
+    }
+  }
+
+  true
+}
+
+fn is_accepted(move: Move) -> Bool {
+  _ = stepper.plan(move) catch _ { return false }
+  true
+}
+
 // Whether the motor can get from one interval to another in `distance` steps, given that the slower
 // of the two may have been rounded up by a tick.
 spec fn follows(move: Move, earlier: Int, later: Int, distance: Int) -> Bool {

@@ -66,6 +66,7 @@ pub type Profile {
 pub fn plan(move: Move) -> Profile fails PlanError {
   claim succeeds == move.is_possible()
   claim if succeeds { result.move == move and result.position == 0 }
+  claim if fails PlanError(reason) { move.has_fault(reason) }
 
   if move.cruise_speed == 0 { fail :zero_cruise_speed }
   if move.acceleration == 0 { fail :zero_acceleration }
@@ -270,6 +271,20 @@ pub spec fn Move.is_possible(self) -> Bool {
     and @deceleration >= 1
     and @start_speed <= @cruise_speed
     and @start_speed * @start_speed <= 2 * @deceleration * @steps
+}
+
+pub spec fn Move.has_fault(self, reason: PlanError) -> Bool {
+  match reason {
+    :zero_cruise_speed => @cruise_speed == 0
+    :zero_acceleration => @acceleration == 0
+    :zero_deceleration => @deceleration == 0
+    :timer_too_fast => @timer_frequency > max_timer_frequency
+    :timer_too_slow => @timer_frequency < @cruise_speed
+    :start_above_cruise => @start_speed > @cruise_speed
+    :cannot_stop(highest) => highest < @start_speed and every start_speed: u32 {
+      Move { ..self, start_speed }.is_possible() == (start_speed <= highest)
+    }
+  }
 }
 
 pub spec fn Move.has_interval(self, step: Int, interval: Int) -> Bool {

@@ -50,8 +50,31 @@ test "a move needs its braking distance, and no more" {
   expect plan(Move { ..stop, steps: 0 }) fails :cannot_stop(0)
 }
 
-expect "{PlanError.cannot_stop(40)}"
-  == "the move is too short to stop from above 40 steps per second"
+test "the speed in a refusal is exact where a float's square root wouldn't be" {
+  // Twice the deceleration times the steps is 2,147,483,647² - 1.
+  stop = Move {
+    steps: 1_073_741_823,
+    start_speed: max_timer_frequency,
+    cruise_speed: max_timer_frequency,
+    acceleration: 1,
+    deceleration: 2_147_483_648,
+    timer_frequency: max_timer_frequency,
+  }
+
+  expect plan(stop) fails :cannot_stop(2_147_483_646)
+  expect plan(Move { ..stop, start_speed: 2_147_483_646 }) succeeds
+}
+
+test "each refusal says what's wrong" {
+  expect "{PlanError.zero_cruise_speed}" == "the cruise speed is zero"
+  expect "{PlanError.zero_acceleration}" == "the acceleration is zero"
+  expect "{PlanError.zero_deceleration}" == "the deceleration is zero"
+  expect "{PlanError.timer_too_fast}" == "the timer frequency is above 2147483647 Hz"
+  expect "{PlanError.timer_too_slow}" == "the timer frequency is below the cruise speed"
+  expect "{PlanError.start_above_cruise}" == "the start speed is above the cruise speed"
+  expect "{PlanError.cannot_stop(40)}"
+    == "the move is too short to stop from above 40 steps per second"
+}
 
 fn intervals_of(move: Move) -> List<u32> { plan(move).list() }
 
