@@ -17,4 +17,4 @@
 - A cruise speed above the timer frequency is refused, and not lowered, since a step can't take less than one tick.
 - A start speed above the cruise speed is refused, and not lowered.
 - A move of no steps is accepted if it starts at rest, and gives no intervals.
-- A step at which both ramps allow the same speed counts as decelerating. One at which a ramp allows exactly the cruise speed counts as cruising.
+- A step counts as cruising if both ramps allow at least the cruise speed. Any other belongs to the ramp that allows less, and a tie counts as decelerating.

@@ -53,13 +53,15 @@ These hold for every move that `plan` accepts.
 - No step is faster than the cruise speed.
 - Between any two steps, and between the start speed and any step, the speed changes no faster than the acceleration or deceleration allows, once the slower step is allowed to be one tick shorter. NOTES.md gives the formula.
 - It's no slower than planned: each interval is its step's time on the planned speed curve (`Move.energy` in stepper.stet), rounded up.
+- `phases()` counts each step under the limit that holds it back. Intervals never grow while the move accelerates or shrink while it decelerates, and every cruising one is the cruise speed's, rounded up.
 - A batch gives the same intervals as single calls, and leaves the profile in the same state.
 - `next` and `fill` never allocate or free, and always return. No call panics.
 - No interval is longer than `longest_interval()`.
 
 ## What's only tested
 - That the planned curve takes the textbook's time, and that the limits also hold when a change of speed is measured over time and not distance.
-- The wording of a refusal, the counts that `phases()` reports, and that some step takes `longest_interval()`.
+- That each ramp is within a step of its textbook length.
+- The wording of a refusal, and that some step takes `longest_interval()`.
 
 Nothing has been tried on a real motor.
 

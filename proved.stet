@@ -1,6 +1,6 @@
 // The package's promises about a whole move, stated in ticks and speeds and not in the terms that
 // the code uses. This file is only here for its proofs, and the package's users can't import it.
-import ./stepper { Move }
+import ./stepper { Move, Phases }
 import ./ticks
 
 // Runs a move as a caller would, until it gives no more intervals.
@@ -8,6 +8,9 @@ pub fn run(move: Move) -> List<u32> {
   claim terminates
   claim succeeds == move.is_possible()
   claim if succeeds { result.size == move.steps }
+  claim if succeeds {
+    every step, interval in result { move.has_interval(step, interval) }
+  }
 
   // No step is faster than the cruise speed.
   claim if succeeds {
@@ -59,6 +62,45 @@ pub fn run(move: Move) -> List<u32> {
   }
 
   intervals
+}
+
+// Returns a move's phases, along with the intervals that they describe.
+pub fn run_in_phases(move: Move) -> (Phases, List<u32>) {
+  claim succeeds == move.is_possible()
+  claim if succeeds { describes(move, result.0, result.1) }
+
+  (phases, intervals) = (stepper.plan(move).phases(), run(move))
+  spec cruise_from = phases.accelerating
+  spec brake_from = phases.accelerating + phases.cruising
+
+  prove every step in 1..cruise_from { intervals[step] <= intervals[step - 1] } by {
+    keeps_order(move, step - 1, intervals[step - 1], step, intervals[step])
+  }
+
+  prove every step in cruise_from..brake_from { is_cruise_interval(move, intervals[step]) } by {
+    cruising_step(move, step, intervals[step])
+  }
+
+  prove every step in brake_from + 1..intervals.size { intervals[step] >= intervals[step - 1] } by {
+    keeps_order(move, step, intervals[step], step - 1, intervals[step - 1])
+  }
+
+  (phases, intervals)
+}
+
+spec fn describes(move: Move, phases: Phases, intervals: [u32]) -> Bool {
+  cruise_from = phases.accelerating
+  brake_from = phases.accelerating + phases.cruising
+
+  intervals.size == brake_from + phases.decelerating
+    and (every step in 1..cruise_from { intervals[step] <= intervals[step - 1] })
+    and (every step in cruise_from..brake_from { is_cruise_interval(move, intervals[step]) })
+    and (every step in brake_from + 1..intervals.size { intervals[step] >= intervals[step - 1] })
+}
+
+// Whether this is the shortest interval that keeps to the cruise speed.
+spec fn is_cruise_interval(move: Move, interval: Int) -> Bool {
+  (interval - 1) * move.cruise_speed < move.timer_frequency <= interval * move.cruise_speed
 }
 
 // Plans a move again with another start speed, as a caller would after `:cannot_stop`. Returns
@@ -114,6 +156,21 @@ proof fn one_step(move: Move, step: Int, interval: Int) {
   tick_energy = 2 * move.timer_frequency * move.timer_frequency
   rounding_keeps_bounds(interval, tick_energy, move.energy(step), lowest, highest)
   rounding_keeps_bounds(interval, tick_energy, move.energy(step), 0, move.cruise_energy())
+}
+
+proof fn cruising_step(move: Move, step: Int, interval: Int) {
+  require move.is_possible(), move.cruises_at(step), move.has_interval(step, interval)
+  claim is_cruise_interval(move, interval)
+}
+
+proof fn keeps_order(move: Move, slow_step: Int, slow: Int, fast_step: Int, fast: Int) {
+  require move.is_possible(), 0 <= slow_step < move.steps
+  require move.has_interval(slow_step, slow), move.has_interval(fast_step, fast)
+  require move.energy(slow_step) <= move.energy(fast_step)
+  claim slow >= fast
+
+  tick_energy = 2 * move.timer_frequency * move.timer_frequency
+  ticks.slower_is_longer(tick_energy, slow, move.energy(slow_step), fast, move.energy(fast_step))
 }
 
 proof fn rounding_keeps_bounds(interval: Int, tick_energy: Int, energy: Int, low: Int, high: Int) {

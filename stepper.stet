@@ -87,6 +87,7 @@ pub fn plan(move: Move) -> Profile fails PlanError {
 
 pub fn Profile.phases(self) -> Phases {
   claim result.accelerating + result.cruising + result.decelerating == @move.steps
+  claim @move.has_phases(result.accelerating, result.accelerating + result.cruising)
 
   Phases {
     accelerating: @cruise_from,
@@ -95,7 +96,11 @@ pub fn Profile.phases(self) -> Phases {
   }
 }
 
-pub fn Profile.remaining_steps(self) -> u32 { @move.steps - @position }
+pub fn Profile.remaining_steps(self) -> u32 {
+  claim @position + result == @move.steps
+
+  @move.steps - @position
+}
 
 pub Profile is Iterator {
   // Returns the ticks to wait before the next pulse, or none once the move is over.
@@ -309,11 +314,23 @@ pub spec fn Move.falling_energy(self, step: Int) -> Int {
 
 pub spec fn Move.cruise_energy(self) -> Int { 2 * @cruise_speed * @cruise_speed }
 
-spec fn Move.has_phases(self, cruise_from: Int, brake_from: Int) -> Bool {
-  cruise_from <= brake_from <= @steps
-    and (every step in 0..cruise_from { @energy(step) == @rising_energy(step) })
-    and (every step in cruise_from..brake_from { @energy(step) == @cruise_energy() })
-    and (every step in brake_from..@steps { @energy(step) == @falling_energy(step) })
+// A step's phase is the limit that holds it back. The ties are settled too, so only one pair of
+// boundaries fits a move.
+pub spec fn Move.has_phases(self, cruise_from: Int, brake_from: Int) -> Bool {
+  0 <= cruise_from <= brake_from <= @steps
+    and (every step in 0..cruise_from { @accelerates_at(step) })
+    and (every step in cruise_from..brake_from { @cruises_at(step) })
+    and (every step in brake_from..@steps { @decelerates_at(step) })
+}
+
+pub spec fn Move.accelerates_at(self, step: Int) -> Bool {
+  @rising_energy(step) < min(@falling_energy(step), @cruise_energy())
+}
+
+pub spec fn Move.cruises_at(self, step: Int) -> Bool { @energy(step) == @cruise_energy() }
+
+pub spec fn Move.decelerates_at(self, step: Int) -> Bool {
+  @falling_energy(step) <= @rising_energy(step) and @falling_energy(step) < @cruise_energy()
 }
 
 proof fn ends_are_slowest(move: Move, first: Int, last: Int, step: Int, interval: Int) {

@@ -30,6 +30,10 @@ test "a short move is a triangle, divided in proportion to its rates" {
 test "a tie between the ramps decelerates, and a tie with the cruise speed cruises" {
   expect phases_of(Move { ..plotter, steps: 3, deceleration: 8000 }) == (1, 0, 2)
   expect phases_of(Move { ..plotter, cruise_speed: 100, acceleration: 20_000 }) == (0, 9999, 1)
+
+  // Here the middle step ties with everything.
+  even = Move { ..plotter, steps: 3, cruise_speed: 100, acceleration: 4000, deceleration: 4000 }
+  expect phases_of(even) == (1, 1, 1)
 }
 
 test "a move that can't be run is refused, with the reason" {
@@ -161,6 +165,25 @@ test "a move of billions of steps is right around each of its corners" (_run: u6
       expect profile.interval_at(u32(step)) == model_interval(profile.move, step)
     }
   }
+}
+
+// The steps that the textbook's motor takes to speed up, and to brake. Each ramp ends at the cruise
+// speed or where it meets the other one.
+fn textbook_ramps(move: Move) -> (F64, F64) {
+  (start, cruise) = (i128(move.start_speed), i128(move.cruise_speed))
+  (up, down) = (2 * i128(move.acceleration), 2 * i128(move.deceleration))
+  meeting_point = F64(down * move.steps - start * start) / F64(up + down)
+  rising = min(F64(cruise * cruise - start * start) / F64(up), meeting_point)
+  falling = min(F64(cruise * cruise) / F64(down), F64(move.steps) - meeting_point)
+  (rising, falling)
+}
+
+test "any move's ramps are within a step of their textbook lengths" (_run: u64) {
+  move = any_move(each(20, u32.max_value()))
+  (accelerating, _, decelerating) = phases_of(move)
+  (rising, falling) = textbook_ramps(move)
+  expect (F64(accelerating) - rising).abs() < 1.0
+  expect (F64(decelerating) - falling).abs() < 1.0
 }
 
 // The claims measure a change of speed over distance. This measures it over time instead.
