@@ -51,17 +51,17 @@ These hold for every move that `plan` accepts.
 - A move gives exactly its step count of intervals.
 - It ends at rest: the last step takes at least as long as braking to a stop over one step. From rest, the first takes at least as long as accelerating over one.
 - No step is faster than the cruise speed.
-- Between any two steps, and between the start speed and any step, the speed changes no faster than the acceleration or deceleration allows, once the slower step is allowed to be one tick shorter. NOTES.md gives the formula.
+- Between any two steps, and between the start speed and any step, the speed changes no faster than the acceleration or deceleration allows, once the slower step is allowed to be one tick shorter. NOTES.md gives the formula. Between neighboring steps, that also holds when the change is measured over time and not distance.
 - It's no slower than planned: each interval is its step's time on the planned speed curve (`Move.energy` in stepper.stet), rounded up.
 - `phases()` counts each step under the limit that holds it back. Intervals never grow while the move accelerates or shrink while it decelerates, and every cruising one is the cruise speed's, rounded up.
 - A batch gives the same intervals as single calls, and leaves the profile in the same state.
 - `next` and `fill` never allocate or free, and always return. No call panics.
-- No interval is longer than `longest_interval()`.
+- `longest_interval()` is the longest interval that the move gives.
 
 ## What's only tested
-- That the planned curve takes the textbook's time, and that the limits also hold when a change of speed is measured over time and not distance.
+- That the planned curve takes the textbook's time.
 - That each ramp is within a step of its textbook length.
-- The wording of a refusal, and that some step takes `longest_interval()`.
+- The wording of a refusal.
 
 Nothing has been tried on a real motor.
 

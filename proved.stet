@@ -38,6 +38,11 @@ pub fn run(move: Move) -> List<u32> {
     }
   }
 
+  // The limits also hold when a change of speed is measured over time, and not distance.
+  claim if succeeds {
+    every step in 1..result.size { follows_in_time(move, result[step - 1], result[step]) }
+  }
+
   var profile = stepper.plan(move), intervals = List<u32>()
   while profile.next() is some(interval) {
     invariant profile.move == move and intervals.size == profile.position
@@ -59,6 +64,12 @@ pub fn run(move: Move) -> List<u32> {
     }
   } by {
     two_steps(move, early, intervals[early], late, intervals[late])
+  }
+
+  prove every step in 1..intervals.size {
+    follows_in_time(move, intervals[step - 1], intervals[step])
+  } by {
+    neighbors(move, step, intervals[step - 1], intervals[step])
   }
 
   intervals
@@ -103,6 +114,25 @@ spec fn is_cruise_interval(move: Move, interval: Int) -> Bool {
   (interval - 1) * move.cruise_speed < move.timer_frequency <= interval * move.cruise_speed
 }
 
+// Returns the longest interval that a profile announces, along with the intervals that it gives.
+pub fn run_with_longest(move: Move) -> (u32?, List<u32>) {
+  claim succeeds == move.is_possible()
+  claim if succeeds { result.0 == result.1.max() }
+
+  (announced, intervals) = (stepper.plan(move).longest_interval(), run(move))
+  if announced is some(longest) {
+    spec slowest = move.slowest_step()
+    prove every step, interval in intervals { interval <= longest } by {
+      keeps_order(move, slowest, longest, step, interval)
+    }
+
+    proof keeps_order(move, slowest, intervals[slowest], slowest, longest)
+    prove intervals[slowest] == longest
+  }
+
+  (announced, intervals)
+}
+
 // Plans a move again with another start speed, as a caller would after `:cannot_stop`. Returns
 // whether that's accepted at every speed up to the one that was reported, and at none above it.
 pub fn retry_goes_as_reported(move: Move, start_speed: u32) -> Bool {
@@ -132,6 +162,17 @@ spec fn follows(move: Move, earlier: Int, later: Int, distance: Int) -> Bool {
 // (frequency / fast)² - (frequency / slow)² <= gain, multiplied out.
 spec fn gains_at_most(frequency: Int, slow: Int, fast: Int, gain: Int) -> Bool {
   frequency * frequency * (slow * slow - fast * fast) <= gain * slow * slow * fast * fast
+}
+
+// Whether the motor can get from one interval to the next, in the time between their middles.
+spec fn follows_in_time(move: Move, earlier: Int, later: Int) -> Bool {
+  gains_in_time(move.timer_frequency, earlier - 1, later, move.acceleration)
+    and gains_in_time(move.timer_frequency, later - 1, earlier, move.deceleration)
+}
+
+// frequency / fast - frequency / slow <= rate * (slow + fast) / (2 * frequency), multiplied out.
+spec fn gains_in_time(frequency: Int, slow: Int, fast: Int, rate: Int) -> Bool {
+  2 * frequency * frequency * (slow - fast) <= rate * slow * fast * (slow + fast)
 }
 
 // Whether the motor can get from the start speed to an interval in `distance` steps.
@@ -187,6 +228,25 @@ proof fn two_steps(move: Move, early: Int, earlier: Int, late: Int, later: Int) 
   (before, after) = (move.energy(early), move.energy(late))
   rounding_gains_nothing(frequency, earlier, before, later, after, 2 * move.acceleration * distance)
   rounding_gains_nothing(frequency, later, after, earlier, before, 2 * move.deceleration * distance)
+}
+
+proof fn neighbors(move: Move, step: Int, earlier: Int, later: Int) {
+  require move.is_possible(), 1 <= step < move.steps
+  require move.has_interval(step - 1, earlier), move.has_interval(step, later)
+  claim follows_in_time(move, earlier, later)
+
+  two_steps(move, step - 1, earlier, step, later)
+  distance_is_stricter(move.timer_frequency, earlier - 1, later, move.acceleration)
+  distance_is_stricter(move.timer_frequency, later - 1, earlier, move.deceleration)
+}
+
+proof fn distance_is_stricter(frequency: Int, slow: Int, fast: Int, rate: Int) {
+  require slow >= 0, fast >= 1, rate >= 0, gains_at_most(frequency, slow, fast, 2 * rate)
+  claim gains_in_time(frequency, slow, fast, rate)
+
+  mul_nonnegative(rate * slow * fast, (slow - fast) * (slow - fast))
+  prove 2 * frequency * frequency * (slow - fast) * (slow + fast)
+    <= rate * slow * fast * (slow + fast) * (slow + fast)
 }
 
 proof fn rounding_gains_nothing(

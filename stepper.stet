@@ -171,10 +171,16 @@ pub fn Profile.longest_interval(self) -> u32? {
     every step in 0..@move.steps { @interval_at(u32(step)) <= longest }
   }
 
+  claim if result is some(longest) { @move.has_interval(@move.slowest_step(), longest) }
+
   if @move.steps == 0 { return none }
   (first, last) = (@interval_at(0), @interval_at(@move.steps - 1))
   prove every step in 0..@move.steps { @interval_at(u32(step)) <= max(first, last) } by {
     ends_are_slowest(@move, first, last, step, @interval_at(u32(step)))
+  }
+
+  prove @move.has_interval(@move.slowest_step(), max(first, last)) by {
+    slower_end_is_longer(@move, first, last)
   }
 
   max(first, last)
@@ -314,6 +320,10 @@ pub spec fn Move.falling_energy(self, step: Int) -> Int {
 
 pub spec fn Move.cruise_energy(self) -> Int { 2 * @cruise_speed * @cruise_speed }
 
+pub spec fn Move.slowest_step(self) -> Int {
+  if @energy(0) <= @energy(@steps - 1) { 0 } else { @steps - 1 }
+}
+
 // A step's phase is the limit that holds it back. The ties are settled too, so only one pair of
 // boundaries fits a move.
 pub spec fn Move.has_phases(self, cruise_from: Int, brake_from: Int) -> Bool {
@@ -343,6 +353,19 @@ proof fn ends_are_slowest(move: Move, first: Int, last: Int, step: Int, interval
   } else {
     last_energy = move.energy(move.steps - 1)
     ticks.slower_is_longer(move.tick_energy(), last, last_energy, interval, move.energy(step))
+  }
+}
+
+proof fn slower_end_is_longer(move: Move, first: Int, last: Int) {
+  require move.is_possible(), move.steps >= 1
+  require move.has_interval(0, first), move.has_interval(move.steps - 1, last)
+  claim move.has_interval(move.slowest_step(), max(first, last))
+
+  (first_energy, last_energy) = (move.energy(0), move.energy(move.steps - 1))
+  if first_energy <= last_energy {
+    ticks.slower_is_longer(move.tick_energy(), first, first_energy, last, last_energy)
+  } else {
+    ticks.slower_is_longer(move.tick_energy(), last, last_energy, first, first_energy)
   }
 }
 

@@ -186,7 +186,6 @@ test "any move's ramps are within a step of their textbook lengths" (_run: u64) 
   expect (F64(decelerating) - falling).abs() < 1.0
 }
 
-// The claims measure a change of speed over distance. This measures it over time instead.
 test "speed never changes faster per second than the move allows" (_run: u64) {
   move = any_move(200)
   intervals = intervals_of(move)
