@@ -40,7 +40,9 @@ Every number is a u32, and the direction pin is yours to set. `plan` refuses a m
 - `start_speed <= cruise_speed <= timer_frequency <= 2,147,483,647`. The last limit keeps the arithmetic within 64 bits and every interval within 32.
 - The move is at least as long as the braking distance from its start speed. If it isn't, `:cannot_stop` holds the highest start speed that would do.
 
-Each interval is worked out from its step's number, so errors don't build up, and is rounded up to a whole tick. So a coarse timer runs a little slow: 3,000 steps per second at 1 MHz is 334 ticks, or 2,994 steps per second. `next` uses floating-point registers and `fill` uses vector registers too, so your interrupt entry has to save those.
+Each interval is worked out from its step's number, so errors don't build up, and is rounded up to a whole tick. So a coarse timer runs a little slow: 3,000 steps per second at 1 MHz is 334 ticks, or 2,994 steps per second. A move whose ramps are only a few steps long can be a little quicker than a smoothly moving motor, and a move of one step can take as little as two thirds as long (see NOTES.md).
+
+`next` uses floating-point registers and `fill` uses vector registers too, so your interrupt entry has to save those.
 
 demo/main.stet drives an axis both ways and draws its speed. Build it with `stet build demo/main.stet -o tmp/demo`.
 
@@ -53,13 +55,14 @@ These hold for every move that `plan` accepts.
 - No step is faster than the cruise speed.
 - Between any two steps, and between the start speed and any step, the speed changes no faster than the acceleration or deceleration allows, once the slower step is allowed to be one tick shorter. NOTES.md gives the formula. Between neighboring steps, that also holds when the change is measured over time and not distance.
 - It's no slower than planned: each interval is its step's time on the planned speed curve (`Move.energy` in stepper.stet), rounded up.
+- A whole move takes at least the textbook's time, less half of its shortest interval. The textbook's time is the least in which a smoothly moving motor could make the move within the same limits.
 - `phases()` counts each step under the limit that holds it back. Intervals never grow while the move accelerates or shrink while it decelerates, and every cruising one is the cruise speed's, rounded up.
 - A batch gives the same intervals as single calls, and leaves the profile in the same state.
 - `next` and `fill` never allocate or free, and always return. No call panics.
 - `longest_interval()` is the longest interval that the move gives.
 
 ## What's only tested
-- That the planned curve takes the textbook's time.
+- That three long moves take at most 0.5% longer than the textbook's time.
 - That each ramp is within a step of its textbook length.
 - The wording of a refusal.
 

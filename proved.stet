@@ -1,6 +1,7 @@
 // The package's promises about a whole move, stated in ticks and speeds and not in the terms that
 // the code uses. This file is only here for its proofs, and the package's users can't import it.
 import ./stepper { Move, Phases }
+import ./textbook
 import ./ticks
 
 // Runs a move as a caller would, until it gives no more intervals.
@@ -131,6 +132,24 @@ pub fn run_with_longest(move: Move) -> (u32?, List<u32>) {
   }
 
   (announced, intervals)
+}
+
+// Runs a move, and compares its total time with the least that its limits allow a smooth motor.
+pub fn run_against_textbook(move: Move) -> List<u32> {
+  claim succeeds == move.is_possible()
+
+  // The textbook's time is at most the total plus half of the shortest interval.
+  claim if succeeds and result.min() is some(shortest) {
+    textbook.takes_at_most(move, 2 * result.sum() + shortest, 2 * move.timer_frequency)
+  }
+
+  intervals = run(move)
+  if intervals.min() is some(shortest) {
+    spec fastest = intervals.find(shortest) else 0
+    proof textbook.is_not_much_quicker(move, intervals, fastest)
+  }
+
+  intervals
 }
 
 // Plans a move again with another start speed, as a caller would after `:cannot_stop`. Returns

@@ -213,6 +213,45 @@ test "a move takes the time that the textbook gives, or at most 0.5% longer" {
   expect seconds <= F64(total) / 1e8 <= seconds * 1.005
 }
 
+// Adds up the textbook's three phases, with none of the algebra that the claims use.
+fn textbook_ticks(move: Move) -> F64 {
+  (rising, falling) = textbook_ramps(move)
+  peak = (2.0 * F64(move.deceleration) * falling).sqrt()
+  cruising = F64(move.steps) - rising - falling
+  seconds = 2.0 * rising / (F64(move.start_speed) + peak) + (cruising + 2.0 * falling) / peak
+  seconds * F64(move.timer_frequency)
+}
+
+// This leaves room for the floats' own rounding, since the lower limit can be met exactly.
+const float_error = 1e-9
+
+test "any move's time is close to the textbook's" (_run: u64) {
+  move = any_move(each(4, 300))
+  intervals = intervals_of(move)
+  total = F64(intervals.sum(interval => Int(interval)))
+  shortest = F64(try intervals.min())
+  expect textbook_ticks(move) * (1.0 - float_error) <= total + shortest / 2.0
+}
+
+// NOTES.md has an open question about these.
+test "a step that holds the end of a ramp can be quicker than the textbook's" {
+  one_step = Move { ..plotter, steps: 1, deceleration: 8000 }
+  expect intervals_of(one_step) == [15_812]
+  expect textbook_ticks(one_step).ceil() == 22_361.0
+
+  // Each ramp is a quarter of a step long, which gains the most: half an interval in all.
+  crawl = Move {
+    ..plotter,
+    steps: 3,
+    cruise_speed: 100,
+    acceleration: 20_000,
+    deceleration: 20_000,
+  }
+
+  expect intervals_of(crawl) == [10_000, 10_000, 10_000]
+  expect textbook_ticks(crawl).round() == 35_000.0
+}
+
 test "a batch that passes the end of the move leaves the rest of the array alone" {
   var profile = plan(Move { ..plotter, steps: 3 }), buffer = [u32(7); 5]
   expect profile.fill(edit buffer[..0]) == 0

@@ -1,0 +1,159 @@
+// Adds up the intervals of a ramp, for the proofs in textbook.stet.
+
+// A ramp's steps are counted from its slow end, so braking is a ramp from rest that's run backward.
+pub spec data Ramp { frequency: Int, start: Int, rate: Int }
+
+// A proof has no fractions, so this stands for `steps / seconds`.
+pub spec data Speed { steps: Int, seconds: Int }
+
+pub spec fn Ramp.is_valid(self) -> Bool { @frequency >= 1 and @start >= 0 and @rate >= 1 }
+
+pub spec fn Ramp.energy(self, step: Int) -> Int { 2 * @start * @start + @rate * (4 * step + 1) }
+
+pub spec fn Ramp.allows(self, step: Int, speed: Speed) -> Bool {
+  2 * speed.steps * speed.steps <= speed.seconds * speed.seconds * @energy(step)
+}
+
+pub spec fn Ramp.allows_interval(self, step: Int, interval: Int) -> Bool {
+  @allows(step, Speed { steps: @frequency, seconds: interval })
+}
+
+// A smooth ramp falls (top - start)² / 2rate steps behind a motor that was at the top speed all
+// along. Returns whether `steps` in `ticks` are that far behind, but for a quarter of a step.
+pub spec fn Ramp.has_lost(self, top: Speed, steps: Int, ticks: Int) -> Bool {
+  gain = top.steps - @start * top.seconds
+  behind = 4 * top.steps * ticks - @frequency * top.seconds * (4 * steps - 1)
+  2 * @frequency * gain * gain <= @rate * top.seconds * behind
+}
+
+// Steps that keep to a ramp and to a top speed, for long enough to reach it, lose about as much as
+// a smooth ramp does.
+pub proof fn loses_enough(ramp: Ramp, top: Speed, intervals: [u32]) {
+  require ramp.is_valid(), ramp.allows(intervals.size, top)
+  require top.seconds >= 1, top.steps >= max(ramp.frequency, ramp.start * top.seconds)
+  require every step, interval in intervals {
+    interval >= top.seconds and ramp.allows_interval(step, interval)
+  }
+
+  claim ramp.has_lost(top, intervals.size, intervals.sum())
+  decreases intervals.size
+
+  last = intervals.size - 1
+  if intervals.is_empty() {
+    starts_near(ramp, top)
+  } else if ramp.allows(last, top) {
+    loses_enough(ramp, top, intervals[..last])
+    stays_behind(ramp, top, last, intervals[..last].sum(), intervals[last])
+    prove intervals.sum() == intervals[..last].sum() + intervals[last]
+  } else {
+    is_never_ahead(ramp, intervals)
+    ends_near(ramp, top, intervals.size, intervals.sum())
+  }
+}
+
+proof fn starts_near(ramp: Ramp, top: Speed) {
+  require ramp.is_valid(), 0 <= ramp.start * top.seconds <= top.steps, ramp.allows(0, top)
+  claim ramp.has_lost(top, 0, 0)
+
+  gain = top.steps - ramp.start * top.seconds
+  mul_nonnegative(ramp.start * top.seconds, gain)
+  mul_monotonic(2 * gain * gain, ramp.rate * top.seconds * top.seconds, ramp.frequency)
+}
+
+proof fn stays_behind(ramp: Ramp, top: Speed, steps: Int, ticks: Int, interval: Int) {
+  require ramp.is_valid(), ramp.frequency <= top.steps, 1 <= top.seconds <= interval
+  require ramp.has_lost(top, steps, ticks)
+  claim ramp.has_lost(top, steps + 1, ticks + interval)
+
+  product_grows(ramp.frequency, top.seconds, top.steps, interval)
+  mul_monotonic(ramp.frequency * top.seconds, top.steps * interval, ramp.rate * top.seconds)
+}
+
+// The ramp reaches the top speed within a step of here, so little is lost by joining them here.
+proof fn ends_near(ramp: Ramp, top: Speed, steps: Int, ticks: Int) {
+  require ramp.is_valid(), top.steps >= 1, top.seconds >= 1, steps >= 1, ticks >= 0
+  require ramp.allows(steps, top), not ramp.allows(steps - 1, top), ramp.covers(steps, ticks)
+  claim ramp.has_lost(top, steps, ticks)
+
+  (frequency, speed) = (ramp.frequency, ramp.speed_after(ticks))
+  (scale, top_squared) = (top.seconds * top.seconds, top.steps * top.steps)
+  reached = ramp.start * ramp.start + 2 * ramp.rate * steps
+  mul_nonnegative(ramp.rate * scale, steps - 1)
+  square_is_nonnegative(ramp.start * top.seconds)
+  means_are_close(reached * scale, top_squared, ramp.rate * scale)
+
+  sum = 2 * reached * scale + 2 * top_squared - ramp.rate * scale
+  mul_monotonic(sum * sum, 16 * reached * scale * top_squared, frequency * frequency)
+  mul_monotonic(frequency * frequency * reached, speed * speed, 16 * top_squared * scale)
+  mul_nonnegative(top.steps * top.seconds, speed)
+  roots_keep_order(frequency * sum, 4 * top.steps * top.seconds * speed)
+}
+
+// The mean of two close numbers is at most a quarter of `gap` above their geometric mean.
+proof fn means_are_close(one: Int, other: Int, gap: Int) {
+  require gap >= 0, one >= 2 * gap, -gap <= 2 * (one - other) <= 3 * gap
+  claim (2 * one + 2 * other - gap) * (2 * one + 2 * other - gap) <= 16 * one * other
+
+  product_grows(2 * (one - other) + gap, 2 * (one - other) + gap, 4 * gap, 2 * one)
+}
+
+// A smooth ramp's speed, times the frequency.
+spec fn Ramp.speed_after(self, ticks: Int) -> Int { @start * @frequency + @rate * ticks }
+
+// Whether a smooth ramp covers at least `steps` in `ticks`, by v² = u² + 2ax.
+spec fn Ramp.covers(self, steps: Int, ticks: Int) -> Bool {
+  speed = @speed_after(ticks)
+  @frequency * @frequency * (@start * @start + 2 * @rate * steps) <= speed * speed
+}
+
+proof fn is_never_ahead(ramp: Ramp, intervals: [u32]) {
+  require ramp.is_valid()
+  require every step, interval in intervals { ramp.allows_interval(step, interval) }
+  claim ramp.covers(intervals.size, intervals.sum())
+  decreases intervals.size
+
+  if not intervals.is_empty() {
+    last = intervals.size - 1
+    is_never_ahead(ramp, intervals[..last])
+    covers_one_more(ramp, last, intervals[..last].sum(), intervals[last])
+    prove intervals.sum() == intervals[..last].sum() + intervals[last]
+  }
+}
+
+proof fn covers_one_more(ramp: Ramp, steps: Int, ticks: Int, interval: Int) {
+  require ramp.is_valid(), ticks >= 0, interval >= 0
+  require ramp.covers(steps, ticks), ramp.allows_interval(steps, interval)
+  claim ramp.covers(steps + 1, ticks + interval)
+
+  (step, speed) = (ramp.frequency * ramp.frequency, ramp.speed_after(ticks))
+  reached = ramp.start * ramp.start + 2 * ramp.rate * steps
+  mul_monotonic(2 * step, interval * interval * ramp.energy(steps), step)
+  mul_monotonic(step * reached, speed * speed, interval * interval)
+  mul_nonnegative(speed, interval)
+  goes_far_enough(step, speed * interval, ramp.rate * interval * interval)
+  mul_monotonic(2 * step, 2 * speed * interval + ramp.rate * interval * interval, ramp.rate)
+}
+
+// In an interval, a smooth ramp travels `coasting + gained / 2`.
+proof fn goes_far_enough(step: Int, coasting: Int, gained: Int) {
+  require step >= 1, coasting >= 0, gained >= 0
+  require 2 * step * step <= 2 * coasting * coasting + gained * step
+  claim 2 * step <= 2 * coasting + gained
+
+  if coasting < step {
+    mul_monotonic(coasting, step, coasting)
+    cancel(2 * step, 2 * coasting + gained, step)
+  }
+}
+
+pub proof fn cancel(less: Int, more: Int, factor: Int) {
+  require factor >= 1, less * factor <= more * factor
+  claim less <= more
+}
+
+pub proof fn square_is_nonnegative(number: Int) { claim number * number >= 0 }
+
+pub proof fn roots_keep_order(less: Int, more: Int) {
+  require more >= 0, less * less <= more * more
+  claim less <= more
+}

@@ -1,0 +1,192 @@
+// Compares a whole move's time with the textbook's. The textbook's motor moves smoothly, and is
+// always at one of its limits, so no motor that keeps to them can be quicker. This file is only
+// here for the proofs in proved.stet.
+import ./ramps { Ramp, Speed }
+import ./stepper { Move }
+
+// Whether the textbook's move takes at most `time / per_second` seconds.
+pub spec fn takes_at_most(move: Move, time: Int, per_second: Int) -> Bool {
+  (start, cruise) = (move.start_speed, move.cruise_speed)
+  (up, down) = (move.acceleration, move.deceleration)
+
+  if reaches_cruise(move) {
+    // The time is (steps + (cruise - start)² / 2up + cruise² / 2down) / cruise.
+    lost = down * (cruise - start) * (cruise - start) + up * cruise * cruise
+    per_second * (2 * up * down * move.steps + lost) <= 2 * up * down * cruise * time
+  } else {
+    // The time is (peak - start) / up + peak / down, where
+    // peak² = down * (start² + 2up * steps) / (up + down).
+    speed = start * per_second + up * time
+    time >= 0
+      and per_second * per_second * (up + down) * (start * start + 2 * up * move.steps)
+        <= down * speed * speed
+  }
+}
+
+// (cruise² - start²) / 2up + cruise² / 2down <= steps, multiplied out.
+spec fn reaches_cruise(move: Move) -> Bool {
+  (start, cruise) = (move.start_speed, move.cruise_speed)
+  (up, down) = (move.acceleration, move.deceleration)
+  down * (cruise * cruise - start * start) + up * cruise * cruise <= 2 * up * down * move.steps
+}
+
+// These times were worked out by hand, so that a slip in `takes_at_most` can't pass unnoticed.
+pub proof fn has_known_times(move: Move) {
+  require move.cruise_speed == 4000, move.acceleration == 8000, move.deceleration == 16_000
+
+  claim if move.start_speed == 0 and move.steps == 10_000 { takes(move, 2_875_000) }
+  claim if move.start_speed == 2000 and move.steps == 10_000 { takes(move, 2_687_500) }
+  claim if move.start_speed == 0 and move.steps == 375 { takes(move, 375_000) }
+  claim if move.start_speed == 1600 and move.steps == 380 { takes(move, 250_000) }
+  claim if move.start_speed == 4000 and move.steps == 500 { takes(move, 250_000) }
+}
+
+// Whether the textbook's time rounds up to this.
+spec fn takes(move: Move, microseconds: Int) -> Bool {
+  takes_at_most(move, microseconds, 1_000_000)
+    and not takes_at_most(move, microseconds - 1, 1_000_000)
+}
+
+pub spec fn are_intervals(move: Move, intervals: [u32]) -> Bool {
+  intervals.size == move.steps
+    and every step, interval in intervals { move.has_interval(step, interval) }
+}
+
+spec fn ramp_up(move: Move) -> Ramp {
+  Ramp { frequency: move.timer_frequency, start: move.start_speed, rate: move.acceleration }
+}
+
+spec fn ramp_down(move: Move) -> Ramp {
+  Ramp { frequency: move.timer_frequency, start: 0, rate: move.deceleration }
+}
+
+// A smooth motor that levels off at the speed of the move's fastest step is no quicker than the
+// textbook's. The move gets at most a quarter of a step ahead of that motor on each ramp.
+pub proof fn is_not_much_quicker(move: Move, intervals: [u32], fastest: Int) {
+  require move.is_possible(), are_intervals(move, intervals), 0 <= fastest < intervals.size
+  require every interval in intervals { intervals[fastest] <= interval }
+  require intervals[fastest] * move.cruise_speed >= move.timer_frequency
+  claim takes_at_most(move, 2 * intervals.sum() + intervals[fastest], 2 * move.timer_frequency)
+
+  // Rounding can leave every step slower than the start speed, and then there's no ramp up.
+  shortest = intervals[fastest]
+  top = Speed { steps: max(move.timer_frequency, move.start_speed * shortest), seconds: shortest }
+  split = if top.steps == move.timer_frequency { fastest } else { 0 }
+  (rising, falling) = (intervals[..split], intervals[split..].reversed())
+
+  prove every step, interval in intervals { keeps_to_ramps(move, step, interval) } by {
+    step_keeps_to_ramps(move, step, interval)
+  }
+
+  reaches_top(move, fastest, top, split)
+  ramps.loses_enough(ramp_up(move), top, rising)
+  ramps.loses_enough(ramp_down(move), top, falling)
+  prove rising.sum() + falling.sum() == intervals.sum()
+  losses_add_up(move, top, split, rising.sum(), falling.sum())
+}
+
+spec fn keeps_to_ramps(move: Move, step: Int, interval: Int) -> Bool {
+  ramp_up(move).allows_interval(step, interval)
+    and ramp_down(move).allows_interval(move.steps - 1 - step, interval)
+}
+
+proof fn step_keeps_to_ramps(move: Move, step: Int, interval: Int) {
+  require move.has_interval(step, interval)
+  claim keeps_to_ramps(move, step, interval)
+
+  mul_monotonic(move.energy(step), move.rising_energy(step), interval * interval)
+  mul_monotonic(move.energy(step), move.falling_energy(step), interval * interval)
+}
+
+proof fn reaches_top(move: Move, fastest: Int, top: Speed, split: Int) {
+  require move.is_possible(), keeps_to_ramps(move, fastest, top.seconds)
+  require (top.steps == move.timer_frequency and split == fastest)
+    or (top.steps == move.start_speed * top.seconds and split == 0)
+  claim ramp_up(move).allows(split, top) and ramp_down(move).allows(move.steps - split, top)
+
+  scale = top.seconds * top.seconds
+  mul_nonnegative(move.acceleration, scale)
+  mul_nonnegative(move.deceleration, scale)
+  mul_monotonic(move.start_speed * move.start_speed, 2 * move.deceleration * move.steps, scale)
+}
+
+proof fn losses_add_up(move: Move, top: Speed, split: Int, up_ticks: Int, down_ticks: Int) {
+  require move.is_possible(), top.seconds >= 1, up_ticks >= 0, down_ticks >= 0
+  require move.timer_frequency <= top.steps <= move.cruise_speed * top.seconds
+  require ramp_up(move).has_lost(top, split, up_ticks)
+  require ramp_down(move).has_lost(top, move.steps - split, down_ticks)
+  claim takes_at_most(move, 2 * (up_ticks + down_ticks) + top.seconds, 2 * move.timer_frequency)
+
+  (frequency, up, down) = (move.timer_frequency, move.acceleration, move.deceleration)
+  gain = top.steps - move.start_speed * top.seconds
+  up_lag = 4 * top.steps * up_ticks - frequency * top.seconds * (4 * split - 1)
+  down_lag = 4 * top.steps * down_ticks - frequency * top.seconds * (4 * (move.steps - split) - 1)
+  mul_monotonic(2 * frequency * gain * gain, up * top.seconds * up_lag, down)
+  mul_monotonic(2 * frequency * top.steps * top.steps, down * top.seconds * down_lag, up)
+  mul_monotonic(frequency, top.steps, up * down * top.seconds * top.seconds)
+  leveling_off_is_no_quicker(move, top, 2 * (up_ticks + down_ticks) + top.seconds, 2 * frequency)
+}
+
+// A smooth motor that levels off at speed v has time to finish if
+// `square * v² + constant <= 2 * linear * v`.
+spec data Quadratic { square: Int, linear: Int, constant: Int }
+
+spec fn deadline(move: Move, time: Int, per_second: Int) -> Quadratic {
+  (start, up, down) = (move.start_speed, move.acceleration, move.deceleration)
+  Quadratic {
+    square: per_second * (up + down),
+    linear: down * (start * per_second + up * time),
+    constant: per_second * down * (start * start + 2 * up * move.steps),
+  }
+}
+
+spec fn Quadratic.is_met_at(self, speed: Speed) -> Bool {
+  @square * speed.steps * speed.steps + @constant * speed.seconds * speed.seconds
+    <= 2 * @linear * speed.steps * speed.seconds
+}
+
+proof fn leveling_off_is_no_quicker(move: Move, top: Speed, time: Int, per_second: Int) {
+  require move.is_possible(), per_second >= 1, time >= 0
+  require top.seconds >= 1, 1 <= top.steps <= move.cruise_speed * top.seconds
+  require deadline(move, time, per_second).is_met_at(top)
+  claim takes_at_most(move, time, per_second)
+
+  (start, cruise) = (move.start_speed, move.cruise_speed)
+  (up, down) = (move.acceleration, move.deceleration)
+  reach = start * start + 2 * up * move.steps
+  if reaches_cruise(move) {
+    mul_monotonic((up + down) * cruise * cruise, down * reach, per_second)
+    is_met_at_cruise(deadline(move, time, per_second), top, cruise)
+  } else {
+    has_a_root(deadline(move, time, per_second), top)
+    speed = start * per_second + up * time
+    ramps.cancel(per_second * per_second * (up + down) * reach, down * speed * speed, down)
+  }
+}
+
+proof fn is_met_at_cruise(limit: Quadratic, top: Speed, cruise: Int) {
+  require limit.square >= 1, limit.square * cruise * cruise <= limit.constant, limit.is_met_at(top)
+  require top.seconds >= 1, cruise >= 1, 1 <= top.steps <= cruise * top.seconds
+  claim limit.is_met_at(Speed { steps: cruise, seconds: 1 })
+
+  (square, linear, constant) = (limit.square, limit.linear, limit.constant)
+  (steps, seconds) = (top.steps, top.seconds)
+  mul_monotonic(steps, cruise * seconds, square * cruise)
+  mul_monotonic(square * cruise * cruise, constant, seconds)
+  mul_nonnegative(cruise * seconds - steps, constant * seconds - square * cruise * steps)
+  needed = square * steps * steps + constant * seconds * seconds
+  mul_monotonic(needed, 2 * linear * steps * seconds, cruise)
+  ramps.cancel(square * cruise * cruise + constant, 2 * linear * cruise, steps * seconds)
+}
+
+proof fn has_a_root(limit: Quadratic, top: Speed) {
+  require limit.square >= 1, top.seconds >= 1, limit.is_met_at(top)
+  claim limit.square * limit.constant <= limit.linear * limit.linear
+
+  (square, linear, constant) = (limit.square, limit.linear, limit.constant)
+  (steps, seconds) = (top.steps, top.seconds)
+  needed = square * steps * steps + constant * seconds * seconds
+  mul_monotonic(needed, 2 * linear * steps * seconds, square)
+  ramps.square_is_nonnegative(linear * seconds - square * steps)
+  ramps.cancel(square * constant, linear * linear, seconds * seconds)
+}
