@@ -13,7 +13,7 @@
 4. The motor never speeds up or slows down harder than it's allowed to, within one tick of rounding.
 5. Batches give the same intervals as single calls, however the two are mixed.
 6. Asking for an interval or a batch never allocates, frees, panics or hangs.
-7. A move never beats the least time that its limits allow a smooth motor by more than half of its shortest interval.
+7. A move never beats the least time that its limits allow a smooth motor by more than half of its shortest interval. It never exceeds that time by more than a tick for each step, plus a third of its first and last intervals.
 
 ## Other rules
 - A cruise speed above the timer frequency is refused, and not lowered, since a step can't take less than one tick.

@@ -55,7 +55,7 @@ These hold for every move that `plan` accepts.
 - No step is faster than the cruise speed.
 - Between any two steps, and between the start speed and any step, the speed changes no faster than the acceleration or deceleration allows, once the slower step is allowed to be one tick shorter. NOTES.md gives the formula. Between neighboring steps, that also holds when the change is measured over time and not distance.
 - It's no slower than planned: each interval is its step's time on the planned speed curve (`Move.energy` in stepper.stet), rounded up.
-- A whole move takes at least the textbook's time, less half of its shortest interval. The textbook's time is the least in which a smoothly moving motor could make the move within the same limits.
+- A whole move takes at least the textbook's time, less half of its shortest interval. It takes at most the textbook's time, plus a tick for each step and a third of its first and last intervals. The textbook's time is the least in which a smoothly moving motor could make the move within the same limits.
 - `phases()` counts each step under the limit that holds it back. Intervals never grow while the move accelerates or shrink while it decelerates, and every cruising one is the cruise speed's, rounded up.
 - A batch gives the same intervals as single calls, and leaves the profile in the same state.
 - `next` and `fill` never allocate or free, and always return. No call panics.

@@ -143,10 +143,22 @@ pub fn run_against_textbook(move: Move) -> List<u32> {
     textbook.takes_at_most(move, 2 * result.sum() + shortest, 2 * move.timer_frequency)
   }
 
-  intervals = run(move)
+  // It's more than the total, less a tick for each step and a third of the first and last
+  // intervals.
+  claim if succeeds and result.first() is some(first) and result.last() is some(last) {
+    not textbook.takes_at_most(
+      move,
+      3 * (result.sum() - move.steps) - first - last,
+      3 * move.timer_frequency,
+    )
+  }
+
+  (phases, intervals) = (stepper.plan(move).phases(), run(move))
   if intervals.min() is some(shortest) {
     spec fastest = intervals.find(shortest) else 0
     proof textbook.is_not_much_quicker(move, intervals, fastest)
+    spec brake_from = phases.accelerating + phases.cruising
+    proof textbook.is_not_much_slower(move, intervals, phases.accelerating, brake_from)
   }
 
   intervals

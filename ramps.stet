@@ -146,6 +146,81 @@ proof fn goes_far_enough(step: Int, coasting: Int, gained: Int) {
   }
 }
 
+// Whether an interval is the ramp's own, at most a tick longer.
+pub spec fn Ramp.is_followed(self, step: Int, interval: Int) -> Bool {
+  interval >= 1 and (interval - 1) * (interval - 1) * @energy(step) <= 2 * @frequency * @frequency
+}
+
+// A ramp's time in thirds of a tick, less a tick for each step and a third of the first step.
+pub spec fn trimmed_time(intervals: [u32]) -> Int {
+  if intervals.is_empty() { 0 } else { 3 * (intervals.sum() - intervals.size) - (intervals[0] - 1) }
+}
+
+// Whether a smooth ramp covers at most this many quarters of a step in this many thirds of a tick.
+pub spec fn Ramp.covers_at_most(self, quarters: Int, thirds: Int) -> Bool {
+  speed = 3 * @frequency * @start + @rate * thirds
+  thirds >= 0
+    and 2 * speed * speed <= 9 * @frequency * @frequency * (2 * @start * @start + @rate * quarters)
+}
+
+// With its time trimmed, a ramp stays a quarter of a step ahead of a smooth one. That margin lets
+// each step be compared with the stretch of the smooth ramp whose middle has the same speed.
+pub proof fn keeps_up(ramp: Ramp, intervals: [u32]) {
+  require ramp.is_valid()
+  require every step, interval in intervals { ramp.is_followed(step, interval) }
+  claim ramp.covers_at_most(max(4 * intervals.size - 1, 0), trimmed_time(intervals))
+  decreases intervals.size
+
+  last = intervals.size - 1
+  if last == 0 {
+    first_step_keeps_up(ramp, intervals[0])
+    prove trimmed_time(intervals) == 2 * (intervals[0] - 1)
+  } else if last > 0 {
+    keeps_up(ramp, intervals[..last])
+    next_step_keeps_up(ramp, last, trimmed_time(intervals[..last]), intervals[last])
+    prove trimmed_time(intervals) == trimmed_time(intervals[..last]) + 3 * (intervals[last] - 1)
+  }
+}
+
+proof fn first_step_keeps_up(ramp: Ramp, interval: Int) {
+  require ramp.is_valid(), ramp.is_followed(0, interval)
+  claim ramp.covers_at_most(3, 2 * (interval - 1))
+
+  (frequency, time) = (ramp.frequency, interval - 1)
+  square_is_nonnegative(4 * ramp.start * time - 3 * frequency)
+  square_is_nonnegative(frequency)
+  gained = 24 * frequency * ramp.start * time + 8 * ramp.rate * time * time
+  mul_monotonic(gained, 27 * frequency * frequency, ramp.rate)
+}
+
+proof fn next_step_keeps_up(ramp: Ramp, step: Int, thirds: Int, interval: Int) {
+  require ramp.is_valid(),
+    ramp.covers_at_most(4 * step - 1, thirds),
+    ramp.is_followed(step, interval)
+  claim ramp.covers_at_most(4 * step + 3, thirds + 3 * (interval - 1))
+
+  (length, time) = (9 * ramp.frequency * ramp.frequency, 3 * (interval - 1))
+  speed = 3 * ramp.frequency * ramp.start + ramp.rate * thirds
+  square_is_nonnegative(length - speed * time)
+  mul_monotonic(2 * speed * speed, length * (ramp.energy(step) - 2 * ramp.rate), time * time)
+  mul_monotonic(time * time * ramp.energy(step), 2 * length, length)
+  cancel(2 * speed * time + ramp.rate * time * time, 2 * length, length)
+  mul_monotonic(2 * speed * time + ramp.rate * time * time, 2 * length, ramp.rate)
+}
+
+// A smooth ramp is never further behind a motor at any steady speed than when it reaches that
+// speed.
+pub proof fn loses_at_most(ramp: Ramp, steps: Int, thirds: Int, top: Int) {
+  require ramp.is_valid(), ramp.covers_at_most(4 * steps, thirds)
+  claim 2 * ramp.rate * top * thirds
+    <= 3 * ramp.frequency * ((top - ramp.start) * (top - ramp.start) + 2 * ramp.rate * steps)
+
+  per_second = 3 * ramp.frequency
+  square_is_nonnegative(per_second * (top - ramp.start) - ramp.rate * thirds)
+  distance = (top - ramp.start) * (top - ramp.start) + 2 * ramp.rate * steps
+  cancel(2 * ramp.rate * top * thirds, per_second * distance, per_second)
+}
+
 pub proof fn cancel(less: Int, more: Int, factor: Int) {
   require factor >= 1, less * factor <= more * factor
   claim less <= more

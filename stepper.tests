@@ -231,6 +231,9 @@ test "any move's time is close to the textbook's" (_run: u64) {
   total = F64(intervals.sum(interval => Int(interval)))
   shortest = F64(try intervals.min())
   expect textbook_ticks(move) * (1.0 - float_error) <= total + shortest / 2.0
+
+  ends = F64(intervals[0]) + F64(intervals[intervals.size - 1])
+  expect total < textbook_ticks(move) + F64(move.steps) + ends / 3.0
 }
 
 // NOTES.md has an open question about these.

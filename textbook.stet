@@ -190,3 +190,159 @@ proof fn has_a_root(limit: Quadratic, top: Speed) {
   ramps.square_is_nonnegative(linear * seconds - square * steps)
   ramps.cancel(square * constant, linear * linear, seconds * seconds)
 }
+
+// Each phase is compared with a smooth motor's over the same steps.
+pub proof fn is_not_much_slower(move: Move, intervals: [u32], cruise_from: Int, brake_from: Int) {
+  require move.is_possible(), are_intervals(move, intervals), intervals.size >= 1
+  require move.has_phases(cruise_from, brake_from)
+  claim not takes_at_most(
+    move,
+    3 * (intervals.sum() - move.steps) - intervals[0] - intervals[move.steps - 1],
+    3 * move.timer_frequency,
+  )
+
+  (rising, falling) = (intervals[..cruise_from], intervals[brake_from..].reversed())
+  cruising = intervals[cruise_from..brake_from]
+
+  prove every step, interval in rising { ramp_up(move).is_followed(step, interval) } by {
+    follows_its_ramp(move, step, interval)
+  }
+
+  prove every step, interval in falling { ramp_down(move).is_followed(step, interval) } by {
+    follows_its_ramp(move, move.steps - 1 - step, interval)
+  }
+
+  prove every step, interval in cruising {
+    (interval - 1) * move.cruise_speed <= move.timer_frequency
+  } by {
+    follows_cruise(move, cruise_from + step, interval)
+  }
+
+  ramps.keeps_up(ramp_up(move), rising)
+  ramps.keeps_up(ramp_down(move), falling)
+  cruise_keeps_up(move, cruising)
+  if not cruising.is_empty() { cruising_needs_room(move, cruise_from) }
+
+  prove rising.sum() + cruising.sum() + falling.sum() == intervals.sum()
+  steps = Split { up: rising.size, level: cruising.size, down: falling.size }
+  thirds = Split {
+    up: ramps.trimmed_time(rising),
+    level: 3 * (cruising.sum() - cruising.size),
+    down: ramps.trimmed_time(falling),
+  }
+
+  time = 3 * (intervals.sum() - move.steps) - intervals[0] - intervals[move.steps - 1]
+  phases_add_up(move, steps, thirds, time)
+}
+
+proof fn follows_its_ramp(move: Move, step: Int, interval: Int) {
+  require move.has_interval(step, interval)
+  claim if move.accelerates_at(step) { ramp_up(move).is_followed(step, interval) }
+  claim if move.decelerates_at(step) {
+    ramp_down(move).is_followed(move.steps - 1 - step, interval)
+  }
+}
+
+proof fn follows_cruise(move: Move, step: Int, interval: Int) {
+  require move.has_interval(step, interval), move.cruises_at(step)
+  claim (interval - 1) * move.cruise_speed <= move.timer_frequency
+
+  ramps.roots_keep_order((interval - 1) * move.cruise_speed, move.timer_frequency)
+}
+
+proof fn cruise_keeps_up(move: Move, intervals: [u32]) {
+  require every interval in intervals { (interval - 1) * move.cruise_speed <= move.timer_frequency }
+  claim (intervals.sum() - intervals.size) * move.cruise_speed
+    <= intervals.size * move.timer_frequency
+}
+
+proof fn cruising_needs_room(move: Move, step: Int) {
+  require move.is_possible(), move.cruises_at(step)
+  claim reaches_cruise(move)
+
+  mul_monotonic(move.cruise_energy(), move.rising_energy(step), move.deceleration)
+  mul_monotonic(move.cruise_energy(), move.falling_energy(step), move.acceleration)
+}
+
+// A number for each phase.
+spec data Split { up: Int, level: Int, down: Int }
+
+proof fn phases_add_up(move: Move, steps: Split, thirds: Split, time: Int) {
+  require move.is_possible(), steps.up + steps.level + steps.down == move.steps
+  require steps.up >= 0, steps.down >= 0, reaches_cruise(move) or steps.level == 0
+  require ramp_up(move).covers_at_most(max(4 * steps.up - 1, 0), thirds.up)
+  require ramp_down(move).covers_at_most(max(4 * steps.down - 1, 0), thirds.down)
+  require thirds.level * move.cruise_speed <= 3 * steps.level * move.timer_frequency
+  require time < thirds.up + thirds.level + thirds.down
+  claim not takes_at_most(move, time, 3 * move.timer_frequency)
+
+  (up, down, cruise) = (move.acceleration, move.deceleration, move.cruise_speed)
+  (start, per_second) = (move.start_speed, 3 * move.timer_frequency)
+  mul_nonnegative(up, per_second * per_second)
+  mul_nonnegative(down, per_second * per_second)
+  prove ramp_up(move).covers_at_most(4 * steps.up, thirds.up)
+  prove ramp_down(move).covers_at_most(4 * steps.down, thirds.down)
+
+  if reaches_cruise(move) {
+    trapezoid_adds_up(move, steps, thirds, time)
+  } else if time >= 0 {
+    prove thirds.level <= 0
+    triangle_adds_up(move, steps, thirds, time)
+  }
+}
+
+proof fn trapezoid_adds_up(move: Move, steps: Split, thirds: Split, time: Int) {
+  require move.is_possible(),
+    reaches_cruise(move),
+    steps.up + steps.level + steps.down == move.steps
+  require ramp_up(move).covers_at_most(4 * steps.up, thirds.up)
+  require ramp_down(move).covers_at_most(4 * steps.down, thirds.down)
+  require thirds.level * move.cruise_speed <= 3 * steps.level * move.timer_frequency
+  require time < thirds.up + thirds.level + thirds.down
+  claim not takes_at_most(move, time, 3 * move.timer_frequency)
+
+  (up, down, cruise) = (move.acceleration, move.deceleration, move.cruise_speed)
+  (gain, per_second) = (cruise - move.start_speed, 3 * move.timer_frequency)
+  ramps.loses_at_most(ramp_up(move), steps.up, thirds.up, cruise)
+  ramps.loses_at_most(ramp_down(move), steps.down, thirds.down, cruise)
+  mul_monotonic(2 * up * cruise * thirds.up, per_second * (gain * gain + 2 * up * steps.up), down)
+  mul_monotonic(
+    2 * down * cruise * thirds.down,
+    per_second * (cruise * cruise + 2 * down * steps.down),
+    up,
+  )
+  mul_monotonic(thirds.level * cruise, per_second * steps.level, up * down)
+  mul_monotonic(time + 1, thirds.up + thirds.level + thirds.down, up * down * cruise)
+  multiply_both_sides(steps.up + steps.level + steps.down, move.steps, per_second * up * down)
+}
+
+proof fn triangle_adds_up(move: Move, steps: Split, thirds: Split, time: Int) {
+  require move.is_possible(), not reaches_cruise(move), steps.up + steps.down == move.steps
+  require ramp_up(move).covers_at_most(4 * steps.up, thirds.up)
+  require ramp_down(move).covers_at_most(4 * steps.down, thirds.down)
+  require 0 <= time < thirds.up + thirds.down
+  claim not takes_at_most(move, time, 3 * move.timer_frequency)
+
+  (up, down) = (move.acceleration, move.deceleration)
+  (start, per_second) = (move.start_speed, 3 * move.timer_frequency)
+  peak = start * per_second + up * thirds.up
+  reach = per_second * per_second * (start * start + 2 * up * move.steps)
+  ramps.cancel(down * thirds.down * thirds.down, 2 * per_second * per_second * steps.down, down)
+  mul_monotonic(down * thirds.down * thirds.down, 2 * per_second * per_second * steps.down, up)
+  multiply_both_sides(steps.up + steps.down, move.steps, per_second * per_second * up)
+  mul_monotonic(time + 1, thirds.up + thirds.down, up)
+  one_peak_is_quickest(up, down, peak, thirds.down, start * per_second + up * time, reach)
+}
+
+// Two ramps cover the most in a given time when they end at the same speed.
+proof fn one_peak_is_quickest(up: Int, down: Int, peak: Int, braking: Int, speed: Int, reach: Int) {
+  require up >= 1, down >= 1, 0 <= speed < peak + up * braking
+  require peak * peak + up * down * braking * braking <= reach
+  claim down * speed * speed < (up + down) * reach
+
+  whole = peak + up * braking
+  product_grows(speed + 1, speed + 1, whole, whole)
+  mul_monotonic(speed * speed + 1, whole * whole, down)
+  mul_nonnegative(up, (peak - down * braking) * (peak - down * braking))
+  mul_monotonic(peak * peak + up * down * braking * braking, reach, up + down)
+}
