@@ -1,3 +1,4 @@
+import bytes
 import sim
 
 const plotter = Move {
@@ -290,4 +291,19 @@ test "batches are right around each corner of a move of billions of steps" (_run
     var profile = Profile { ..planned, position: corner.saturating_sub(u32(Sim.below(100))) }
     check_batch(edit profile, Sim.below(200))
   }
+}
+
+// `memory_size` rounds up as the allocator does, so it takes lists of many sizes to tell exactly.
+test "a profile takes the 40 bytes that README.md gives" {
+  for size in 1..100 {
+    expected = bytes.memory_size(List.filled(size, [u8(0); 40])) else panic("bytes have a size")
+    expect bytes.memory_size(List.filled(size, plan(plotter))) == expected
+  }
+}
+
+test "the example in README.md" {
+  var profile = plan(plotter), buffer = [u32(0); 4]
+  expect profile.next() == 15_812
+  expect profile.fill(edit buffer) == 4
+  expect buffer == [7072, 5271, 4386, 3835]
 }
