@@ -64,6 +64,7 @@ These hold for every move that `plan` accepts.
 ## What's only tested
 - That three long moves take at most 0.5% longer than the textbook's time.
 - That each ramp is within a step of its textbook length.
+- The optimized machine code, on two moves of 4,294,967,295 steps (test/largest.sh).
 - The wording of a refusal, and that a `Profile` takes 40 bytes.
 
 Nothing has been tried on a real motor.
