@@ -128,7 +128,6 @@ pub fn run_with_longest(move: Move) -> (u32?, List<u32>) {
     }
 
     proof keeps_order(move, slowest, intervals[slowest], slowest, longest)
-    prove intervals[slowest] == longest
   }
 
   (announced, intervals)
@@ -240,9 +239,6 @@ proof fn keeps_order(move: Move, slow_step: Int, slow: Int, fast_step: Int, fast
   require move.has_interval(slow_step, slow), move.has_interval(fast_step, fast)
   require move.energy(slow_step) <= move.energy(fast_step)
   claim slow >= fast
-
-  tick_energy = 2 * move.timer_frequency * move.timer_frequency
-  ticks.slower_is_longer(tick_energy, slow, move.energy(slow_step), fast, move.energy(fast_step))
 }
 
 proof fn rounding_keeps_bounds(interval: Int, tick_energy: Int, energy: Int, low: Int, high: Int) {
@@ -268,6 +264,8 @@ proof fn neighbors(move: Move, step: Int, earlier: Int, later: Int) {
 
   two_steps(move, step - 1, earlier, step, later)
   distance_is_stricter(move.timer_frequency, earlier - 1, later, move.acceleration)
+
+  // Slowing down is the same, run backward.
   distance_is_stricter(move.timer_frequency, later - 1, earlier, move.deceleration)
 }
 
@@ -275,7 +273,6 @@ proof fn distance_is_stricter(frequency: Int, slow: Int, fast: Int, rate: Int) {
   require slow >= 0, fast >= 1, rate >= 0, gains_at_most(frequency, slow, fast, 2 * rate)
   claim gains_in_time(frequency, slow, fast, rate)
 
-  mul_nonnegative(rate * slow * fast, (slow - fast) * (slow - fast))
   prove 2 * frequency * frequency * (slow - fast) * (slow + fast)
     <= rate * slow * fast * (slow + fast) * (slow + fast)
 }

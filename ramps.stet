@@ -44,7 +44,6 @@ pub proof fn loses_enough(ramp: Ramp, top: Speed, intervals: [u32]) {
   } else if ramp.allows(last, top) {
     loses_enough(ramp, top, intervals[..last])
     stays_behind(ramp, top, last, intervals[..last].sum(), intervals[last])
-    prove intervals.sum() == intervals[..last].sum() + intervals[last]
   } else {
     is_never_ahead(ramp, intervals)
     ends_near(ramp, top, intervals.size, intervals.sum())
@@ -54,10 +53,6 @@ pub proof fn loses_enough(ramp: Ramp, top: Speed, intervals: [u32]) {
 proof fn starts_near(ramp: Ramp, top: Speed) {
   require ramp.is_valid(), 0 <= ramp.start * top.seconds <= top.steps, ramp.allows(0, top)
   claim ramp.has_lost(top, 0, 0)
-
-  gain = top.steps - ramp.start * top.seconds
-  mul_nonnegative(ramp.start * top.seconds, gain)
-  mul_monotonic(2 * gain * gain, ramp.rate * top.seconds * top.seconds, ramp.frequency)
 }
 
 proof fn stays_behind(ramp: Ramp, top: Speed, steps: Int, ticks: Int, interval: Int) {
@@ -66,7 +61,6 @@ proof fn stays_behind(ramp: Ramp, top: Speed, steps: Int, ticks: Int, interval: 
   claim ramp.has_lost(top, steps + 1, ticks + interval)
 
   product_grows(ramp.frequency, top.seconds, top.steps, interval)
-  mul_monotonic(ramp.frequency * top.seconds, top.steps * interval, ramp.rate * top.seconds)
 }
 
 // The ramp reaches the top speed within a step of here, so little is lost by joining them here.
@@ -78,14 +72,11 @@ proof fn ends_near(ramp: Ramp, top: Speed, steps: Int, ticks: Int) {
   (frequency, speed) = (ramp.frequency, ramp.speed_after(ticks))
   (scale, top_squared) = (top.seconds * top.seconds, top.steps * top.steps)
   reached = ramp.start * ramp.start + 2 * ramp.rate * steps
-  mul_nonnegative(ramp.rate * scale, steps - 1)
-  square_is_nonnegative(ramp.start * top.seconds)
   means_are_close(reached * scale, top_squared, ramp.rate * scale)
 
   sum = 2 * reached * scale + 2 * top_squared - ramp.rate * scale
   mul_monotonic(sum * sum, 16 * reached * scale * top_squared, frequency * frequency)
   mul_monotonic(frequency * frequency * reached, speed * speed, 16 * top_squared * scale)
-  mul_nonnegative(top.steps * top.seconds, speed)
   roots_keep_order(frequency * sum, 4 * top.steps * top.seconds * speed)
 }
 
@@ -93,8 +84,6 @@ proof fn ends_near(ramp: Ramp, top: Speed, steps: Int, ticks: Int) {
 proof fn means_are_close(one: Int, other: Int, gap: Int) {
   require gap >= 0, one >= 2 * gap, -gap <= 2 * (one - other) <= 3 * gap
   claim (2 * one + 2 * other - gap) * (2 * one + 2 * other - gap) <= 16 * one * other
-
-  product_grows(2 * (one - other) + gap, 2 * (one - other) + gap, 4 * gap, 2 * one)
 }
 
 // A smooth ramp's speed, times the frequency.
@@ -116,7 +105,6 @@ proof fn is_never_ahead(ramp: Ramp, intervals: [u32]) {
     last = intervals.size - 1
     is_never_ahead(ramp, intervals[..last])
     covers_one_more(ramp, last, intervals[..last].sum(), intervals[last])
-    prove intervals.sum() == intervals[..last].sum() + intervals[last]
   }
 }
 
@@ -126,10 +114,7 @@ proof fn covers_one_more(ramp: Ramp, steps: Int, ticks: Int, interval: Int) {
   claim ramp.covers(steps + 1, ticks + interval)
 
   (step, speed) = (ramp.frequency * ramp.frequency, ramp.speed_after(ticks))
-  reached = ramp.start * ramp.start + 2 * ramp.rate * steps
   mul_monotonic(2 * step, interval * interval * ramp.energy(steps), step)
-  mul_monotonic(step * reached, speed * speed, interval * interval)
-  mul_nonnegative(speed, interval)
   goes_far_enough(step, speed * interval, ramp.rate * interval * interval)
   mul_monotonic(2 * step, 2 * speed * interval + ramp.rate * interval * interval, ramp.rate)
 }
@@ -139,14 +124,9 @@ proof fn goes_far_enough(step: Int, coasting: Int, gained: Int) {
   require step >= 1, coasting >= 0, gained >= 0
   require 2 * step * step <= 2 * coasting * coasting + gained * step
   claim 2 * step <= 2 * coasting + gained
-
-  if coasting < step {
-    mul_monotonic(coasting, step, coasting)
-    cancel(2 * step, 2 * coasting + gained, step)
-  }
 }
 
-// Whether an interval is the ramp's own, at most a tick longer.
+// Whether an interval is at most a tick longer than the ramp's own.
 pub spec fn Ramp.is_followed(self, step: Int, interval: Int) -> Bool {
   interval >= 1 and (interval - 1) * (interval - 1) * @energy(step) <= 2 * @frequency * @frequency
 }
@@ -174,11 +154,9 @@ pub proof fn keeps_up(ramp: Ramp, intervals: [u32]) {
   last = intervals.size - 1
   if last == 0 {
     first_step_keeps_up(ramp, intervals[0])
-    prove trimmed_time(intervals) == 2 * (intervals[0] - 1)
   } else if last > 0 {
     keeps_up(ramp, intervals[..last])
     next_step_keeps_up(ramp, last, trimmed_time(intervals[..last]), intervals[last])
-    prove trimmed_time(intervals) == trimmed_time(intervals[..last]) + 3 * (intervals[last] - 1)
   }
 }
 
@@ -188,9 +166,6 @@ proof fn first_step_keeps_up(ramp: Ramp, interval: Int) {
 
   (frequency, time) = (ramp.frequency, interval - 1)
   square_is_nonnegative(4 * ramp.start * time - 3 * frequency)
-  square_is_nonnegative(frequency)
-  gained = 24 * frequency * ramp.start * time + 8 * ramp.rate * time * time
-  mul_monotonic(gained, 27 * frequency * frequency, ramp.rate)
 }
 
 proof fn next_step_keeps_up(ramp: Ramp, step: Int, thirds: Int, interval: Int) {
@@ -203,9 +178,7 @@ proof fn next_step_keeps_up(ramp: Ramp, step: Int, thirds: Int, interval: Int) {
   speed = 3 * ramp.frequency * ramp.start + ramp.rate * thirds
   square_is_nonnegative(length - speed * time)
   mul_monotonic(2 * speed * speed, length * (ramp.energy(step) - 2 * ramp.rate), time * time)
-  mul_monotonic(time * time * ramp.energy(step), 2 * length, length)
   cancel(2 * speed * time + ramp.rate * time * time, 2 * length, length)
-  mul_monotonic(2 * speed * time + ramp.rate * time * time, 2 * length, ramp.rate)
 }
 
 // A smooth ramp is never further behind a motor at any steady speed than when it reaches that
@@ -217,8 +190,6 @@ pub proof fn loses_at_most(ramp: Ramp, steps: Int, thirds: Int, top: Int) {
 
   per_second = 3 * ramp.frequency
   square_is_nonnegative(per_second * (top - ramp.start) - ramp.rate * thirds)
-  distance = (top - ramp.start) * (top - ramp.start) + 2 * ramp.rate * steps
-  cancel(2 * ramp.rate * top * thirds, per_second * distance, per_second)
 }
 
 pub proof fn cancel(less: Int, more: Int, factor: Int) {

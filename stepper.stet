@@ -360,13 +360,6 @@ proof fn slower_end_is_longer(move: Move, first: Int, last: Int) {
   require move.is_possible(), move.steps >= 1
   require move.has_interval(0, first), move.has_interval(move.steps - 1, last)
   claim move.has_interval(move.slowest_step(), max(first, last))
-
-  (first_energy, last_energy) = (move.energy(0), move.energy(move.steps - 1))
-  if first_energy <= last_energy {
-    ticks.slower_is_longer(move.tick_energy(), first, first_energy, last, last_energy)
-  } else {
-    ticks.slower_is_longer(move.tick_energy(), last, last_energy, first, first_energy)
-  }
 }
 
 // A step has only one interval, so two calls that are both right agree.

@@ -81,7 +81,6 @@ pub proof fn is_not_much_quicker(move: Move, intervals: [u32], fastest: Int) {
   reaches_top(move, fastest, top, split)
   ramps.loses_enough(ramp_up(move), top, rising)
   ramps.loses_enough(ramp_down(move), top, falling)
-  prove rising.sum() + falling.sum() == intervals.sum()
   losses_add_up(move, top, split, rising.sum(), falling.sum())
 }
 
@@ -93,9 +92,6 @@ spec fn keeps_to_ramps(move: Move, step: Int, interval: Int) -> Bool {
 proof fn step_keeps_to_ramps(move: Move, step: Int, interval: Int) {
   require move.has_interval(step, interval)
   claim keeps_to_ramps(move, step, interval)
-
-  mul_monotonic(move.energy(step), move.rising_energy(step), interval * interval)
-  mul_monotonic(move.energy(step), move.falling_energy(step), interval * interval)
 }
 
 proof fn reaches_top(move: Move, fastest: Int, top: Speed, split: Int) {
@@ -106,8 +102,6 @@ proof fn reaches_top(move: Move, fastest: Int, top: Speed, split: Int) {
 
   scale = top.seconds * top.seconds
   mul_nonnegative(move.acceleration, scale)
-  mul_nonnegative(move.deceleration, scale)
-  mul_monotonic(move.start_speed * move.start_speed, 2 * move.deceleration * move.steps, scale)
 }
 
 proof fn losses_add_up(move: Move, top: Speed, split: Int, up_ticks: Int, down_ticks: Int) {
@@ -172,11 +166,9 @@ proof fn is_met_at_cruise(limit: Quadratic, top: Speed, cruise: Int) {
   (square, linear, constant) = (limit.square, limit.linear, limit.constant)
   (steps, seconds) = (top.steps, top.seconds)
   mul_monotonic(steps, cruise * seconds, square * cruise)
-  mul_monotonic(square * cruise * cruise, constant, seconds)
   mul_nonnegative(cruise * seconds - steps, constant * seconds - square * cruise * steps)
   needed = square * steps * steps + constant * seconds * seconds
   mul_monotonic(needed, 2 * linear * steps * seconds, cruise)
-  ramps.cancel(square * cruise * cruise + constant, 2 * linear * cruise, steps * seconds)
 }
 
 proof fn has_a_root(limit: Quadratic, top: Speed) {
@@ -187,8 +179,9 @@ proof fn has_a_root(limit: Quadratic, top: Speed) {
   (steps, seconds) = (top.steps, top.seconds)
   needed = square * steps * steps + constant * seconds * seconds
   mul_monotonic(needed, 2 * linear * steps * seconds, square)
+
+  // This completes the square.
   ramps.square_is_nonnegative(linear * seconds - square * steps)
-  ramps.cancel(square * constant, linear * linear, seconds * seconds)
 }
 
 // Each phase is compared with a smooth motor's over the same steps.
@@ -204,6 +197,7 @@ pub proof fn is_not_much_slower(move: Move, intervals: [u32], cruise_from: Int, 
   (rising, falling) = (intervals[..cruise_from], intervals[brake_from..].reversed())
   cruising = intervals[cruise_from..brake_from]
 
+  // Each step is within a tick of the limit that its phase follows.
   prove every step, interval in rising { ramp_up(move).is_followed(step, interval) } by {
     follows_its_ramp(move, step, interval)
   }
@@ -223,7 +217,6 @@ pub proof fn is_not_much_slower(move: Move, intervals: [u32], cruise_from: Int, 
   cruise_keeps_up(move, cruising)
   if not cruising.is_empty() { cruising_needs_room(move, cruise_from) }
 
-  prove rising.sum() + cruising.sum() + falling.sum() == intervals.sum()
   steps = Split { up: rising.size, level: cruising.size, down: falling.size }
   thirds = Split {
     up: ramps.trimmed_time(rising),
@@ -246,8 +239,6 @@ proof fn follows_its_ramp(move: Move, step: Int, interval: Int) {
 proof fn follows_cruise(move: Move, step: Int, interval: Int) {
   require move.has_interval(step, interval), move.cruises_at(step)
   claim (interval - 1) * move.cruise_speed <= move.timer_frequency
-
-  ramps.roots_keep_order((interval - 1) * move.cruise_speed, move.timer_frequency)
 }
 
 proof fn cruise_keeps_up(move: Move, intervals: [u32]) {
@@ -261,6 +252,8 @@ proof fn cruising_needs_room(move: Move, step: Int) {
   claim reaches_cruise(move)
 
   mul_monotonic(move.cruise_energy(), move.rising_energy(step), move.deceleration)
+
+  // Both ramps have reached the cruise speed within this step, so they can't overlap.
   mul_monotonic(move.cruise_energy(), move.falling_energy(step), move.acceleration)
 }
 
@@ -276,17 +269,9 @@ proof fn phases_add_up(move: Move, steps: Split, thirds: Split, time: Int) {
   require time < thirds.up + thirds.level + thirds.down
   claim not takes_at_most(move, time, 3 * move.timer_frequency)
 
-  (up, down, cruise) = (move.acceleration, move.deceleration, move.cruise_speed)
-  (start, per_second) = (move.start_speed, 3 * move.timer_frequency)
-  mul_nonnegative(up, per_second * per_second)
-  mul_nonnegative(down, per_second * per_second)
-  prove ramp_up(move).covers_at_most(4 * steps.up, thirds.up)
-  prove ramp_down(move).covers_at_most(4 * steps.down, thirds.down)
-
   if reaches_cruise(move) {
     trapezoid_adds_up(move, steps, thirds, time)
   } else if time >= 0 {
-    prove thirds.level <= 0
     triangle_adds_up(move, steps, thirds, time)
   }
 }
@@ -313,7 +298,6 @@ proof fn trapezoid_adds_up(move: Move, steps: Split, thirds: Split, time: Int) {
   )
   mul_monotonic(thirds.level * cruise, per_second * steps.level, up * down)
   mul_monotonic(time + 1, thirds.up + thirds.level + thirds.down, up * down * cruise)
-  multiply_both_sides(steps.up + steps.level + steps.down, move.steps, per_second * up * down)
 }
 
 proof fn triangle_adds_up(move: Move, steps: Split, thirds: Split, time: Int) {
@@ -328,9 +312,6 @@ proof fn triangle_adds_up(move: Move, steps: Split, thirds: Split, time: Int) {
   peak = start * per_second + up * thirds.up
   reach = per_second * per_second * (start * start + 2 * up * move.steps)
   ramps.cancel(down * thirds.down * thirds.down, 2 * per_second * per_second * steps.down, down)
-  mul_monotonic(down * thirds.down * thirds.down, 2 * per_second * per_second * steps.down, up)
-  multiply_both_sides(steps.up + steps.down, move.steps, per_second * per_second * up)
-  mul_monotonic(time + 1, thirds.up + thirds.down, up)
   one_peak_is_quickest(up, down, peak, thirds.down, start * per_second + up * time, reach)
 }
 
@@ -342,7 +323,5 @@ proof fn one_peak_is_quickest(up: Int, down: Int, peak: Int, braking: Int, speed
 
   whole = peak + up * braking
   product_grows(speed + 1, speed + 1, whole, whole)
-  mul_monotonic(speed * speed + 1, whole * whole, down)
   mul_nonnegative(up, (peak - down * braking) * (peak - down * braking))
-  mul_monotonic(peak * peak + up * down * braking * braking, reach, up + down)
 }
