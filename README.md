@@ -55,15 +55,17 @@ These hold for every move that `plan` accepts.
 - No step is faster than the cruise speed.
 - Between any two steps, and between the start speed and any step, the speed changes no faster than the acceleration or deceleration allows, once the slower step is allowed to be one tick shorter. NOTES.md gives the formula. Between neighboring steps, that also holds when the change is measured over time and not distance.
 - It's no slower than planned: each interval is its step's time on the planned speed curve (`Move.energy` in stepper.stet), rounded up.
-- A whole move takes at least the textbook's time, less half of its shortest interval. It takes at most the textbook's time, plus a tick for each step and a third of its first and last intervals. The textbook's time is the least in which a smoothly moving motor could make the move within the same limits.
+- A whole move's time is close to the textbook's, which is the least in which a smoothly moving motor could make it within the same limits. It's shorter by at most half of the move's shortest interval. It's longer by at most a tick for each step, plus a third of its first and last intervals.
 - `phases()` counts each step under the limit that holds it back. Intervals never grow while the move accelerates or shrink while it decelerates, and every cruising one is the cruise speed's, rounded up.
 - A batch gives the same intervals as single calls, and leaves the profile in the same state.
 - `next` and `fill` never allocate or free, and always return. No call panics.
 - `longest_interval()` is the longest interval that the move gives.
 
+The proofs stop at the intervals, so they say nothing of your timer's latency or of whether the motor keeps up. The limits on a change of speed compare whole steps, and don't describe the motion within one. The textbook's time is taken from its formula (`takes_at_most` in textbook.stet), and that no smooth motor is quicker is assumed. The compiler checks that nothing allocates or frees in this package's own native builds, and not again in yours or in JavaScript.
+
 ## What's only tested
-- That three long moves take at most 0.5% longer than the textbook's time.
 - That each ramp is within a step of its textbook length.
+- That the vector code's estimates are right on ordinary ramps. A wrong one is caught on every call and worked out again, so it only costs time.
 - The optimized machine code, on two moves of 4,294,967,295 steps (test/largest.sh).
 - The wording of a refusal, and that a `Profile` takes 40 bytes.
 
