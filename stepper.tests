@@ -237,13 +237,16 @@ test "any move's time is close to the textbook's" (_run: u64) {
   expect total < textbook_ticks(move) + F64(move.steps) + ends / 3.0
 }
 
-// NOTES.md has an open question about these.
-test "a step that holds the end of a ramp can be quicker than the textbook's" {
-  one_step = Move { ..plotter, steps: 1, deceleration: 8000 }
-  expect intervals_of(one_step) == [15_812]
-  expect textbook_ticks(one_step).ceil() == 22_361.0
+test "a move of one step has time both to speed up and to stop" {
+  // Half a step up and half a step down take 2 * sqrt(1 / 8000) seconds, or 22,360.7 ticks.
+  expect intervals_of(Move { ..plotter, steps: 1, deceleration: 8000 }) == [22_361]
 
-  // Each ramp is a quarter of a step long, which gains the most: half an interval in all.
+  // Two thirds of a step up and one third down take 19,364.9.
+  expect intervals_of(Move { ..plotter, steps: 1 }) == [19_365]
+}
+
+test "a ramp that's shorter than a step still takes its time" {
+  // Each ramp takes 5,000 ticks over a quarter of a step, and the rest of that step takes 7,500.
   crawl = Move {
     ..plotter,
     steps: 3,
@@ -252,7 +255,7 @@ test "a step that holds the end of a ramp can be quicker than the textbook's" {
     deceleration: 20_000,
   }
 
-  expect intervals_of(crawl) == [10_000, 10_000, 10_000]
+  expect intervals_of(crawl) == [12_500, 10_000, 12_500]
   expect textbook_ticks(crawl).round() == 35_000.0
 }
 
