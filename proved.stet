@@ -137,13 +137,13 @@ pub fn run_with_longest(move: Move) -> (u32?, List<u32>) {
 pub fn run_against_textbook(move: Move) -> List<u32> {
   claim succeeds == move.is_possible()
 
-  // The textbook's time is at most the total plus half of the shortest interval.
-  claim if succeeds and result.min() is some(shortest) {
-    textbook.takes_at_most(move, 2 * result.sum() + shortest, 2 * move.timer_frequency)
+  // No move asks the motor to get there, and stop, sooner than its limits allow.
+  claim if succeeds {
+    textbook.takes_at_most(move, result.sum(), move.timer_frequency)
   }
 
-  // It's more than the total, less a tick for each step and a third of the first and last
-  // intervals.
+  // The textbook's time is more than the total, less a tick for each step and a third of the first
+  // and last intervals.
   claim if succeeds and result.first() is some(first) and result.last() is some(last) {
     not textbook.takes_at_most(
       move,

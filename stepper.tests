@@ -226,12 +226,11 @@ fn textbook_ticks(move: Move) -> F64 {
 // This leaves room for the floats' own rounding, since the lower limit can be met exactly.
 const float_error = 1e-9
 
-test "any move's time is close to the textbook's" (_run: u64) {
+test "any move takes the textbook's time, or a little longer" (_run: u64) {
   move = any_move(each(4, 300))
   intervals = intervals_of(move)
   total = F64(intervals.sum(interval => Int(interval)))
-  shortest = F64(try intervals.min())
-  expect textbook_ticks(move) * (1.0 - float_error) <= total + shortest / 2.0
+  expect textbook_ticks(move) * (1.0 - float_error) <= total
 
   ends = F64(intervals[0]) + F64(intervals[intervals.size - 1])
   expect total < textbook_ticks(move) + F64(move.steps) + ends / 3.0

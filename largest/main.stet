@@ -40,7 +40,7 @@ fn check(move: Move, textbook_seconds: F64) {
   }
 
   excess = F64(ticks) - textbook_seconds * F64(move.timer_frequency)
-  is_on_time = -F64(longest) / 2.0 <= excess <= F64(steps) + F64(longest) * 2.0 / 3.0
+  is_on_time = 0.0 <= excess <= F64(steps) + F64(longest) * 2.0 / 3.0
   if steps != move.steps or profile.next() is not none or not is_on_time {
     fail WrongEnd { steps, ticks }
   }
