@@ -7,6 +7,7 @@ pub module
 
 must not panic
 
+import ./corners
 import ./ticks
 
 // The highest frequency whose energy, at one step for each tick, fits in an Int. At this frequency
@@ -56,11 +57,18 @@ pub type Profile {
   cruise_from: u32,
   brake_from: u32,
   cruise_interval: u32,
+
+  // Only these two steps can be corners, which are slow to work out. Each is zero if its phase has
+  // no steps.
+  last_accelerating_interval: u32,
+  first_braking_interval: u32,
 }
   claim @move.is_possible()
   claim @position <= @move.steps
   claim @move.has_phases(@cruise_from, @brake_from)
   claim @cruise_interval == ticks.interval(@move.tick_energy(), energy_at(@move.cruise_speed))
+  claim @cruise_from == 0 or @move.has_interval(@cruise_from - 1, @last_accelerating_interval)
+  claim @brake_from == @move.steps or @move.has_interval(@brake_from, @first_braking_interval)
 
 // Checks a move, and divides it into phases.
 pub fn plan(move: Move) -> Profile fails PlanError {
@@ -81,8 +89,15 @@ pub fn plan(move: Move) -> Profile fails PlanError {
   }
 
   (cruise_from, brake_from) = move.phase_boundaries()
-  cruise_interval = ticks.interval(move.tick_energy(), energy_at(move.cruise_speed))
-  Profile { move, position: 0, cruise_from, brake_from, cruise_interval }
+  Profile {
+    move,
+    position: 0,
+    cruise_from,
+    brake_from,
+    cruise_interval: ticks.interval(move.tick_energy(), energy_at(move.cruise_speed)),
+    last_accelerating_interval: if cruise_from > 0 { move.interval(cruise_from - 1) } else { 0 },
+    first_braking_interval: if brake_from < move.steps { move.interval(brake_from) } else { 0 },
+  }
 }
 
 pub fn Profile.phases(self) -> Phases {
@@ -191,6 +206,8 @@ fn Profile.interval_at(self, step: u32) -> u32 {
   claim @move.has_interval(step, result)
 
   if @cruise_from <= step < @brake_from { return @cruise_interval }
+  if step + 1 == @cruise_from { return @last_accelerating_interval }
+  if step == @brake_from { return @first_braking_interval }
   energy = if step < @cruise_from { @accelerating_energy(step) } else { @braking_energy(step) }
   ticks.interval(@move.tick_energy(), energy)
 }
@@ -200,37 +217,70 @@ fn Profile.write_intervals(self, edit out: [u32]) {
   proved require @position + out.size <= @move.steps
   claim every at, interval in out { @move.has_interval(@position + at, interval) }
 
+  last_accelerating_at = (Int(@cruise_from) - 1 - @position).clamp(0, out.size)
   cruise_at = (Int(@cruise_from) - @position).clamp(0, out.size)
   brake_at = (Int(@brake_from) - @position).clamp(0, out.size)
+  second_braking_at = (Int(@brake_from) + 1 - @position).clamp(0, out.size)
 
-  if cruise_at > 0 {
+  if last_accelerating_at > 0 {
     energy = @accelerating_energy(@position)
     slope = 4 * Int(@move.acceleration)
-    ticks.fill_ramp(@move.tick_energy(), energy, slope, edit out[..cruise_at])
+    ticks.fill_ramp(@move.tick_energy(), energy, slope, edit out[..last_accelerating_at])
   }
 
+  out[last_accelerating_at..cruise_at].fill(@last_accelerating_interval)
   out[cruise_at..brake_at].fill(@cruise_interval)
+  out[brake_at..second_braking_at].fill(@first_braking_interval)
 
-  if brake_at < out.size {
-    energy = @braking_energy(u32(@position + brake_at))
+  if second_braking_at < out.size {
+    energy = @braking_energy(u32(@position + second_braking_at))
     slope = -4 * Int(@move.deceleration)
-    ticks.fill_ramp(@move.tick_energy(), energy, slope, edit out[brake_at..])
+    ticks.fill_ramp(@move.tick_energy(), energy, slope, edit out[second_braking_at..])
   }
 }
 
 fn Profile.accelerating_energy(self, step: u32) -> Int {
-  proved require step < @cruise_from
+  proved require step + 1 < @cruise_from
   claim result == @move.energy(step)
 
   energy_at(@move.start_speed) + @move.acceleration * (4 * Int(step) + 1)
 }
 
 fn Profile.braking_energy(self, step: u32) -> Int {
-  proved require @brake_from <= step < @move.steps
+  proved require @brake_from < step < @move.steps
   claim result == @move.energy(step)
 
   prove @move.energy(step) == @move.falling_energy(step)
   @move.deceleration * (4 * Int(@move.steps - step) - 3)
+}
+
+// Works out any step's interval, even a corner's, without knowing its phase.
+fn Move.interval(self, step: u32) -> u32 {
+  proved require @is_possible(), step < @steps
+  claim @has_interval(step, result)
+
+  (up, down) = (i128(@acceleration), i128(@deceleration))
+  entry = energy_at(@start_speed) + 4 * up * step
+  exit = 4 * down * (Int(@steps) - 1 - step)
+  cruise = i128(energy_at(@cruise_speed))
+  plain = ticks.interval(@tick_energy(), Int(min(min(entry + up, exit + down), cruise)))
+
+  top = min(cruise, (down * entry + up * exit + 4 * up * down) / (up + down))
+  slow_end = min(entry, exit)
+  is_corner = slow_end < cruise and top < entry + 4 * up and top < exit + 4 * down
+  if not is_corner { return plain }
+
+  up_loss = corners.loss(@timer_frequency, Int(top), entry, @acceleration)
+  down_loss = corners.loss(@timer_frequency, Int(top), exit, @deceleration)
+  var needed = corners.interval(Int(top), 64 * Int(@timer_frequency) + up_loss + down_loss)
+
+  // The losses were rounded up, but no step needs longer than it would take at its slow end's
+  // speed.
+  if slow_end > 0 {
+    needed = min(needed, ticks.interval(@tick_energy(), Int(slow_end)))
+  }
+
+  max(plain, needed)
 }
 
 // Returns the first step after the acceleration, and the first step of the deceleration.
@@ -239,17 +289,17 @@ fn Move.phase_boundaries(self) -> (u32, u32) {
   claim @has_phases(result.0, result.1)
 
   (steps, up, down) = (i128(@steps), i128(@acceleration), i128(@deceleration))
-  first_energy = energy_at(@start_speed) + up
+  start_energy = i128(energy_at(@start_speed))
   cruise_energy = energy_at(@cruise_speed)
 
-  rising_steps = steps_to_gain(cruise_energy - first_energy, 4 * up)
-  falling_steps = steps_to_gain(cruise_energy - down, 4 * down)
+  rising_steps = steps_to_gain(cruise_energy - start_energy, 4 * up)
+  falling_steps = steps_to_gain(cruise_energy, 4 * down)
   if rising_steps + falling_steps <= steps {
     return (u32(rising_steps), u32(steps - falling_steps))
   }
 
-  // The ramps cross below the cruise speed, so the move is a triangle.
-  peak = u32(steps_to_gain(down * (4 * steps - 3) - first_energy, 4 * (up + down)))
+  // No whole step is taken at the cruise speed, so the move is a triangle.
+  peak = u32(steps_to_gain(4 * down * (steps - 1) - start_energy, 4 * (up + down)))
   (peak, peak)
 }
 
@@ -298,8 +348,22 @@ pub spec fn Move.has_fault(self, reason: PlanError) -> Bool {
   }
 }
 
+// A step's interval is the fewest ticks that are long enough for it.
 pub spec fn Move.has_interval(self, step: Int, interval: Int) -> Bool {
-  ticks.is_interval(interval, 2 * @timer_frequency * @timer_frequency, @energy(step))
+  interval >= 1 and @is_long_enough(step, interval) and not @is_long_enough(step, interval - 1)
+}
+
+pub spec fn Move.is_long_enough(self, step: Int, interval: Int) -> Bool {
+  @keeps_to(@energy(step), interval)
+    and if @is_corner(step) {
+      @keeps_to(@slow_end_energy(step), interval)
+        or corners.covers(interval, @top_energy(), @corner_length(step))
+    }
+}
+
+// Whether a step with this interval has at most this energy.
+pub spec fn Move.keeps_to(self, energy: Int, interval: Int) -> Bool {
+  2 * @timer_frequency * @timer_frequency <= interval * interval * energy
 }
 
 // The energy of a step, counted from 0, is the lowest that the two ramps and the cruise speed
@@ -310,21 +374,54 @@ pub spec fn Move.energy(self, step: Int) -> Int {
 
 // A ramp's step is taken at the speed that's reached a quarter of the way from its slow end. That's
 // exactly the mean speed of a step from rest or to rest, and just under that of any other.
-pub spec fn Move.rising_energy(self, step: Int) -> Int {
-  2 * @start_speed * @start_speed + @acceleration * (4 * step + 1)
-}
+pub spec fn Move.rising_energy(self, step: Int) -> Int { @entry_energy(step) + @acceleration }
 
-pub spec fn Move.falling_energy(self, step: Int) -> Int {
-  @deceleration * (4 * (@steps - 1 - step) + 1)
-}
+pub spec fn Move.falling_energy(self, step: Int) -> Int { @exit_energy(step) + @deceleration }
 
 pub spec fn Move.cruise_energy(self) -> Int { 2 * @cruise_speed * @cruise_speed }
+
+// The most that the acceleration allows as a step begins.
+pub spec fn Move.entry_energy(self, step: Int) -> Int {
+  2 * @start_speed * @start_speed + 4 * @acceleration * step
+}
+
+// The most that the deceleration allows as a step ends.
+pub spec fn Move.exit_energy(self, step: Int) -> Int { 4 * @deceleration * (@steps - 1 - step) }
+
+pub spec fn Move.slow_end_energy(self, step: Int) -> Int {
+  min(@entry_energy(step), @exit_energy(step))
+}
+
+// This is where the ramps cross, rounded down, if that's below the cruise speed.
+pub spec fn Move.top_energy(self) -> Int {
+  crossing = @deceleration * @entry_energy(@steps) / max(@acceleration + @deceleration, 1)
+  min(crossing, @cruise_energy())
+}
+
+// Whether a ramp ends partway through this step.
+pub spec fn Move.is_corner(self, step: Int) -> Bool {
+  not (@rises_throughout(step) or @cruises_at(step) or @falls_throughout(step))
+}
+
+pub spec fn Move.rises_throughout(self, step: Int) -> Bool {
+  @entry_energy(step) + 4 * @acceleration <= min(@exit_energy(step), @cruise_energy())
+}
+
+pub spec fn Move.falls_throughout(self, step: Int) -> Bool {
+  @exit_energy(step) + 4 * @deceleration <= min(@entry_energy(step), @cruise_energy())
+}
+
+pub spec fn Move.corner_length(self, step: Int) -> Int {
+  64 * @timer_frequency
+    + corners.lost_length(@timer_frequency, @top_energy(), @entry_energy(step), @acceleration)
+    + corners.lost_length(@timer_frequency, @top_energy(), @exit_energy(step), @deceleration)
+}
 
 pub spec fn Move.slowest_step(self) -> Int {
   if @energy(0) <= @energy(@steps - 1) { 0 } else { @steps - 1 }
 }
 
-// A step's phase is the limit that holds it back. The ties are settled too, so only one pair of
+// A step's phase is the limit on its slow end. The ties are settled too, so only one pair of
 // boundaries fits a move.
 pub spec fn Move.has_phases(self, cruise_from: Int, brake_from: Int) -> Bool {
   0 <= cruise_from <= brake_from <= @steps
@@ -334,13 +431,13 @@ pub spec fn Move.has_phases(self, cruise_from: Int, brake_from: Int) -> Bool {
 }
 
 pub spec fn Move.accelerates_at(self, step: Int) -> Bool {
-  @rising_energy(step) < min(@falling_energy(step), @cruise_energy())
+  @entry_energy(step) < min(@exit_energy(step), @cruise_energy())
 }
 
-pub spec fn Move.cruises_at(self, step: Int) -> Bool { @energy(step) == @cruise_energy() }
+pub spec fn Move.cruises_at(self, step: Int) -> Bool { @slow_end_energy(step) >= @cruise_energy() }
 
 pub spec fn Move.decelerates_at(self, step: Int) -> Bool {
-  @falling_energy(step) <= @rising_energy(step) and @falling_energy(step) < @cruise_energy()
+  @exit_energy(step) <= @entry_energy(step) and @exit_energy(step) < @cruise_energy()
 }
 
 proof fn ends_are_slowest(move: Move, first: Int, last: Int, step: Int, interval: Int) {

@@ -30,11 +30,18 @@ test "a short move is a triangle, divided in proportion to its rates" {
 
 test "a tie between the ramps decelerates, and a tie with the cruise speed cruises" {
   expect phases_of(Move { ..plotter, steps: 3, deceleration: 8000 }) == (1, 0, 2)
-  expect phases_of(Move { ..plotter, cruise_speed: 100, acceleration: 20_000 }) == (0, 9999, 1)
+  expect phases_of(Move { ..plotter, steps: 1 }) == (0, 0, 1)
 
   // Here the middle step ties with everything.
-  even = Move { ..plotter, steps: 3, cruise_speed: 100, acceleration: 4000, deceleration: 4000 }
+  even = Move { ..plotter, steps: 3, cruise_speed: 100, acceleration: 5000, deceleration: 5000 }
   expect phases_of(even) == (1, 1, 1)
+}
+
+test "a step that holds any part of a ramp doesn't cruise" {
+  expect phases_of(Move { ..plotter, cruise_speed: 100, acceleration: 20_000 }) == (1, 9998, 1)
+
+  even = Move { ..plotter, steps: 3, cruise_speed: 100, acceleration: 4000, deceleration: 4000 }
+  expect phases_of(even) == (1, 0, 2)
 }
 
 test "a move that can't be run is refused, with the reason" {
@@ -93,8 +100,8 @@ test "a move from rest to rest starts and ends with the times that physics gives
 
 test "the shortest moves" {
   expect intervals_of(Move { ..plotter, steps: 0 }).is_empty()
-  expect intervals_of(Move { ..plotter, steps: 1 }) == [15_812]
-  expect intervals_of(Move { ..plotter, steps: 2 }) == [15_812, 11_181]
+  expect intervals_of(Move { ..plotter, steps: 1 }) == [19_365]
+  expect intervals_of(Move { ..plotter, steps: 2 }) == [15_812, 11_587]
   expect intervals_of(Move { ..plotter, steps: 3 }) == [15_812, 7072, 11_181]
 }
 
@@ -106,7 +113,7 @@ test "a finished move stays finished" {
   var profile = plan(Move { ..plotter, steps: 2 })
   expect profile.next() == 15_812
   expect (profile.position, profile.remaining_steps()) == (1, 1)
-  expect profile.next() == 11_181
+  expect profile.next() == 11_587
   expect profile.next() is none
   expect profile.next() is none
   expect (profile.position, profile.remaining_steps()) == (2, 0)
@@ -114,7 +121,8 @@ test "a finished move stays finished" {
 
 test "the slowest move on the fastest timer fits in 32 bits" {
   move = Move { ..plotter, steps: 1, acceleration: 1, timer_frequency: max_timer_frequency }
-  expect intervals_of(move) == [3_037_000_499]
+  expect intervals_of(Move { ..move, deceleration: 1 }) == [4_294_967_294]
+  expect intervals_of(Move { ..move, steps: 3, deceleration: 2 })[0] == 3_037_000_499
 }
 
 // Returns a number from 1 to `limit`, with every order of magnitude about as likely.
@@ -148,7 +156,33 @@ fn model_interval(move: Move, step: Int) -> Int {
 
   limit = doubled_limits.min() else panic("there are three")
   frequency = i128(move.timer_frequency)
-  (1 << 32).partition_point(time => limit * time * time < 2 * frequency * frequency)
+  plain = (1 << 32).partition_point(time => limit * time * time < 2 * frequency * frequency)
+  max(plain, model_corner_interval(move, step))
+}
+
+// Returns the time that a step needs if a ramp ends inside it, and otherwise zero.
+fn model_corner_interval(move: Move, step: Int) -> Int {
+  (start, cruise) = (i128(move.start_speed), i128(move.cruise_speed))
+  (up, down) = (i128(move.acceleration), i128(move.deceleration))
+  frequency = i128(move.timer_frequency)
+
+  // Like the limits above, these are twice the squares of speeds.
+  top = min(2 * cruise * cruise, 2 * down * (start * start + 2 * up * move.steps) / (up + down))
+  entry = min(2 * start * start + 4 * up * step, 2 * cruise * cruise)
+  exit = min(4 * down * (move.steps - 1 - step), 2 * cruise * cruise)
+  slow_end = min(entry, exit)
+  if slow_end == 2 * cruise * cruise or entry + 4 * up <= top or exit + 4 * down <= top { return 0 }
+
+  var length = 64 * frequency
+  for (end, rate) in [(entry, up), (exit, down)] {
+    gap = max(top - end, 0)
+    length += (16 * frequency * gap * gap).div_round(rate * (top + 3 * end), :ceiling) else never
+  }
+
+  (1 << 32).partition_point(time => {
+    slow_end * time * time < 2 * frequency * frequency
+      and top * time * time < (length * length + 2047) / 2048
+  })
 }
 
 test "every interval is the plain version's" (_run: u64) {
@@ -168,23 +202,61 @@ test "a move of billions of steps is right around each of its corners" (_run: u6
   }
 }
 
+data Fraction { over: i128, under: i128 }
+
 // The steps that the textbook's motor takes to speed up, and to brake. Each ramp ends at the cruise
-// speed or where it meets the other one.
-fn textbook_ramps(move: Move) -> (F64, F64) {
+// speed or where it meets the other one, whichever is less.
+fn ramp_limits(move: Move) -> ([Fraction; 2], [Fraction; 2]) {
   (start, cruise) = (i128(move.start_speed), i128(move.cruise_speed))
   (up, down) = (2 * i128(move.acceleration), 2 * i128(move.deceleration))
-  meeting_point = F64(down * move.steps - start * start) / F64(up + down)
-  rising = min(F64(cruise * cruise - start * start) / F64(up), meeting_point)
-  falling = min(F64(cruise * cruise) / F64(down), F64(move.steps) - meeting_point)
+  rising = [
+    Fraction { over: cruise * cruise - start * start, under: up },
+    Fraction { over: down * move.steps - start * start, under: up + down },
+  ]
+
+  falling = [
+    Fraction { over: cruise * cruise, under: down },
+    Fraction { over: up * move.steps + start * start, under: up + down },
+  ]
+
   (rising, falling)
 }
 
-test "any move's ramps are within a step of their textbook lengths" (_run: u64) {
-  move = any_move(each(20, u32.max_value()))
+fn least(limits: [Fraction; 2]) -> F64 {
+  min(F64(limits[0].over) / F64(limits[0].under), F64(limits[1].over) / F64(limits[1].under))
+}
+
+fn textbook_ramps(move: Move) -> (F64, F64) {
+  (rising, falling) = ramp_limits(move)
+  (least(rising), least(falling))
+}
+
+// A count can be nearer to a whole step off than a float could tell, so this is exact.
+fn is_near_least(count: Int, limits: [Fraction; 2]) -> Bool {
+  limits.all(limit => (count - 1) * limit.under < limit.over)
+    and limits.any(limit => limit.over < (count + 1) * limit.under)
+}
+
+fn check_ramp_lengths(move: Move) {
   (accelerating, _, decelerating) = phases_of(move)
-  (rising, falling) = textbook_ramps(move)
-  expect (F64(accelerating) - rising).abs() < 1.0
-  expect (F64(decelerating) - falling).abs() < 1.0
+  (rising, falling) = ramp_limits(move)
+  expect is_near_least(accelerating, rising)
+  expect is_near_least(decelerating, falling)
+}
+
+test "any move's ramps are within a step of their textbook lengths" (_run: u64) {
+  check_ramp_lengths(any_move(each(20, u32.max_value())))
+}
+
+test "a ramp that ends a four-billionth of a step early is within a step of its length" {
+  check_ramp_lengths(Move {
+    steps: u32.max_value(),
+    start_speed: 2,
+    cruise_speed: 92_682,
+    acceleration: 1,
+    deceleration: u32.max_value(),
+    timer_frequency: 92_682,
+  })
 }
 
 test "speed never changes faster per second than the move allows" (_run: u64) {
@@ -234,6 +306,37 @@ test "any move takes the textbook's time, or a little longer" (_run: u64) {
 
   ends = F64(intervals[0]) + F64(intervals[intervals.size - 1])
   expect total < textbook_ticks(move) + F64(move.steps) + ends / 3.0
+}
+
+// The time that the textbook's motor takes over one step: on each ramp, and level between them.
+fn textbook_step_ticks(move: Move, step: Int) -> F64 {
+  (rising, falling) = textbook_ramps(move)
+  (up, down) = (F64(move.acceleration), F64(move.deceleration))
+  (before, after) = (F64(step), F64(move.steps - 1 - step))
+  (up_part, down_part) = ((rising - before).clamp(0.0, 1.0), (falling - after).clamp(0.0, 1.0))
+  entry = (F64(move.start_speed).powi(2) + 2.0 * up * before).sqrt()
+  seconds = ramp_seconds(entry, up, up_part)
+    + (1.0 - up_part - down_part) / (2.0 * down * falling).sqrt()
+    + ramp_seconds((2.0 * down * after).sqrt(), down, down_part)
+
+  seconds * F64(move.timer_frequency)
+}
+
+fn ramp_seconds(speed: F64, rate: F64, steps: F64) -> F64 {
+  if steps == 0.0 {
+    0.0
+  } else {
+    2.0 * steps / (speed + (speed * speed + 2.0 * rate * steps).sqrt())
+  }
+}
+
+// The slowest, at 2 / sqrt(3) times the textbook's, is a first step that triples its start speed.
+test "each step takes the textbook's time for it, or a little longer" (_run: u64) {
+  move = any_move(each(4, 300))
+  for step, interval in intervals_of(move) {
+    needed = textbook_step_ticks(move, step)
+    expect needed * (1.0 - float_error) <= F64(interval) <= needed * 1.155 + 2.0
+  }
 }
 
 test "a move of one step has time both to speed up and to stop" {
@@ -296,9 +399,9 @@ test "batches are right around each corner of a move of billions of steps" (_run
 }
 
 // `memory_size` rounds up as the allocator does, so it takes lists of many sizes to tell exactly.
-test "a profile takes the 40 bytes that README.md gives" {
+test "a profile takes the 48 bytes that README.md gives" {
   for size in 1..100 {
-    expected = bytes.memory_size(List.filled(size, [u8(0); 40])) else panic("bytes have a size")
+    expected = bytes.memory_size(List.filled(size, [u8(0); 48])) else panic("bytes have a size")
     expect bytes.memory_size(List.filled(size, plan(plotter))) == expected
   }
 }

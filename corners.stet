@@ -1,0 +1,41 @@
+// Times a *corner*, which is a step in which a ramp ends. The motor enters it below its top speed,
+// or leaves it below, or both. So the step takes as long as a somewhat longer one would at the top
+// speed. A `length` is that longer step's, in 64ths of a step and times the timer frequency.
+
+must not panic
+
+import ./stepper { max_timer_frequency }
+
+// In getting from speed u to the top speed p, a motor falls (p - u)² / 2rate steps behind one that
+// was at p all along. This has (p² - u²)² / (p² + 3u²) for (p - u)², to do without square roots.
+// That's never less, and is exact from rest and at the top speed.
+pub spec fn lost_length(frequency: Int, top_energy: Int, energy: Int, rate: Int) -> Int {
+  gap = max(top_energy - energy, 0)
+  (16 * frequency * gap * gap).ceil_div(max(rate * (top_energy + 3 * energy), 1))
+}
+
+// Returns the length that's lost to a ramp between `energy` and the top, within one step.
+pub fn loss(frequency: u32, top_energy: Int, energy: i128, rate: u32) -> Int {
+  proved require frequency <= max_timer_frequency, rate >= 1, energy >= 0
+  proved require 1 <= top_energy <= energy + 4 * rate
+  claim result == lost_length(frequency, top_energy, energy, rate)
+  claim result >= 0 and (result - 1) * rate < 16 * frequency * max(top_energy - energy, 0)
+
+  if energy >= top_energy { return 0 }
+  gap = top_energy - energy
+  Int((16 * gap * gap * frequency - 1) / (rate * (top_energy + 3 * energy)) + 1)
+}
+
+// Whether `ticks` at the top speed are enough to cover `length`.
+pub spec fn covers(ticks: Int, top_energy: Int, length: Int) -> Bool {
+  length * length <= 2048 * ticks * ticks * top_energy
+}
+
+// Returns the fewest ticks that cover `length`.
+pub fn interval(top_energy: Int, length: Int) -> u32 {
+  proved require top_energy >= 2, 1 <= length <= 64 * u32.max_value()
+  claim result >= 1 and covers(result, top_energy, length)
+  claim not covers(result - 1, top_energy, length)
+
+  u32(u64((i128(length) * length - 1) / (2048 * i128(top_energy))).isqrt() + 1)
+}
