@@ -16,14 +16,24 @@ pub spec fn lost_length(frequency: Int, top_energy: Int, energy: Int, rate: Int)
 
 // Returns the length that's lost to a ramp between `energy` and the top, within one step.
 pub fn loss(frequency: u32, top_energy: Int, energy: i128, rate: u32) -> Int {
-  proved require frequency <= max_timer_frequency, rate >= 1, energy >= 0
+  proved require 1 <= frequency <= max_timer_frequency, rate >= 1, energy >= 0
   proved require 1 <= top_energy <= energy + 4 * rate
   claim result == lost_length(frequency, top_energy, energy, rate)
-  claim result >= 0 and (result - 1) * rate < 16 * frequency * max(top_energy - energy, 0)
+  claim 0 <= result <= 64 * frequency
 
   if energy >= top_energy { return 0 }
   gap = top_energy - energy
-  Int((16 * gap * gap * frequency - 1) / (rate * (top_energy + 3 * energy)) + 1)
+  prove 1 <= gap <= 1 << 34
+  prove 1 <= gap * gap <= 1 << 68
+  proof product_grows(frequency, gap * gap, 1 << 31, 1 << 68)
+  scaled = 16 * i128(frequency) * (gap * gap)
+  divisor = rate * (top_energy + 3 * energy)
+  proof mul_monotonic(gap, top_energy + 3 * energy, 16 * frequency * gap)
+  lost = (scaled - 1) / divisor + 1
+  prove (lost - 1) * rate < 16 * frequency * gap
+  prove 1 <= lost <= 1 << 69
+  prove lost <= 64 * frequency
+  Int(lost)
 }
 
 // Whether `ticks` at the top speed are enough to cover `length`.
@@ -31,11 +41,14 @@ pub spec fn covers(ticks: Int, top_energy: Int, length: Int) -> Bool {
   length * length <= 2048 * ticks * ticks * top_energy
 }
 
-// Returns the fewest ticks that cover `length`.
+// Whether `ticks` are the fewest that cover `length`.
+pub spec fn is_interval(ticks: Int, top_energy: Int, length: Int) -> Bool {
+  ticks >= 1 and covers(ticks, top_energy, length) and not covers(ticks - 1, top_energy, length)
+}
+
 pub fn interval(top_energy: Int, length: Int) -> u32 {
   proved require top_energy >= 2, 1 <= length <= 64 * u32.max_value()
-  claim result >= 1 and covers(result, top_energy, length)
-  claim not covers(result - 1, top_energy, length)
+  claim is_interval(result, top_energy, length)
 
   u32(u64((i128(length) * length - 1) / (2048 * i128(top_energy))).isqrt() + 1)
 }

@@ -59,6 +59,17 @@ pub fn run(move: Move) -> List<u32> {
     one_step(move, step, interval)
   }
 
+  if not intervals.is_empty() {
+    proof rounding_keeps_bounds(move, 0, intervals[0], 0, move.rising_energy(0))
+    proof rounding_keeps_bounds(
+      move,
+      move.steps - 1,
+      intervals[move.steps - 1],
+      0,
+      move.deceleration,
+    )
+  }
+
   prove every late in 0..intervals.size {
     every early in 0..late {
       follows(move, intervals[early], intervals[late], late - early)
@@ -81,12 +92,16 @@ pub fn run_in_phases(move: Move) -> (Phases, List<u32>) {
   claim succeeds == move.is_possible()
   claim if succeeds { describes(move, result.0, result.1) }
 
+  // However short a move is, it ends by braking.
+  claim if succeeds and move.steps >= 1 { result.0.decelerating >= 1 }
+
   (phases, intervals) = (stepper.plan(move).phases(), run(move))
   spec cruise_from = phases.accelerating
   spec brake_from = phases.accelerating + phases.cruising
 
+  prove move.steps == 0 or move.decelerates_at(move.steps - 1)
   prove every step in 1..cruise_from { intervals[step] <= intervals[step - 1] } by {
-    keeps_order(move, step - 1, intervals[step - 1], step, intervals[step])
+    stepper.slower_is_longer(move, step - 1, intervals[step - 1], step, intervals[step])
   }
 
   prove every step in cruise_from..brake_from { is_cruise_interval(move, intervals[step]) } by {
@@ -94,7 +109,7 @@ pub fn run_in_phases(move: Move) -> (Phases, List<u32>) {
   }
 
   prove every step in brake_from + 1..intervals.size { intervals[step] >= intervals[step - 1] } by {
-    keeps_order(move, step, intervals[step], step - 1, intervals[step - 1])
+    stepper.slower_is_longer(move, step, intervals[step], step - 1, intervals[step - 1])
   }
 
   (phases, intervals)
@@ -122,12 +137,12 @@ pub fn run_with_longest(move: Move) -> (u32?, List<u32>) {
 
   (announced, intervals) = (stepper.plan(move).longest_interval(), run(move))
   if announced is some(longest) {
-    spec slowest = move.slowest_step()
     prove every step, interval in intervals { interval <= longest } by {
-      keeps_order(move, slowest, longest, step, interval)
+      prove move.is_at_most(step, longest) and move.has_interval(step, interval)
     }
 
-    proof keeps_order(move, slowest, intervals[slowest], slowest, longest)
+    spec slowest = if move.has_interval(0, longest) { 0 } else { move.steps - 1 }
+    proof stepper.interval_is_unique(move, slowest, intervals[slowest], longest)
   }
 
   (announced, intervals)
@@ -153,9 +168,8 @@ pub fn run_against_textbook(move: Move) -> List<u32> {
   }
 
   (phases, intervals) = (stepper.plan(move).phases(), run(move))
-  if intervals.min() is some(shortest) {
-    spec fastest = intervals.find(shortest) else 0
-    proof textbook.is_not_much_quicker(move, intervals, fastest)
+  proof textbook.is_no_quicker(move, intervals)
+  if not intervals.is_empty() {
     spec brake_from = phases.accelerating + phases.cruising
     proof textbook.is_not_much_slower(move, intervals, phases.accelerating, brake_from)
   }
@@ -224,9 +238,8 @@ proof fn one_step(move: Move, step: Int, interval: Int) {
   start_energy = 2 * move.start_speed * move.start_speed
   highest = start_energy + 4 * move.acceleration * (step + 1)
   lowest = start_energy - 4 * move.deceleration * (step + 1)
-  tick_energy = 2 * move.timer_frequency * move.timer_frequency
-  rounding_keeps_bounds(interval, tick_energy, move.energy(step), lowest, highest)
-  rounding_keeps_bounds(interval, tick_energy, move.energy(step), 0, move.cruise_energy())
+  rounding_keeps_bounds(move, step, interval, lowest, highest)
+  rounding_keeps_bounds(move, step, interval, 0, move.cruise_energy())
 }
 
 proof fn cruising_step(move: Move, step: Int, interval: Int) {
@@ -234,16 +247,14 @@ proof fn cruising_step(move: Move, step: Int, interval: Int) {
   claim is_cruise_interval(move, interval)
 }
 
-proof fn keeps_order(move: Move, slow_step: Int, slow: Int, fast_step: Int, fast: Int) {
-  require move.is_possible(), 0 <= slow_step < move.steps
-  require move.has_interval(slow_step, slow), move.has_interval(fast_step, fast)
-  require move.energy(slow_step) <= move.energy(fast_step)
-  claim slow >= fast
-}
+proof fn rounding_keeps_bounds(move: Move, step: Int, interval: Int, low: Int, high: Int) {
+  require move.is_possible(), 0 <= step < move.steps, move.has_interval(step, interval)
+  require low <= move.least_energy(step), move.energy(step) <= high
+  claim move.keeps_to(high, interval) and not move.keeps_to(low, interval - 1)
 
-proof fn rounding_keeps_bounds(interval: Int, tick_energy: Int, energy: Int, low: Int, high: Int) {
-  require ticks.is_interval(interval, tick_energy, energy), low <= energy <= high
-  claim (interval - 1) * (interval - 1) * low < tick_energy <= interval * interval * high
+  stepper.is_bounded(move, step, interval)
+  mul_monotonic(move.energy(step), high, interval * interval)
+  mul_monotonic(low, move.least_energy(step), (interval - 1) * (interval - 1))
 }
 
 proof fn two_steps(move: Move, early: Int, earlier: Int, late: Int, later: Int) {
@@ -251,10 +262,15 @@ proof fn two_steps(move: Move, early: Int, earlier: Int, late: Int, later: Int) 
   require move.has_interval(early, earlier), move.has_interval(late, later)
   claim follows(move, earlier, later, late - early)
 
-  (frequency, distance) = (move.timer_frequency, late - early)
-  (before, after) = (move.energy(early), move.energy(late))
-  rounding_gains_nothing(frequency, earlier, before, later, after, 2 * move.acceleration * distance)
-  rounding_gains_nothing(frequency, later, after, earlier, before, 2 * move.deceleration * distance)
+  energies_are_close(move, early, late)
+  rounding_gains_nothing(move, early, earlier, late, later, 2 * move.acceleration * (late - early))
+  rounding_gains_nothing(move, late, later, early, earlier, 2 * move.deceleration * (late - early))
+}
+
+proof fn energies_are_close(move: Move, early: Int, late: Int) {
+  require move.is_possible(), 0 <= early < late < move.steps
+  claim move.energy(late) <= move.least_energy(early) + 4 * move.acceleration * (late - early)
+  claim move.energy(early) <= move.least_energy(late) + 4 * move.deceleration * (late - early)
 }
 
 proof fn neighbors(move: Move, step: Int, earlier: Int, later: Int) {
@@ -278,15 +294,22 @@ proof fn distance_is_stricter(frequency: Int, slow: Int, fast: Int, rate: Int) {
 }
 
 proof fn rounding_gains_nothing(
-  frequency: Int,
+  move: Move,
+  slow_step: Int,
   slow: Int,
-  slow_energy: Int,
+  fast_step: Int,
   fast: Int,
-  fast_energy: Int,
   gain: Int,
 ) {
-  require ticks.is_interval(slow, 2 * frequency * frequency, slow_energy)
-  require ticks.is_interval(fast, 2 * frequency * frequency, fast_energy)
-  require fast_energy <= slow_energy + 2 * gain
-  claim gains_at_most(frequency, slow - 1, fast, gain)
+  require move.is_possible(), 0 <= slow_step < move.steps, 0 <= fast_step < move.steps
+  require move.has_interval(slow_step, slow), move.has_interval(fast_step, fast)
+  require move.energy(fast_step) <= move.least_energy(slow_step) + 2 * gain
+  claim gains_at_most(move.timer_frequency, slow - 1, fast, gain)
+
+  (slow_energy, square) =
+    (move.least_energy(slow_step), move.timer_frequency * move.timer_frequency)
+  rounding_keeps_bounds(move, slow_step, slow, slow_energy, move.energy(slow_step))
+  rounding_keeps_bounds(move, fast_step, fast, 0, slow_energy + 2 * gain)
+  mul_monotonic((slow - 1) * (slow - 1) * slow_energy, 2 * square, fast * fast)
+  mul_monotonic(2 * square, fast * fast * (slow_energy + 2 * gain), (slow - 1) * (slow - 1))
 }

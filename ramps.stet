@@ -3,99 +3,24 @@
 // A ramp's steps are counted from its slow end, so braking is a ramp from rest that's run backward.
 pub spec data Ramp { frequency: Int, start: Int, rate: Int }
 
-// A proof has no fractions, so this stands for `steps / seconds`.
-pub spec data Speed { steps: Int, seconds: Int }
-
 pub spec fn Ramp.is_valid(self) -> Bool { @frequency >= 1 and @start >= 0 and @rate >= 1 }
 
 pub spec fn Ramp.energy(self, step: Int) -> Int { 2 * @start * @start + @rate * (4 * step + 1) }
 
-pub spec fn Ramp.allows(self, step: Int, speed: Speed) -> Bool {
-  2 * speed.steps * speed.steps <= speed.seconds * speed.seconds * @energy(step)
-}
-
 pub spec fn Ramp.allows_interval(self, step: Int, interval: Int) -> Bool {
-  @allows(step, Speed { steps: @frequency, seconds: interval })
-}
-
-// A smooth ramp falls (top - start)² / 2rate steps behind a motor that was at the top speed all
-// along. Returns whether `steps` in `ticks` are that far behind, but for a quarter of a step.
-pub spec fn Ramp.has_lost(self, top: Speed, steps: Int, ticks: Int) -> Bool {
-  gain = top.steps - @start * top.seconds
-  behind = 4 * top.steps * ticks - @frequency * top.seconds * (4 * steps - 1)
-  2 * @frequency * gain * gain <= @rate * top.seconds * behind
-}
-
-// Steps that keep to a ramp and to a top speed, for long enough to reach it, lose about as much as
-// a smooth ramp does.
-pub proof fn loses_enough(ramp: Ramp, top: Speed, intervals: [u32]) {
-  require ramp.is_valid(), ramp.allows(intervals.size, top)
-  require top.seconds >= 1, top.steps >= max(ramp.frequency, ramp.start * top.seconds)
-  require every step, interval in intervals {
-    interval >= top.seconds and ramp.allows_interval(step, interval)
-  }
-
-  claim ramp.has_lost(top, intervals.size, intervals.sum())
-  decreases intervals.size
-
-  last = intervals.size - 1
-  if intervals.is_empty() {
-    starts_near(ramp, top)
-  } else if ramp.allows(last, top) {
-    loses_enough(ramp, top, intervals[..last])
-    stays_behind(ramp, top, last, intervals[..last].sum(), intervals[last])
-  } else {
-    is_never_ahead(ramp, intervals)
-    ends_near(ramp, top, intervals.size, intervals.sum())
-  }
-}
-
-proof fn starts_near(ramp: Ramp, top: Speed) {
-  require ramp.is_valid(), 0 <= ramp.start * top.seconds <= top.steps, ramp.allows(0, top)
-  claim ramp.has_lost(top, 0, 0)
-}
-
-proof fn stays_behind(ramp: Ramp, top: Speed, steps: Int, ticks: Int, interval: Int) {
-  require ramp.is_valid(), ramp.frequency <= top.steps, 1 <= top.seconds <= interval
-  require ramp.has_lost(top, steps, ticks)
-  claim ramp.has_lost(top, steps + 1, ticks + interval)
-
-  product_grows(ramp.frequency, top.seconds, top.steps, interval)
-}
-
-// The ramp reaches the top speed within a step of here, so little is lost by joining them here.
-proof fn ends_near(ramp: Ramp, top: Speed, steps: Int, ticks: Int) {
-  require ramp.is_valid(), top.steps >= 1, top.seconds >= 1, steps >= 1, ticks >= 0
-  require ramp.allows(steps, top), not ramp.allows(steps - 1, top), ramp.covers(steps, ticks)
-  claim ramp.has_lost(top, steps, ticks)
-
-  (frequency, speed) = (ramp.frequency, ramp.speed_after(ticks))
-  (scale, top_squared) = (top.seconds * top.seconds, top.steps * top.steps)
-  reached = ramp.start * ramp.start + 2 * ramp.rate * steps
-  means_are_close(reached * scale, top_squared, ramp.rate * scale)
-
-  sum = 2 * reached * scale + 2 * top_squared - ramp.rate * scale
-  mul_monotonic(sum * sum, 16 * reached * scale * top_squared, frequency * frequency)
-  mul_monotonic(frequency * frequency * reached, speed * speed, 16 * top_squared * scale)
-  roots_keep_order(frequency * sum, 4 * top.steps * top.seconds * speed)
-}
-
-// The mean of two close numbers is at most a quarter of `gap` above their geometric mean.
-proof fn means_are_close(one: Int, other: Int, gap: Int) {
-  require gap >= 0, one >= 2 * gap, -gap <= 2 * (one - other) <= 3 * gap
-  claim (2 * one + 2 * other - gap) * (2 * one + 2 * other - gap) <= 16 * one * other
+  2 * @frequency * @frequency <= interval * interval * @energy(step)
 }
 
 // A smooth ramp's speed, times the frequency.
-spec fn Ramp.speed_after(self, ticks: Int) -> Int { @start * @frequency + @rate * ticks }
+pub spec fn Ramp.speed_after(self, ticks: Int) -> Int { @start * @frequency + @rate * ticks }
 
 // Whether a smooth ramp covers at least `steps` in `ticks`, by v² = u² + 2ax.
-spec fn Ramp.covers(self, steps: Int, ticks: Int) -> Bool {
+pub spec fn Ramp.covers(self, steps: Int, ticks: Int) -> Bool {
   speed = @speed_after(ticks)
   @frequency * @frequency * (@start * @start + 2 * @rate * steps) <= speed * speed
 }
 
-proof fn is_never_ahead(ramp: Ramp, intervals: [u32]) {
+pub proof fn is_never_ahead(ramp: Ramp, intervals: [u32]) {
   require ramp.is_valid()
   require every step, interval in intervals { ramp.allows_interval(step, interval) }
   claim ramp.covers(intervals.size, intervals.sum())
@@ -181,6 +106,65 @@ proof fn next_step_keeps_up(ramp: Ramp, step: Int, thirds: Int, interval: Int) {
   cancel(2 * speed * time + ramp.rate * time * time, 2 * length, length)
 }
 
+// Whether a motor at the top speed covers at most one step in this many thirds of a tick.
+pub spec fn Ramp.is_level(self, top_energy: Int, thirds: Int) -> Bool {
+  thirds * thirds * top_energy <= 18 * @frequency * @frequency
+}
+
+// Whether an interval is at most a tick longer than the one for its slow end's speed.
+pub spec fn Ramp.is_nearly_followed(self, step: Int, interval: Int) -> Bool {
+  interval >= 1
+    and (interval - 1) * (interval - 1) * (@energy(step) - @rate) <= 2 * @frequency * @frequency
+}
+
+// A ramp's last step may be a corner, which uses up the quarter of a step.
+pub proof fn corner_keeps_up(ramp: Ramp, intervals: [u32]) {
+  require ramp.is_valid(), intervals.size >= 2
+  require every step in 0..intervals.size - 1 { ramp.is_followed(step, intervals[step]) }
+  require ramp.is_nearly_followed(intervals.size - 1, intervals[intervals.size - 1])
+  claim ramp.covers_at_most(4 * intervals.size, trimmed_time(intervals))
+
+  last = intervals.size - 1
+  keeps_up(ramp, intervals[..last])
+  level_step_keeps_up(
+    ramp,
+    last,
+    trimmed_time(intervals[..last]),
+    ramp.energy(last) - ramp.rate,
+    3 * (intervals[last] - 1),
+  )
+}
+
+pub proof fn level_step_keeps_up(ramp: Ramp, step: Int, thirds: Int, energy: Int, time: Int) {
+  require ramp.is_valid(), step >= 1, ramp.covers_at_most(4 * step - 1, thirds), time >= 0
+  require energy >= ramp.energy(step) - ramp.rate, ramp.is_level(energy, time)
+  claim ramp.covers_at_most(4 * step + 4, thirds + time)
+
+  length = 9 * ramp.frequency * ramp.frequency
+  speed = 3 * ramp.frequency * ramp.start + ramp.rate * thirds
+  mul_monotonic(1, step, ramp.rate)
+  mul_monotonic(4 * ramp.rate, energy, time * time)
+  mul_monotonic(ramp.energy(step) - 2 * ramp.rate, energy, length)
+  square_is_nonnegative(length - speed * time)
+  mul_monotonic(2 * speed * speed, length * energy, time * time)
+  mul_monotonic(time * time * energy, 2 * length, length)
+  cancel(speed * time, length, length)
+  mul_monotonic(4 * speed * time + 2 * ramp.rate * time * time, 5 * length, ramp.rate)
+}
+
+pub proof fn first_corner_keeps_up(ramp: Ramp, thirds: Int) {
+  require ramp.is_valid(), thirds >= 0
+  require 2 * thirds * thirds * ramp.energy(0) <= 27 * ramp.frequency * ramp.frequency
+  claim ramp.covers_at_most(4, thirds)
+
+  square_is_nonnegative(2 * ramp.start * thirds - 3 * ramp.frequency)
+  mul_monotonic(
+    12 * ramp.frequency * ramp.start * thirds + 2 * ramp.rate * thirds * thirds,
+    36 * ramp.frequency * ramp.frequency,
+    ramp.rate,
+  )
+}
+
 // A smooth ramp is never further behind a motor at any steady speed than when it reaches that
 // speed.
 pub proof fn loses_at_most(ramp: Ramp, steps: Int, thirds: Int, top: Int) {
@@ -198,8 +182,3 @@ pub proof fn cancel(less: Int, more: Int, factor: Int) {
 }
 
 pub proof fn square_is_nonnegative(number: Int) { claim number * number >= 0 }
-
-pub proof fn roots_keep_order(less: Int, more: Int) {
-  require more >= 0, less * less <= more * more
-  claim less <= more
-}

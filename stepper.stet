@@ -8,7 +8,10 @@ pub module
 must not panic
 
 import ./corners
+import ./losses { Stretch }
 import ./ticks
+
+part stepper_lemmas
 
 // The highest frequency whose energy, at one step for each tick, fits in an Int. At this frequency
 // the longest possible interval still fits in a u32.
@@ -183,19 +186,17 @@ fn Profile.plain_fill(edit self, edit out: [u32]) -> Size {
 pub fn Profile.longest_interval(self) -> u32? {
   claim (result is none) == (@move.steps == 0)
   claim if result is some(longest) {
-    every step in 0..@move.steps { @interval_at(u32(step)) <= longest }
+    every step in 0..@move.steps { @move.is_at_most(step, longest) }
   }
 
-  claim if result is some(longest) { @move.has_interval(@move.slowest_step(), longest) }
+  claim if result is some(longest) {
+    @move.has_interval(0, longest) or @move.has_interval(@move.steps - 1, longest)
+  }
 
   if @move.steps == 0 { return none }
   (first, last) = (@interval_at(0), @interval_at(@move.steps - 1))
-  prove every step in 0..@move.steps { @interval_at(u32(step)) <= max(first, last) } by {
-    ends_are_slowest(@move, first, last, step, @interval_at(u32(step)))
-  }
-
-  prove @move.has_interval(@move.slowest_step(), max(first, last)) by {
-    slower_end_is_longer(@move, first, last)
+  prove every step in 0..@move.steps { @move.is_at_most(step, max(first, last)) } by {
+    ends_are_slowest(@move, first, last, step)
   }
 
   max(first, last)
@@ -226,30 +227,49 @@ fn Profile.write_intervals(self, edit out: [u32]) {
     energy = @accelerating_energy(@position)
     slope = 4 * Int(@move.acceleration)
     ticks.fill_ramp(@move.tick_energy(), energy, slope, edit out[..last_accelerating_at])
+    prove every at in 0..last_accelerating_at { @move.has_interval(@position + at, out[at]) } by {
+      prove @move.accelerates_at(@position + at + 1)
+      prove @move.rises_throughout(@position + at)
+        and @move.energy(@position + at) == energy + slope * at
+    }
   }
 
   out[last_accelerating_at..cruise_at].fill(@last_accelerating_interval)
   out[cruise_at..brake_at].fill(@cruise_interval)
   out[brake_at..second_braking_at].fill(@first_braking_interval)
+  prove every at in cruise_at..brake_at { @move.has_interval(@position + at, out[at]) } by {
+    prove @move.cruises_at(@position + at)
+  }
+
+  prove every at in 0..second_braking_at { @move.has_interval(@position + at, out[at]) }
 
   if second_braking_at < out.size {
     energy = @braking_energy(u32(@position + second_braking_at))
     slope = -4 * Int(@move.deceleration)
     ticks.fill_ramp(@move.tick_energy(), energy, slope, edit out[second_braking_at..])
+    prove every at in second_braking_at..out.size {
+      @move.has_interval(@position + at, out[at])
+    } by {
+      prove @move.decelerates_at(@position + at - 1)
+      prove @move.falls_throughout(@position + at)
+        and @move.energy(@position + at) == energy + slope * (at - second_braking_at)
+    }
   }
 }
 
 fn Profile.accelerating_energy(self, step: u32) -> Int {
   proved require step + 1 < @cruise_from
-  claim result == @move.energy(step)
+  claim result == @move.energy(step) and @move.rises_throughout(step)
 
+  prove @move.accelerates_at(step + 1)
   energy_at(@move.start_speed) + @move.acceleration * (4 * Int(step) + 1)
 }
 
 fn Profile.braking_energy(self, step: u32) -> Int {
   proved require @brake_from < step < @move.steps
-  claim result == @move.energy(step)
+  claim result == @move.energy(step) and @move.falls_throughout(step)
 
+  prove @move.decelerates_at(step - 1)
   prove @move.energy(step) == @move.falling_energy(step)
   @move.deceleration * (4 * Int(@move.steps - step) - 3)
 }
@@ -263,24 +283,38 @@ fn Move.interval(self, step: u32) -> u32 {
   entry = energy_at(@start_speed) + 4 * up * step
   exit = 4 * down * (Int(@steps) - 1 - step)
   cruise = i128(energy_at(@cruise_speed))
+  prove entry == @entry_energy(step) and exit == @exit_energy(step)
   plain = ticks.interval(@tick_energy(), Int(min(min(entry + up, exit + down), cruise)))
 
-  top = min(cruise, (down * entry + up * exit + 4 * up * down) / (up + down))
-  slow_end = min(entry, exit)
-  is_corner = slow_end < cruise and top < entry + 4 * up and top < exit + 4 * down
-  if not is_corner { return plain }
+  is_rising = entry + 4 * up <= min(exit, cruise)
+  is_falling = exit + 4 * down <= min(entry, cruise)
+  if is_rising or is_falling or min(entry, exit) >= cruise { return plain }
 
-  up_loss = corners.loss(@timer_frequency, Int(top), entry, @acceleration)
-  down_loss = corners.loss(@timer_frequency, Int(top), exit, @deceleration)
-  var needed = corners.interval(Int(top), 64 * Int(@timer_frequency) + up_loss + down_loss)
-
-  // The losses were rounded up, but no step needs longer than it would take at its slow end's
+  // The ramps' time is overestimated, but no step needs longer than it takes at its slow end's
   // speed.
-  if slow_end > 0 {
-    needed = min(needed, ticks.interval(@tick_energy(), Int(slow_end)))
-  }
+  ramped = @ramped_interval(step, entry, exit)
+  slow_end = Int(min(entry, exit))
+  slowest = if slow_end > 0 { ticks.interval(@tick_energy(), slow_end) } else { u32.max_value() }
+  proof corner_takes_both(self, step, plain, ramped, slowest)
+  max(plain, min(ramped, slowest))
+}
 
-  max(plain, needed)
+// Returns the time for a corner at the top speed, plus what its ramps lose.
+fn Move.ramped_interval(self, step: u32, entry: i128, exit: i128) -> u32 {
+  proved require @is_possible(), step < @steps, @is_corner(step)
+  proved require entry == @entry_energy(step), exit == @exit_energy(step)
+  claim corners.is_interval(result, @top_energy(), @corner_length(step))
+
+  proof top_is_in_corner(self, step)
+  (up, down) = (i128(@acceleration), i128(@deceleration))
+  crossing = down * (energy_at(@start_speed) + 4 * up * @steps) / (up + down)
+  prove min(crossing, energy_at(@cruise_speed)) == @top_energy()
+  top = Int(min(crossing, energy_at(@cruise_speed)))
+
+  up_loss = corners.loss(@timer_frequency, top, entry, @acceleration)
+  down_loss = corners.loss(@timer_frequency, top, exit, @deceleration)
+  proof losses.length_is_at_most_two_steps(@stretch_up(step), @stretch_down(step), @timer_frequency)
+  corners.interval(top, 64 * Int(@timer_frequency) + up_loss + down_loss)
 }
 
 // Returns the first step after the acceleration, and the first step of the deceleration.
@@ -348,17 +382,30 @@ pub spec fn Move.has_fault(self, reason: PlanError) -> Bool {
   }
 }
 
-// A step's interval is the fewest ticks that are long enough for it.
 pub spec fn Move.has_interval(self, step: Int, interval: Int) -> Bool {
+  if @is_corner(step) {
+    @has_corner_interval(step, interval)
+  } else {
+    ticks.is_interval(interval, 2 * @timer_frequency * @timer_frequency, @energy(step))
+  }
+}
+
+pub spec fn Move.is_at_most(self, step: Int, limit: Int) -> Bool {
+  every interval: u32 {
+    if @has_interval(step, interval) { interval <= limit }
+  }
+}
+
+pub spec fn Move.has_corner_interval(self, step: Int, interval: Int) -> Bool {
+  opaque
   interval >= 1 and @is_long_enough(step, interval) and not @is_long_enough(step, interval - 1)
 }
 
+// A corner keeps to its energy like any step, and also has time for the ramps that end in it.
 pub spec fn Move.is_long_enough(self, step: Int, interval: Int) -> Bool {
   @keeps_to(@energy(step), interval)
-    and if @is_corner(step) {
-      @keeps_to(@slow_end_energy(step), interval)
-        or corners.covers(interval, @top_energy(), @corner_length(step))
-    }
+    and (@keeps_to(@slow_end_energy(step), interval)
+      or corners.covers(interval, @top_energy(), @corner_length(step)))
 }
 
 // Whether a step with this interval has at most this energy.
@@ -417,8 +464,9 @@ pub spec fn Move.corner_length(self, step: Int) -> Int {
     + corners.lost_length(@timer_frequency, @top_energy(), @exit_energy(step), @deceleration)
 }
 
-pub spec fn Move.slowest_step(self) -> Int {
-  if @energy(0) <= @energy(@steps - 1) { 0 } else { @steps - 1 }
+// A corner may be taken with less than its energy, but never with less than this.
+pub spec fn Move.least_energy(self, step: Int) -> Int {
+  if @is_corner(step) { @slow_end_energy(step) } else { @energy(step) }
 }
 
 // A step's phase is the limit on its slow end. The ties are settled too, so only one pair of
@@ -438,30 +486,4 @@ pub spec fn Move.cruises_at(self, step: Int) -> Bool { @slow_end_energy(step) >=
 
 pub spec fn Move.decelerates_at(self, step: Int) -> Bool {
   @exit_energy(step) <= @entry_energy(step) and @exit_energy(step) < @cruise_energy()
-}
-
-proof fn ends_are_slowest(move: Move, first: Int, last: Int, step: Int, interval: Int) {
-  require move.is_possible(), 0 <= step < move.steps, move.has_interval(step, interval)
-  require move.has_interval(0, first), move.has_interval(move.steps - 1, last)
-  claim interval <= max(first, last)
-
-  if move.energy(0) <= move.energy(step) {
-    ticks.slower_is_longer(move.tick_energy(), first, move.energy(0), interval, move.energy(step))
-  } else {
-    last_energy = move.energy(move.steps - 1)
-    ticks.slower_is_longer(move.tick_energy(), last, last_energy, interval, move.energy(step))
-  }
-}
-
-proof fn slower_end_is_longer(move: Move, first: Int, last: Int) {
-  require move.is_possible(), move.steps >= 1
-  require move.has_interval(0, first), move.has_interval(move.steps - 1, last)
-  claim move.has_interval(move.slowest_step(), max(first, last))
-}
-
-// A step has only one interval, so two calls that are both right agree.
-proof fn interval_is_unique(move: Move, step: Int, one: Int, other: Int) {
-  require move.is_possible(), 0 <= step < move.steps
-  require move.has_interval(step, one), move.has_interval(step, other)
-  claim one == other
 }

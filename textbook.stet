@@ -1,7 +1,9 @@
 // Compares a whole move's time with the textbook's. The textbook's motor moves smoothly, and is
 // always at one of its limits, so no motor that keeps to them can be quicker. This file is only
 // here for the proofs in proved.stet.
-import ./ramps { Ramp, Speed }
+import ./corners
+import ./losses { Stretch }
+import ./ramps { Ramp }
 import ./stepper { Move }
 
 // Whether the textbook's move takes at most `time / per_second` seconds.
@@ -60,28 +62,46 @@ spec fn ramp_down(move: Move) -> Ramp {
   Ramp { frequency: move.timer_frequency, start: 0, rate: move.deceleration }
 }
 
-// A smooth motor that levels off at the speed of the move's fastest step is no quicker than the
-// textbook's. The move gets at most a quarter of a step ahead of that motor on each ramp.
-pub proof fn is_not_much_quicker(move: Move, intervals: [u32], fastest: Int) {
-  require move.is_possible(), are_intervals(move, intervals), 0 <= fastest < intervals.size
-  require every interval in intervals { intervals[fastest] <= interval }
-  require intervals[fastest] * move.cruise_speed >= move.timer_frequency
-  claim takes_at_most(move, 2 * intervals.sum() + intervals[fastest], 2 * move.timer_frequency)
+// Each ramp's whole steps take at least as long as a smooth ramp's. The steps between them take as
+// long as at the top speed, plus what's lost to the rest of each ramp.
+pub proof fn is_no_quicker(move: Move, intervals: [u32]) {
+  require move.is_possible(), are_intervals(move, intervals)
+  claim takes_at_most(move, intervals.sum(), move.timer_frequency)
 
-  // Rounding can leave every step slower than the start speed, and then there's no ramp up.
-  shortest = intervals[fastest]
-  top = Speed { steps: max(move.timer_frequency, move.start_speed * shortest), seconds: shortest }
-  split = if top.steps == move.timer_frequency { fastest } else { 0 }
-  (rising, falling) = (intervals[..split], intervals[split..].reversed())
+  if intervals.is_empty() {
+    no_steps_take_no_time(move)
+  } else {
+    from = (move.top_energy() - move.entry_energy(0)) / (4 * move.acceleration)
+    to = move.steps - move.top_energy() / (4 * move.deceleration)
+    ramps_end_near_top(move, from, to)
+    (rising, middle, falling) = (intervals[..from], intervals[from..to], intervals[to..].reversed())
 
-  prove every step, interval in intervals { keeps_to_ramps(move, step, interval) } by {
-    step_keeps_to_ramps(move, step, interval)
+    prove every step, interval in intervals { keeps_to_ramps(move, step, interval) } by {
+      step_keeps_to_ramps(move, step, interval)
+    }
+
+    ramps.is_never_ahead(ramp_up(move), rising)
+    ramps.is_never_ahead(ramp_down(move), falling)
+
+    lost = exact_losses(move.stretch_up(from), move.stretch_down(to - 1))
+    losses_are_allowed(move.stretch_up(from), move.stretch_down(to - 1))
+    if from < to {
+      middle_is_long_enough(move, intervals, from, to, lost)
+    } else {
+      ramps_meet(move, from)
+    }
+
+    times_add_up(move, from, to, Split {
+      up: rising.sum(),
+      level: middle.sum(),
+      down: falling.sum(),
+    })
   }
+}
 
-  reaches_top(move, fastest, top, split)
-  ramps.loses_enough(ramp_up(move), top, rising)
-  ramps.loses_enough(ramp_down(move), top, falling)
-  losses_add_up(move, top, split, rising.sum(), falling.sum())
+proof fn no_steps_take_no_time(move: Move) {
+  require move.is_possible(), move.steps == 0
+  claim takes_at_most(move, 0, move.timer_frequency)
 }
 
 spec fn keeps_to_ramps(move: Move, step: Int, interval: Int) -> Bool {
@@ -90,98 +110,297 @@ spec fn keeps_to_ramps(move: Move, step: Int, interval: Int) -> Bool {
 }
 
 proof fn step_keeps_to_ramps(move: Move, step: Int, interval: Int) {
-  require move.has_interval(step, interval)
+  require move.is_possible(), 0 <= step < move.steps, move.has_interval(step, interval)
   claim keeps_to_ramps(move, step, interval)
+
+  stepper.is_bounded(move, step, interval)
+  mul_monotonic(move.energy(step), move.rising_energy(step), interval * interval)
+  mul_monotonic(move.energy(step), move.falling_energy(step), interval * interval)
 }
 
-proof fn reaches_top(move: Move, fastest: Int, top: Speed, split: Int) {
-  require move.is_possible(), keeps_to_ramps(move, fastest, top.seconds)
-  require (top.steps == move.timer_frequency and split == fastest)
-    or (top.steps == move.start_speed * top.seconds and split == 0)
-  claim ramp_up(move).allows(split, top) and ramp_down(move).allows(move.steps - split, top)
+// Where the ramps cross, the energy is this divided by the sum of their rates.
+spec fn crossing(move: Move) -> Int { move.deceleration * move.entry_energy(move.steps) }
 
-  scale = top.seconds * top.seconds
-  mul_nonnegative(move.acceleration, scale)
-}
+proof fn top_is_below_crossing(move: Move) {
+  require move.is_possible(), move.steps >= 1
+  claim max(2, move.entry_energy(0)) <= move.top_energy() <= move.cruise_energy()
+  claim move.top_energy() * (move.acceleration + move.deceleration) <= crossing(move)
+  claim reaches_cruise(move) == (move.top_energy() == move.cruise_energy())
+  claim reaches_cruise(move)
+    or (move.top_energy() + 1) * (move.acceleration + move.deceleration) > crossing(move)
 
-proof fn losses_add_up(move: Move, top: Speed, split: Int, up_ticks: Int, down_ticks: Int) {
-  require move.is_possible(), top.seconds >= 1, up_ticks >= 0, down_ticks >= 0
-  require move.timer_frequency <= top.steps <= move.cruise_speed * top.seconds
-  require ramp_up(move).has_lost(top, split, up_ticks)
-  require ramp_down(move).has_lost(top, move.steps - split, down_ticks)
-  claim takes_at_most(move, 2 * (up_ticks + down_ticks) + top.seconds, 2 * move.timer_frequency)
-
-  (frequency, up, down) = (move.timer_frequency, move.acceleration, move.deceleration)
-  gain = top.steps - move.start_speed * top.seconds
-  up_lag = 4 * top.steps * up_ticks - frequency * top.seconds * (4 * split - 1)
-  down_lag = 4 * top.steps * down_ticks - frequency * top.seconds * (4 * (move.steps - split) - 1)
-  mul_monotonic(2 * frequency * gain * gain, up * top.seconds * up_lag, down)
-  mul_monotonic(2 * frequency * top.steps * top.steps, down * top.seconds * down_lag, up)
-  mul_monotonic(frequency, top.steps, up * down * top.seconds * top.seconds)
-  leveling_off_is_no_quicker(move, top, 2 * (up_ticks + down_ticks) + top.seconds, 2 * frequency)
-}
-
-// A smooth motor that levels off at speed v has time to finish if
-// `square * v² + constant <= 2 * linear * v`.
-spec data Quadratic { square: Int, linear: Int, constant: Int }
-
-spec fn deadline(move: Move, time: Int, per_second: Int) -> Quadratic {
-  (start, up, down) = (move.start_speed, move.acceleration, move.deceleration)
-  Quadratic {
-    square: per_second * (up + down),
-    linear: down * (start * per_second + up * time),
-    constant: per_second * down * (start * start + 2 * up * move.steps),
-  }
-}
-
-spec fn Quadratic.is_met_at(self, speed: Speed) -> Bool {
-  @square * speed.steps * speed.steps + @constant * speed.seconds * speed.seconds
-    <= 2 * @linear * speed.steps * speed.seconds
-}
-
-proof fn leveling_off_is_no_quicker(move: Move, top: Speed, time: Int, per_second: Int) {
-  require move.is_possible(), per_second >= 1, time >= 0
-  require top.seconds >= 1, 1 <= top.steps <= move.cruise_speed * top.seconds
-  require deadline(move, time, per_second).is_met_at(top)
-  claim takes_at_most(move, time, per_second)
-
-  (start, cruise) = (move.start_speed, move.cruise_speed)
   (up, down) = (move.acceleration, move.deceleration)
-  reach = start * start + 2 * up * move.steps
-  if reaches_cruise(move) {
-    mul_monotonic((up + down) * cruise * cruise, down * reach, per_second)
-    is_met_at_cruise(deadline(move, time, per_second), top, cruise)
-  } else {
-    has_a_root(deadline(move, time, per_second), top)
-    speed = start * per_second + up * time
-    ramps.cancel(per_second * per_second * (up + down) * reach, down * speed * speed, down)
+  mul_monotonic(move.entry_energy(0), 4 * down * move.steps, up)
+  mul_monotonic(1, move.steps, up * down)
+  prove crossing(move) >= max(2, move.entry_energy(0)) * (up + down)
+  prove move.entry_energy(0) <= move.cruise_energy()
+  prove reaches_cruise(move) == (move.cruise_energy() * (up + down) <= crossing(move))
+}
+
+// Whether the steps before `from` and from `to` on are all the whole steps of the two ramps.
+spec fn is_middle(move: Move, from: Int, to: Int) -> Bool {
+  0 <= from <= to <= move.steps
+    and move.entry_energy(from) <= move.top_energy() < move.entry_energy(from + 1)
+    and move.exit_energy(to - 1) <= move.top_energy() < move.exit_energy(to - 2)
+}
+
+proof fn ramps_end_near_top(move: Move, from: Int, to: Int) {
+  require move.is_possible(), move.steps >= 1
+  require from == (move.top_energy() - move.entry_energy(0)) / (4 * move.acceleration)
+  require to == move.steps - move.top_energy() / (4 * move.deceleration)
+  claim is_middle(move, from, to) and move.top_energy() >= 2
+
+  (up, down) = (move.acceleration, move.deceleration)
+  top_is_below_crossing(move)
+  mul_monotonic(move.entry_energy(from), move.top_energy(), down)
+  mul_monotonic(move.exit_energy(to - 1), move.top_energy(), up)
+  ramps.cancel(from, to, up * down)
+}
+
+proof fn ramps_meet(move: Move, at: Int) {
+  require move.is_possible(), move.steps >= 1, is_middle(move, at, at)
+  claim move.entry_energy(at) == move.top_energy() and move.exit_energy(at - 1) == move.top_energy()
+
+  top_is_below_crossing(move)
+  (entry, exit) = (move.entry_energy(at), move.exit_energy(at - 1))
+  prove crossing(move) == move.deceleration * entry + move.acceleration * exit
+  mul_nonnegative(move.deceleration - 1, move.top_energy() - entry)
+  mul_nonnegative(move.acceleration - 1, move.top_energy() - exit)
+}
+
+// The steps that are lost to the rest of each ramp, times `scale`.
+spec data Lost { up: Int, down: Int, scale: Int }
+
+spec fn exact_losses(up: Stretch, down: Stretch) -> Lost {
+  (up_divisor, down_divisor) =
+    (up.rate * (up.top + 3 * up.energy), down.rate * (down.top + 3 * down.energy))
+  Lost {
+    up: up.gap() * up.gap() * down_divisor,
+    down: down.gap() * down.gap() * up_divisor,
+    scale: 4 * up_divisor * down_divisor,
   }
 }
 
-proof fn is_met_at_cruise(limit: Quadratic, top: Speed, cruise: Int) {
-  require limit.square >= 1, limit.square * cruise * cruise <= limit.constant, limit.is_met_at(top)
-  require top.seconds >= 1, cruise >= 1, 1 <= top.steps <= cruise * top.seconds
-  claim limit.is_met_at(Speed { steps: cruise, seconds: 1 })
-
-  (square, linear, constant) = (limit.square, limit.linear, limit.constant)
-  (steps, seconds) = (top.steps, top.seconds)
-  mul_monotonic(steps, cruise * seconds, square * cruise)
-  mul_nonnegative(cruise * seconds - steps, constant * seconds - square * cruise * steps)
-  needed = square * steps * steps + constant * seconds * seconds
-  mul_monotonic(needed, 2 * linear * steps * seconds, cruise)
+spec fn Lost.is_allowed(self, up: Stretch, down: Stretch) -> Bool {
+  @scale >= 1 and up.allows(@up, @scale) and down.allows(@down, @scale)
 }
 
-proof fn has_a_root(limit: Quadratic, top: Speed) {
-  require limit.square >= 1, top.seconds >= 1, limit.is_met_at(top)
-  claim limit.square * limit.constant <= limit.linear * limit.linear
+proof fn losses_are_allowed(up: Stretch, down: Stretch) {
+  require up.is_valid(), down.is_valid()
+  claim exact_losses(up, down).is_allowed(up, down)
+}
 
-  (square, linear, constant) = (limit.square, limit.linear, limit.constant)
-  (steps, seconds) = (top.steps, top.seconds)
-  needed = square * steps * steps + constant * seconds * seconds
-  mul_monotonic(needed, 2 * linear * steps * seconds, square)
+spec fn Lost.is_covered(self, top: Int, frequency: Int, steps: Int, ticks: Int) -> Bool {
+  losses.travels(top, @scale * ticks, frequency * (@scale * steps + @up + @down))
+}
 
-  // This completes the square.
-  ramps.square_is_nonnegative(linear * seconds - square * steps)
+proof fn middle_is_long_enough(move: Move, intervals: [u32], from: Int, to: Int, lost: Lost) {
+  require move.is_possible(), are_intervals(move, intervals), 0 <= from < to <= move.steps
+  require move.top_energy() < min(move.entry_energy(from + 1), move.exit_energy(to - 2))
+  require lost.is_allowed(move.stretch_up(from), move.stretch_down(to - 1))
+  claim lost.is_covered(
+    move.top_energy(),
+    move.timer_frequency,
+    to - from,
+    intervals[from..to].sum(),
+  )
+  decreases to - from
+
+  last = to - 1
+  if last == from {
+    step_is_long_enough(move, last, intervals[last], lost)
+  } else {
+    (before, after) = (Lost { ..lost, down: 0 }, Lost { ..lost, up: 0 })
+    top_is_below_crossing(move)
+    mul_monotonic(from, last, move.acceleration)
+    middle_is_long_enough(move, intervals, from, last, before)
+    step_is_long_enough(move, last, intervals[last], after)
+    prove intervals[from..to].sum() == intervals[from..last].sum() + intervals[last]
+    losses.travels_add(
+      move.top_energy(),
+      lost.scale * intervals[from..last].sum(),
+      move.timer_frequency * (lost.scale * (last - from) + lost.up),
+      lost.scale * intervals[last],
+      move.timer_frequency * (lost.scale + lost.down),
+    )
+  }
+}
+
+proof fn step_is_long_enough(move: Move, step: Int, interval: Int, lost: Lost) {
+  require move.is_possible(), 0 <= step < move.steps, move.has_interval(step, interval)
+  require move.top_energy() < min(move.entry_energy(step + 1), move.exit_energy(step - 1))
+  require lost.is_allowed(move.stretch_up(step), move.stretch_down(step))
+  claim lost.is_covered(move.top_energy(), move.timer_frequency, 1, interval)
+
+  (up, down, top) = (move.stretch_up(step), move.stretch_down(step), move.top_energy())
+  (frequency, whole) = (move.timer_frequency, lost.scale + lost.up + lost.down)
+  middle_step_is_at_top(move, step)
+  stepper.is_bounded(move, step, interval)
+  losses.length_is_enough(up, frequency, lost.up, lost.scale)
+  losses.length_is_enough(down, frequency, lost.down, lost.scale)
+  if not move.is_corner(step) {
+    prove lost.up == 0 and lost.down == 0
+    speed_is_low_enough(frequency, top, top, interval, whole, lost.scale)
+  } else if move.keeps_to(move.slow_end_energy(step), interval) {
+    stepper.top_is_in_corner(move, step)
+    losses.slow_end_is_enough(up, down, lost.up, lost.down, lost.scale)
+    speed_is_low_enough(frequency, top, move.slow_end_energy(step), interval, whole, lost.scale)
+  } else {
+    losses.covering_is_enough(
+      top,
+      interval,
+      move.corner_length(step),
+      lost.scale,
+      frequency * whole,
+    )
+  }
+}
+
+proof fn speed_is_low_enough(
+  frequency: Int,
+  top: Int,
+  energy: Int,
+  ticks: Int,
+  whole: Int,
+  scale: Int,
+) {
+  require frequency >= 1, ticks >= 0, whole >= 0, scale >= 0
+  require 2 * frequency * frequency <= ticks * ticks * energy,
+    whole * whole * energy <= scale * scale * top
+  claim losses.travels(top, scale * ticks, frequency * whole)
+
+  mul_monotonic(2 * frequency * frequency, ticks * ticks * energy, whole * whole)
+  mul_monotonic(whole * whole * energy, scale * scale * top, ticks * ticks)
+}
+
+proof fn middle_step_is_at_top(move: Move, step: Int) {
+  require move.is_possible(), 0 <= step < move.steps
+  require move.top_energy() < min(move.entry_energy(step + 1), move.exit_energy(step - 1))
+  claim move.stretch_up(step).is_valid() and move.stretch_down(step).is_valid()
+  claim move.is_corner(step)
+    or (move.cruises_at(step) and move.top_energy() == move.cruise_energy())
+
+  top_is_below_crossing(move)
+  (up, down) = (move.acceleration, move.deceleration)
+  (entry, exit) = (move.entry_energy(step), move.exit_energy(step))
+  reached = max(min(entry + 4 * up, exit), min(entry, exit + 4 * down))
+  prove crossing(move) == down * (entry + 4 * up) + up * exit
+  prove crossing(move) == down * entry + up * (exit + 4 * down)
+  prove reached * (up + down) <= crossing(move)
+  prove move.top_energy() >= min(reached, move.cruise_energy())
+}
+
+// A number for each phase.
+spec data Split { up: Int, level: Int, down: Int }
+
+proof fn times_add_up(move: Move, from: Int, to: Int, ticks: Split) {
+  require move.is_possible(), move.steps >= 1, is_middle(move, from, to)
+  require ticks.up >= 0, ticks.level >= 0, ticks.down >= 0
+  require ramp_up(move).covers(from, ticks.up), ramp_down(move).covers(move.steps - to, ticks.down)
+  require exact_losses(move.stretch_up(from), move.stretch_down(to - 1))
+    .is_covered(move.top_energy(), move.timer_frequency, to - from, ticks.level)
+  claim takes_at_most(move, ticks.up + ticks.level + ticks.down, move.timer_frequency)
+
+  (up, down) = (move.stretch_up(from), move.stretch_down(to - 1))
+  (up_speed, down_speed) =
+    (ramp_up(move).speed_after(ticks.up), ramp_down(move).speed_after(ticks.down))
+  total = ticks.up + ticks.level + ticks.down
+  top_is_below_crossing(move)
+  losses_cancel(up, down, move.timer_frequency, to - from, ticks.level, up_speed, down_speed)
+  prove down.rate * up.energy + up.rate * down.energy + 4 * up.rate * down.rate * (to - from)
+    == crossing(move)
+  prove down.rate * up_speed + up.rate * down_speed + up.rate * down.rate * ticks.level
+    == move.deceleration * ramp_up(move).speed_after(total)
+  leveling_off_is_no_quicker(move, total)
+}
+
+// What a corner is given for a ramp makes up for that ramp's stopping short of the top speed.
+proof fn losses_cancel(
+  up: Stretch,
+  down: Stretch,
+  frequency: Int,
+  steps: Int,
+  ticks: Int,
+  up_speed: Int,
+  down_speed: Int,
+) {
+  require up.is_valid(), down.is_valid(), up.top == down.top, frequency >= 1
+  require up.energy <= up.top, down.energy <= up.top, up_speed >= 0, down_speed >= 0
+  require frequency * frequency * up.energy <= 2 * up_speed * up_speed
+  require frequency * frequency * down.energy <= 2 * down_speed * down_speed
+  require exact_losses(up, down).is_covered(up.top, frequency, steps, ticks)
+  claim losses.travels(
+    up.top,
+    4 * (down.rate * up_speed + up.rate * down_speed + up.rate * down.rate * ticks),
+    frequency * (
+      down.rate * (up.top + up.energy) + up.rate * (up.top + down.energy)
+        + 4 * up.rate * down.rate * steps
+    ),
+  )
+
+  (top, lost) = (up.top, exact_losses(up, down))
+  (up_weight, down_weight) = (top + 3 * up.energy, top + 3 * down.energy)
+  (up_time, down_time) = (2 * up_weight * up_speed, 2 * down_weight * down_speed)
+  up_distance = frequency * up.energy * (3 * top + up.energy)
+  down_distance = frequency * down.energy * (3 * top + down.energy)
+  losses.estimate_is_safe(top, up.energy, frequency, up_speed)
+  losses.estimate_is_safe(top, down.energy, frequency, down_speed)
+
+  // The three parts are put over one denominator, and added.
+  (up_factor, down_factor) = (2 * down.rate * down_weight, 2 * up.rate * up_weight)
+  losses.travels_scale(top, up_time, up_distance, up_factor)
+  losses.travels_scale(top, down_time, down_distance, down_factor)
+  losses.travels_add(
+    top,
+    up_factor * up_time,
+    up_factor * up_distance,
+    down_factor * down_time,
+    down_factor * down_distance,
+  )
+  ramp_time = up_factor * up_time + down_factor * down_time
+  ramp_distance = up_factor * up_distance + down_factor * down_distance
+  middle_distance = frequency * (lost.scale * steps + lost.up + lost.down)
+  losses.travels_add(top, ramp_time, ramp_distance, lost.scale * ticks, middle_distance)
+
+  time = 4 * (down.rate * up_speed + up.rate * down_speed + up.rate * down.rate * ticks)
+  distance = frequency * (
+    down.rate * (top + up.energy) + up.rate * (top + down.energy) + 4 * up.rate * down.rate * steps
+  )
+  prove ramp_time + lost.scale * ticks == up_weight * down_weight * time
+  prove ramp_distance + middle_distance == up_weight * down_weight * distance
+  losses.travels_cancel(top, time, distance, up_weight * down_weight)
+}
+
+// A smooth motor that levels off at the top speed is no quicker than the textbook's.
+proof fn leveling_off_is_no_quicker(move: Move, ticks: Int) {
+  require move.is_possible(), move.steps >= 1, ticks >= 0
+  require losses.travels(
+    move.top_energy(),
+    4 * move.deceleration * ramp_up(move).speed_after(ticks),
+    move.timer_frequency
+      * ((move.acceleration + move.deceleration) * move.top_energy() + crossing(move)),
+  )
+  claim takes_at_most(move, ticks, move.timer_frequency)
+
+  (top, frequency, down) = (move.top_energy(), move.timer_frequency, move.deceleration)
+  (rates, speed) = (move.acceleration + down, ramp_up(move).speed_after(ticks))
+  distance = frequency * (rates * top + crossing(move))
+  top_is_below_crossing(move)
+  if reaches_cruise(move) {
+    losses.roots_keep_order(distance, 4 * move.cruise_speed * down * speed)
+  } else {
+    ramps.square_is_nonnegative(frequency * (rates * top - crossing(move)))
+    ramps.cancel(
+      frequency * frequency * rates * crossing(move),
+      2 * down * down * speed * speed,
+      top,
+    )
+    ramps.cancel(
+      frequency * frequency * rates * move.entry_energy(move.steps),
+      2 * down * speed * speed,
+      down,
+    )
+  }
 }
 
 // Each phase is compared with a smooth motor's over the same steps.
@@ -194,50 +413,360 @@ pub proof fn is_not_much_slower(move: Move, intervals: [u32], cruise_from: Int, 
     3 * move.timer_frequency,
   )
 
-  (rising, falling) = (intervals[..cruise_from], intervals[brake_from..].reversed())
-  cruising = intervals[cruise_from..brake_from]
+  time = 3 * (intervals.sum() - move.steps) - intervals[0] - intervals[move.steps - 1]
+  if move.steps == 1 {
+    only_step_keeps_up(move, intervals[0], time)
+  } else {
+    (rising, falling) = (intervals[..cruise_from], intervals[brake_from..].reversed())
+    cruising = intervals[cruise_from..brake_from]
+    rising_keeps_up(move, intervals, cruise_from, brake_from)
+    falling_keeps_up(move, intervals, cruise_from, brake_from)
 
-  // Each step is within a tick of the limit that its phase follows.
-  prove every step, interval in rising { ramp_up(move).is_followed(step, interval) } by {
+    prove every step, interval in cruising {
+      (interval - 1) * move.cruise_speed <= move.timer_frequency
+    } by {
+      follows_cruise(move, cruise_from + step, interval)
+    }
+
+    cruise_keeps_up(move, cruising)
+    if not cruising.is_empty() { cruising_needs_room(move, cruise_from) }
+    if cruise_from == brake_from
+        and move.is_corner(cruise_from - 1)
+        and move.is_corner(brake_from) {
+      two_corners_need_room(move, brake_from)
+    }
+
+    steps = Split { up: rising.size, level: cruising.size, down: falling.size }
+    thirds = Split {
+      up: ramps.trimmed_time(rising),
+      level: 3 * (cruising.sum() - cruising.size),
+      down: ramps.trimmed_time(falling),
+    }
+
+    prove not move.accelerates_at(move.steps - 1) and not move.cruises_at(move.steps - 1)
+    prove brake_from < move.steps
+    prove time < thirds.up + thirds.level + thirds.down
+    if reaches_cruise(move) {
+      trapezoid_keeps_up(move, steps, thirds, time)
+    } else {
+      triangle_keeps_up(move, steps, thirds, time)
+    }
+  }
+}
+
+// What's known of a ramp's trimmed time. One without a corner is a quarter of a step ahead of a
+// smooth ramp, and one that's only a corner may be compared with the top speed instead.
+spec fn is_on_time(move: Move, ramp: Ramp, steps: Int, thirds: Int, has_corner: Bool) -> Bool {
+  if steps == 0 or not has_corner {
+    ramp.covers_at_most(max(4 * steps - 1, 0), thirds)
+  } else {
+    ramp.covers_at_most(4 * steps, thirds)
+      or (steps == 1 and thirds >= 0 and ramp.is_level(move.top_energy(), thirds))
+  }
+}
+
+proof fn rising_keeps_up(move: Move, intervals: [u32], cruise_from: Int, brake_from: Int) {
+  require move.is_possible(), are_intervals(move, intervals), intervals.size >= 2
+  require move.has_phases(cruise_from, brake_from)
+  claim is_on_time(
+    move,
+    ramp_up(move),
+    cruise_from,
+    ramps.trimmed_time(intervals[..cruise_from]),
+    move.is_corner(cruise_from - 1),
+  )
+
+  (rising, last) = (intervals[..cruise_from], cruise_from - 1)
+  prove every step, interval in rising {
+    if step < last or not move.is_corner(last) { ramp_up(move).is_followed(step, interval) }
+  } by {
+    prove move.accelerates_at(step) and (step == last or move.accelerates_at(step + 1))
     follows_its_ramp(move, step, interval)
   }
 
-  prove every step, interval in falling { ramp_down(move).is_followed(step, interval) } by {
+  if cruise_from == 0 or not move.is_corner(last) {
+    ramps.keeps_up(ramp_up(move), rising)
+  } else if last == 0 {
+    prove move.accelerates_at(0)
+    first_corner_keeps_up(move, rising[0])
+  } else {
+    prove move.accelerates_at(last)
+    follows_its_ramp(move, last, rising[last])
+    ramps.corner_keeps_up(ramp_up(move), rising)
+  }
+}
+
+proof fn falling_keeps_up(move: Move, intervals: [u32], cruise_from: Int, brake_from: Int) {
+  require move.is_possible(), are_intervals(move, intervals), intervals.size >= 2
+  require move.has_phases(cruise_from, brake_from)
+  claim is_on_time(
+    move,
+    ramp_down(move),
+    move.steps - brake_from,
+    ramps.trimmed_time(intervals[brake_from..].reversed()),
+    move.is_corner(brake_from),
+  )
+
+  (falling, last) = (intervals[brake_from..].reversed(), move.steps - 1 - brake_from)
+  prove every step, interval in falling {
+    if step < last or not move.is_corner(brake_from) { ramp_down(move).is_followed(step, interval) }
+  } by {
+    prove move.decelerates_at(move.steps - 1 - step)
+      and (step == last or move.decelerates_at(move.steps - 2 - step))
     follows_its_ramp(move, move.steps - 1 - step, interval)
   }
 
-  prove every step, interval in cruising {
-    (interval - 1) * move.cruise_speed <= move.timer_frequency
-  } by {
-    follows_cruise(move, cruise_from + step, interval)
+  if falling.is_empty() or not move.is_corner(brake_from) {
+    ramps.keeps_up(ramp_down(move), falling)
+  } else if last == 0 {
+    last_corner_keeps_up(move, falling[0])
+  } else {
+    prove move.decelerates_at(brake_from)
+    follows_its_ramp(move, brake_from, falling[last])
+    ramps.corner_keeps_up(ramp_down(move), falling)
   }
-
-  ramps.keeps_up(ramp_up(move), rising)
-  ramps.keeps_up(ramp_down(move), falling)
-  cruise_keeps_up(move, cruising)
-  if not cruising.is_empty() { cruising_needs_room(move, cruise_from) }
-
-  steps = Split { up: rising.size, level: cruising.size, down: falling.size }
-  thirds = Split {
-    up: ramps.trimmed_time(rising),
-    level: 3 * (cruising.sum() - cruising.size),
-    down: ramps.trimmed_time(falling),
-  }
-
-  time = 3 * (intervals.sum() - move.steps) - intervals[0] - intervals[move.steps - 1]
-  phases_add_up(move, steps, thirds, time)
 }
 
 proof fn follows_its_ramp(move: Move, step: Int, interval: Int) {
-  require move.has_interval(step, interval)
-  claim if move.accelerates_at(step) { ramp_up(move).is_followed(step, interval) }
+  require move.is_possible(), 0 <= step < move.steps, move.has_interval(step, interval)
+  claim if move.accelerates_at(step) {
+    if move.is_corner(step) {
+      ramp_up(move).is_nearly_followed(step, interval)
+    } else {
+      ramp_up(move).is_followed(step, interval)
+    }
+  }
+
   claim if move.decelerates_at(step) {
-    ramp_down(move).is_followed(move.steps - 1 - step, interval)
+    if move.is_corner(step) {
+      ramp_down(move).is_nearly_followed(move.steps - 1 - step, interval)
+    } else {
+      ramp_down(move).is_followed(move.steps - 1 - step, interval)
+    }
+  }
+
+  stepper.is_bounded(move, step, interval)
+}
+
+proof fn first_corner_keeps_up(move: Move, interval: Int) {
+  require move.is_possible(), move.steps >= 2, move.is_corner(0), move.accelerates_at(0)
+  require move.has_interval(0, interval)
+  claim is_on_time(move, ramp_up(move), 1, 2 * (interval - 1), true)
+
+  stepper.top_is_in_corner(move, 0)
+  mul_monotonic(1, move.steps - 1, move.deceleration)
+  end_keeps_up(
+    ramp_up(move),
+    move.stretch_up(0),
+    move.stretch_down(0),
+    move.energy(0),
+    interval - 1,
+  )
+}
+
+proof fn last_corner_keeps_up(move: Move, interval: Int) {
+  require move.is_possible(), move.steps >= 2, move.is_corner(move.steps - 1)
+  require move.has_interval(move.steps - 1, interval)
+  claim is_on_time(move, ramp_down(move), 1, 2 * (interval - 1), true)
+
+  last = move.steps - 1
+  stepper.top_is_in_corner(move, last)
+  mul_monotonic(1, last, move.acceleration)
+  end_keeps_up(
+    ramp_down(move),
+    move.stretch_down(last),
+    move.stretch_up(last),
+    move.energy(last),
+    interval - 1,
+  )
+}
+
+// `ticks` are too few for a corner at one end of the move, whose ramp is the `near` one.
+proof fn end_keeps_up(ramp: Ramp, near: Stretch, far: Stretch, energy: Int, ticks: Int) {
+  require ramp.is_valid(), ticks >= 0, losses.share_a_step(near, far)
+  require near.energy + near.rate == ramp.energy(0), near.energy <= near.top
+  require far.energy >= 4 * far.rate, far.top <= far.energy + 4 * far.rate
+  require energy >= min(min(ramp.energy(0), far.energy), near.top)
+  require ticks * ticks * energy < 2 * ramp.frequency * ramp.frequency
+    or not corners.covers(
+      ticks,
+      near.top,
+      64 * ramp.frequency + near.length(ramp.frequency) + far.length(ramp.frequency),
+    )
+  claim ramp.covers_at_most(4, 2 * ticks) or ramp.is_level(near.top, 2 * ticks)
+
+  frequency = ramp.frequency
+  length = 64 * frequency + near.length(frequency) + far.length(frequency)
+  losses.length_is_at_most_two_steps(near, far, frequency)
+  if ticks * ticks * energy < 2 * frequency * frequency {
+    if energy >= ramp.energy(0) {
+      mul_monotonic(ramp.energy(0), energy, ticks * ticks)
+      ramps.first_corner_keeps_up(ramp, 2 * ticks)
+    } else {
+      mul_monotonic(near.top, 2 * energy, ticks * ticks)
+    }
+  } else if length <= 96 * frequency {
+    product_grows(length, length, 96 * frequency, 96 * frequency)
+  } else {
+    losses.long_end_is_mostly_ramp(near, far, frequency, length)
+    mul_monotonic(2048 * ticks * ticks * near.top, length * length, ramp.energy(0))
+    ramps.cancel(8 * ticks * ticks * ramp.energy(0), 27 * frequency * frequency, near.top)
+    ramps.first_corner_keeps_up(ramp, 2 * ticks)
+  }
+}
+
+// A move's only step is trimmed twice, which leaves a third of it.
+proof fn only_step_keeps_up(move: Move, interval: Int, time: Int) {
+  require move.is_possible(), move.steps == 1, move.has_interval(0, interval), time == interval - 3
+  claim not takes_at_most(move, time, 3 * move.timer_frequency)
+
+  ticks = interval - 1
+  only_step_is_short(move, interval)
+  if move.energy(0) == move.rising_energy(0) {
+    ramps.first_corner_keeps_up(ramp_up(move), ticks)
+    phases_add_up(
+      move,
+      Split { up: 1, level: 0, down: 0 },
+      Split { up: ticks, level: 0, down: 0 },
+      time,
+    )
+  } else if move.energy(0) == move.falling_energy(0) {
+    ramps.first_corner_keeps_up(ramp_down(move), ticks)
+    phases_add_up(
+      move,
+      Split { up: 0, level: 0, down: 1 },
+      Split { up: 0, level: 0, down: ticks },
+      time,
+    )
+  } else {
+    energy_is_below_top(move, 0)
+    top_is_below_crossing(move)
+    losses.roots_keep_order(ticks * move.cruise_speed, 3 * move.timer_frequency)
+    phases_add_up(
+      move,
+      Split { up: 0, level: 1, down: 0 },
+      Split { up: 0, level: ticks, down: 0 },
+      time,
+    )
+  }
+}
+
+proof fn only_step_is_short(move: Move, interval: Int) {
+  require move.is_possible(), move.steps == 1, move.has_interval(0, interval)
+  claim interval >= 1
+  claim 2 * (interval - 1) * (interval - 1) * move.energy(0)
+    <= 27 * move.timer_frequency * move.timer_frequency
+
+  (frequency, ticks) = (move.timer_frequency, interval - 1)
+  if move.is_corner(0) and move.keeps_to(move.energy(0), ticks) {
+    stepper.top_is_in_corner(move, 0)
+    energy_is_below_top(move, 0)
+    losses.length_is_at_most_two_steps(move.stretch_up(0), move.stretch_down(0), frequency)
+    product_grows(move.corner_length(0), move.corner_length(0), 130 * frequency, 130 * frequency)
+    mul_monotonic(move.energy(0), move.top_energy(), ticks * ticks)
+  }
+}
+
+proof fn energy_is_below_top(move: Move, step: Int) {
+  require move.is_possible(), 0 <= step < move.steps
+  claim move.energy(step) <= move.top_energy()
+
+  top_is_below_crossing(move)
+  mul_monotonic(move.energy(step), move.rising_energy(step), move.deceleration)
+  mul_monotonic(move.energy(step), move.falling_energy(step), move.acceleration)
+  prove move.energy(step) * (move.acceleration + move.deceleration) <= crossing(move)
+}
+
+proof fn two_corners_need_room(move: Move, step: Int) {
+  require move.is_possible(), move.is_corner(step - 1), move.is_corner(step)
+  claim reaches_cruise(move)
+
+  prove move.cruise_energy() <= min(move.entry_energy(step), move.exit_energy(step - 1))
+
+  mul_monotonic(move.cruise_energy(), move.entry_energy(step), move.deceleration)
+  mul_monotonic(move.cruise_energy(), move.exit_energy(step - 1), move.acceleration)
+}
+
+spec fn are_on_time(move: Move, steps: Split, thirds: Split) -> Bool {
+  steps.up >= 0
+    and steps.down >= 1
+    and steps.up + steps.level + steps.down == move.steps
+    and is_on_time(move, ramp_up(move), steps.up, thirds.up, move.is_corner(steps.up - 1))
+    and is_on_time(
+      move,
+      ramp_down(move),
+      steps.down,
+      thirds.down,
+      move.is_corner(move.steps - steps.down),
+    )
+    and thirds.level * move.cruise_speed <= 3 * steps.level * move.timer_frequency
+}
+
+// A corner that's compared with the top speed counts as cruising.
+proof fn trapezoid_keeps_up(move: Move, steps: Split, thirds: Split, time: Int) {
+  require move.is_possible(),
+    move.steps >= 2,
+    reaches_cruise(move),
+    are_on_time(move, steps, thirds)
+  require time < thirds.up + thirds.level + thirds.down
+  claim not takes_at_most(move, time, 3 * move.timer_frequency)
+
+  top_is_below_crossing(move)
+  is_up = ramp_up(move).covers_at_most(4 * steps.up, thirds.up)
+  is_down = ramp_down(move).covers_at_most(4 * steps.down, thirds.down)
+  if not is_up {
+    losses.roots_keep_order(thirds.up * move.cruise_speed, 3 * move.timer_frequency)
+  }
+
+  if not is_down {
+    losses.roots_keep_order(thirds.down * move.cruise_speed, 3 * move.timer_frequency)
+  }
+
+  trapezoid_adds_up(move, steps.moved(is_up, is_down), thirds.moved(is_up, is_down), time)
+}
+
+spec fn Split.moved(self, keeps_up: Bool, keeps_down: Bool) -> Split {
+  (up, down) = (if keeps_up { @up } else { 0 }, if keeps_down { @down } else { 0 })
+  Split { up, level: @up + @level + @down - up - down, down }
+}
+
+// A corner that's compared with the top speed counts as part of the other ramp.
+proof fn triangle_keeps_up(move: Move, steps: Split, thirds: Split, time: Int) {
+  require move.is_possible(),
+    move.steps >= 2,
+    not reaches_cruise(move),
+    are_on_time(move, steps, thirds)
+  require steps.level == 0, not (move.is_corner(steps.up - 1) and move.is_corner(steps.up))
+  require time < thirds.up + thirds.level + thirds.down
+  claim not takes_at_most(move, time, 3 * move.timer_frequency)
+
+  (top, both) = (move.top_energy(), thirds.up + thirds.down)
+  top_is_below_crossing(move)
+  if not ramp_up(move).covers_at_most(4 * steps.up, thirds.up) {
+    stepper.top_is_in_corner(move, 0)
+    ramps.level_step_keeps_up(ramp_down(move), steps.down, thirds.down, top, thirds.up)
+    phases_add_up(
+      move,
+      Split { up: 0, level: 0, down: move.steps },
+      Split { up: 0, level: 0, down: both },
+      time,
+    )
+  } else if not ramp_down(move).covers_at_most(4 * steps.down, thirds.down) {
+    stepper.top_is_in_corner(move, steps.up)
+    ramps.level_step_keeps_up(ramp_up(move), steps.up, thirds.up, top, thirds.down)
+    phases_add_up(
+      move,
+      Split { up: move.steps, level: 0, down: 0 },
+      Split { up: both, level: 0, down: 0 },
+      time,
+    )
+  } else {
+    phases_add_up(move, steps, thirds, time)
   }
 }
 
 proof fn follows_cruise(move: Move, step: Int, interval: Int) {
-  require move.has_interval(step, interval), move.cruises_at(step)
+  require move.is_possible(), move.has_interval(step, interval), move.cruises_at(step)
   claim (interval - 1) * move.cruise_speed <= move.timer_frequency
 }
 
@@ -257,14 +786,11 @@ proof fn cruising_needs_room(move: Move, step: Int) {
   mul_monotonic(move.cruise_energy(), move.falling_energy(step), move.acceleration)
 }
 
-// A number for each phase.
-spec data Split { up: Int, level: Int, down: Int }
-
 proof fn phases_add_up(move: Move, steps: Split, thirds: Split, time: Int) {
   require move.is_possible(), steps.up + steps.level + steps.down == move.steps
   require steps.up >= 0, steps.down >= 0, reaches_cruise(move) or steps.level == 0
-  require ramp_up(move).covers_at_most(max(4 * steps.up - 1, 0), thirds.up)
-  require ramp_down(move).covers_at_most(max(4 * steps.down - 1, 0), thirds.down)
+  require ramp_up(move).covers_at_most(4 * steps.up, thirds.up)
+  require ramp_down(move).covers_at_most(4 * steps.down, thirds.down)
   require thirds.level * move.cruise_speed <= 3 * steps.level * move.timer_frequency
   require time < thirds.up + thirds.level + thirds.down
   claim not takes_at_most(move, time, 3 * move.timer_frequency)

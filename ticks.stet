@@ -90,15 +90,3 @@ pub spec fn is_ramp(tick_energy: Int, first_energy: Int, slope: Int, size: Int) 
     and 1 <= first_energy <= tick_energy
     and 1 <= first_energy + slope * (size - 1) <= tick_energy
 }
-
-pub proof fn slower_is_longer(
-  tick_energy: Int,
-  slow: Int,
-  slow_energy: Int,
-  fast: Int,
-  fast_energy: Int,
-) {
-  require is_interval(slow, tick_energy, slow_energy), is_interval(fast, tick_energy, fast_energy)
-  require 1 <= slow_energy <= fast_energy
-  claim slow >= fast
-}
