@@ -23,16 +23,14 @@ pub fn loss(frequency: u32, top_energy: Int, energy: i128, rate: u32) -> Int {
 
   if energy >= top_energy { return 0 }
   gap = top_energy - energy
-  prove 1 <= gap <= 1 << 34
-  prove 1 <= gap * gap <= 1 << 68
+  prove 1 <= gap * gap <= 1 << 68 by { product_grows(gap, gap, 1 << 34, 1 << 34) }
   proof product_grows(frequency, gap * gap, 1 << 31, 1 << 68)
-  scaled = 16 * i128(frequency) * (gap * gap)
-  divisor = rate * (top_energy + 3 * energy)
-  proof mul_monotonic(gap, top_energy + 3 * energy, 16 * frequency * gap)
-  lost = (scaled - 1) / divisor + 1
-  prove (lost - 1) * rate < 16 * frequency * gap
-  prove 1 <= lost <= 1 << 69
-  prove lost <= 64 * frequency
+  lost = (16 * i128(frequency) * (gap * gap) - 1) / (rate * (top_energy + 3 * energy)) + 1
+  prove (lost - 1) * rate < 16 * frequency * gap by {
+    mul_monotonic(gap, top_energy + 3 * energy, 16 * frequency * gap)
+  }
+
+  prove 1 <= lost <= 64 * frequency
   Int(lost)
 }
 

@@ -1,4 +1,4 @@
-// Bounds a corner's time from both sides, for the proofs in textbook.stet.
+// Bounds a corner's time from both sides. This file is only here for proofs.
 import ./corners
 
 // Whether `time` at the top speed covers `distance`. The speed is a square root, so both sides are
@@ -18,22 +18,17 @@ pub proof fn travels_add(top: Int, time: Int, distance: Int, more_time: Int, mor
     top * more_time * more_time,
   )
 
-  mul_nonnegative(top, time * more_time)
   roots_keep_order(2 * distance * more_distance, top * time * more_time)
 }
 
 pub proof fn travels_scale(top: Int, time: Int, distance: Int, factor: Int) {
   require travels(top, time, distance), factor >= 0
   claim travels(top, factor * time, factor * distance)
-
-  mul_monotonic(2 * distance * distance, top * time * time, factor * factor)
 }
 
 pub proof fn travels_cancel(top: Int, time: Int, distance: Int, factor: Int) {
   require travels(top, factor * time, factor * distance), factor >= 1
   claim travels(top, time, distance)
-
-  prove 2 * distance * distance * (factor * factor) <= top * time * time * (factor * factor)
 }
 
 pub proof fn roots_keep_order(less: Int, more: Int) {
@@ -79,10 +74,7 @@ pub proof fn length_is_enough(stretch: Stretch, frequency: Int, lost: Int, scale
 
   (divisor, gap) = (stretch.rate * (stretch.top + 3 * stretch.energy), stretch.gap())
   length_is_rounded_up(stretch, frequency)
-  mul_monotonic(4 * lost * divisor, scale * gap * gap, 16 * frequency)
   mul_monotonic(16 * frequency * gap * gap, stretch.length(frequency) * divisor, scale)
-  prove divisor >= 1
-  prove 64 * frequency * lost * divisor <= scale * stretch.length(frequency) * divisor
 }
 
 pub proof fn covering_is_enough(top: Int, ticks: Int, length: Int, scale: Int, distance: Int) {
@@ -91,7 +83,6 @@ pub proof fn covering_is_enough(top: Int, ticks: Int, length: Int, scale: Int, d
   claim travels(top, scale * ticks, distance)
 
   product_grows(64 * distance, 64 * distance, scale * length, scale * length)
-  mul_monotonic(length * length, 2048 * ticks * ticks * top, scale * scale)
 }
 
 // A corner that's taken at its slow end's speed has time for both of its losses.
@@ -109,22 +100,8 @@ pub proof fn slow_end_is_enough(
 
   (top, slow) = (up.top, min(up.energy, down.energy))
   (weight, most) = (top + 3 * slow, scale * (top - slow))
-  loss_shrinks(up, slow, up_lost, scale)
-  loss_shrinks(down, slow, down_lost, scale)
-  mul_nonnegative(scale, top - slow)
   shares_add_up(up, down, up_lost * weight, down_lost * weight, most)
   ratio_is_small(top, slow, scale + up_lost + down_lost, scale)
-}
-
-proof fn loss_shrinks(stretch: Stretch, slow: Int, lost: Int, scale: Int) {
-  require stretch.is_valid(), scale >= 1, stretch.allows(lost, scale)
-  require 0 <= slow <= min(stretch.energy, stretch.top)
-  claim 4 * stretch.rate * (lost * (stretch.top + 3 * slow))
-    <= scale * (stretch.top - slow) * stretch.gap()
-
-  mul_nonnegative(lost, stretch.rate)
-  mul_monotonic(slow, stretch.energy, lost * stretch.rate)
-  mul_monotonic(stretch.gap(), stretch.top - slow, scale * stretch.gap())
 }
 
 // Each stretch has a share of the step, and gets at most that share of `whole`.
@@ -134,22 +111,12 @@ proof fn shares_add_up(up: Stretch, down: Stretch, up_part: Int, down_part: Int,
   claim up_part + down_part <= whole
 
   mul_monotonic(4 * up.rate * up_part, whole * up.gap(), down.rate)
-  mul_monotonic(4 * down.rate * down_part, whole * down.gap(), up.rate)
-  mul_monotonic(down.rate * up.gap() + up.rate * down.gap(), 4 * up.rate * down.rate, whole)
-  prove (up_part + down_part) * (up.rate * down.rate) <= whole * (up.rate * down.rate)
 }
 
 proof fn ratio_is_small(top: Int, slow: Int, whole: Int, scale: Int) {
   require top >= 1, 0 <= slow <= top, whole >= 0, scale >= 0
   require whole * (top + 3 * slow) <= 2 * scale * (top + slow)
   claim whole * whole * slow <= scale * scale * top
-
-  (weight, most) = (top + 3 * slow, 2 * scale * (top + slow))
-  product_grows(whole * weight, whole * weight, most, most)
-  mul_monotonic(whole * weight * whole * weight, most * most, slow)
-  mul_nonnegative(top - slow, top * top + 3 * top * slow + 4 * slow * slow)
-  mul_monotonic(4 * slow * (top + slow) * (top + slow), top * weight * weight, scale * scale)
-  prove whole * whole * slow * (weight * weight) <= scale * scale * top * (weight * weight)
 }
 
 // The estimate in `lost_length` takes the product of the two speeds as a little less than it is.
@@ -159,12 +126,12 @@ pub proof fn estimate_is_safe(top: Int, energy: Int, frequency: Int, speed: Int)
   claim travels(top, 2 * (top + 3 * energy) * speed, frequency * energy * (3 * top + energy))
 
   (weight, other) = (top + 3 * energy, 3 * top + energy)
-  mul_nonnegative(top - energy, (top - energy) * (top - energy))
+
+  // The two sides here differ by the cube of the gap.
   mul_monotonic(energy * other * other, top * weight * weight, frequency * frequency * energy)
-  mul_monotonic(frequency * frequency * energy, 2 * speed * speed, top * weight * weight)
 }
 
-// The rest of this file is for the upper bound.
+// The rest of this file bounds a corner's time from above.
 
 pub proof fn length_is_at_most_two_steps(up: Stretch, down: Stretch, frequency: Int) {
   require share_a_step(up, down), frequency >= 1
@@ -172,7 +139,6 @@ pub proof fn length_is_at_most_two_steps(up: Stretch, down: Stretch, frequency: 
 
   length_is_at_most(up, frequency, 1, 1)
   length_is_at_most(down, frequency, 1, 1)
-  shares_add_up(up, down, up.length(frequency) - 1, down.length(frequency) - 1, 64 * frequency)
 }
 
 // A stretch loses at most `over / under` of its own length.
@@ -183,12 +149,7 @@ proof fn length_is_at_most(stretch: Stretch, frequency: Int, over: Int, under: I
   claim under * stretch.rate * (stretch.length(frequency) - 1)
     <= 16 * frequency * over * stretch.gap()
 
-  (weight, gap, lost) =
-    (stretch.top + 3 * stretch.energy, stretch.gap(), stretch.length(frequency) - 1)
   length_is_rounded_up(stretch, frequency)
-  mul_monotonic(lost * stretch.rate * weight, 16 * frequency * gap * gap, under)
-  mul_monotonic(under * gap, over * weight, 16 * frequency * gap)
-  prove under * stretch.rate * lost * weight <= 16 * frequency * over * gap * weight
 }
 
 // A move's first or last step is `near` that end's ramp. If it's over one and a half steps long,
@@ -199,38 +160,24 @@ pub proof fn long_end_is_mostly_ramp(near: Stretch, far: Stretch, frequency: Int
   require length > 96 * frequency, far.gap() <= 4 * far.rate, near.energy <= near.top
   claim length * length * (near.energy + near.rate) <= 6912 * frequency * frequency * near.top
 
-  (gap, near_lost, far_lost) = (near.gap(), near.length(frequency) - 1, far.length(frequency) - 1)
+  gap = near.gap()
   length_is_at_most_two_steps(near, far, frequency)
   length_is_at_most(far, frequency, 1, 5)
   if 12 * near.energy > 5 * gap {
+    // The corner would then be at most 1⅜ steps long, so this can't happen.
     length_is_at_most(near, frequency, 3, 8)
-    shares_add_up(near, far, near_lost, far_lost, 24 * frequency)
   } else {
-    mul_nonnegative(near.energy, 5 * gap - 12 * near.energy)
     length_is_at_most(near, frequency, 2 * gap - 3 * near.energy, 2 * gap)
-    prove near.rate * near_lost <= 8 * frequency * (2 * gap - 3 * near.energy)
-    mul_monotonic(5 * far.rate * far_lost, 16 * frequency * far.gap(), near.rate)
-    mul_monotonic(near.rate * far.gap(), far.rate * (4 * near.rate - gap), 16 * frequency)
-    prove 5 * near.rate * far_lost * far.rate <= 16 * frequency * (4 * near.rate - gap) * far.rate
-    prove 5 * near.rate * far_lost <= 16 * frequency * (4 * near.rate - gap)
-    mul_monotonic(1, frequency, near.rate)
     top_is_high(near.top, near.energy, near.rate, frequency, length)
   }
 }
 
+// The numbers are for 64ths of a step. The claim is that the corner's time, squared, is at most
+// 27/16 of what the ramp alone would give it.
 proof fn top_is_high(top: Int, energy: Int, rate: Int, frequency: Int, length: Int) {
   require energy >= 0, rate >= 0, frequency >= 1, 96 * frequency <= length <= 130 * frequency
   require rate * (5 * length - 394 * frequency) + 184 * frequency * energy <= 64 * frequency * top
   claim length * length * (energy + rate) <= 6912 * frequency * frequency * top
 
-  mul_nonnegative(length - 96 * frequency, 130 * frequency - length)
-  mul_monotonic(96 * frequency, length, frequency)
-  product_grows(length, length, 130 * frequency, 130 * frequency)
   mul_monotonic(length * length, 108 * frequency * (5 * length - 394 * frequency), rate)
-  mul_monotonic(length * length, 108 * 184 * frequency * frequency, energy)
-  mul_monotonic(
-    rate * (5 * length - 394 * frequency) + 184 * frequency * energy,
-    64 * frequency * top,
-    frequency,
-  )
 }

@@ -137,10 +137,6 @@ pub fn run_with_longest(move: Move) -> (u32?, List<u32>) {
 
   (announced, intervals) = (stepper.plan(move).longest_interval(), run(move))
   if announced is some(longest) {
-    prove every step, interval in intervals { interval <= longest } by {
-      prove move.is_at_most(step, longest) and move.has_interval(step, interval)
-    }
-
     spec slowest = if move.has_interval(0, longest) { 0 } else { move.steps - 1 }
     proof stepper.interval_is_unique(move, slowest, intervals[slowest], longest)
   }
@@ -253,8 +249,6 @@ proof fn rounding_keeps_bounds(move: Move, step: Int, interval: Int, low: Int, h
   claim move.keeps_to(high, interval) and not move.keeps_to(low, interval - 1)
 
   stepper.is_bounded(move, step, interval)
-  mul_monotonic(move.energy(step), high, interval * interval)
-  mul_monotonic(low, move.least_energy(step), (interval - 1) * (interval - 1))
 }
 
 proof fn two_steps(move: Move, early: Int, earlier: Int, late: Int, later: Int) {
@@ -262,15 +256,8 @@ proof fn two_steps(move: Move, early: Int, earlier: Int, late: Int, later: Int) 
   require move.has_interval(early, earlier), move.has_interval(late, later)
   claim follows(move, earlier, later, late - early)
 
-  energies_are_close(move, early, late)
   rounding_gains_nothing(move, early, earlier, late, later, 2 * move.acceleration * (late - early))
   rounding_gains_nothing(move, late, later, early, earlier, 2 * move.deceleration * (late - early))
-}
-
-proof fn energies_are_close(move: Move, early: Int, late: Int) {
-  require move.is_possible(), 0 <= early < late < move.steps
-  claim move.energy(late) <= move.least_energy(early) + 4 * move.acceleration * (late - early)
-  claim move.energy(early) <= move.least_energy(late) + 4 * move.deceleration * (late - early)
 }
 
 proof fn neighbors(move: Move, step: Int, earlier: Int, later: Int) {
@@ -311,5 +298,4 @@ proof fn rounding_gains_nothing(
   rounding_keeps_bounds(move, slow_step, slow, slow_energy, move.energy(slow_step))
   rounding_keeps_bounds(move, fast_step, fast, 0, slow_energy + 2 * gain)
   mul_monotonic((slow - 1) * (slow - 1) * slow_energy, 2 * square, fast * fast)
-  mul_monotonic(2 * square, fast * fast * (slow_energy + 2 * gain), (slow - 1) * (slow - 1))
 }

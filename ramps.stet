@@ -41,7 +41,6 @@ proof fn covers_one_more(ramp: Ramp, steps: Int, ticks: Int, interval: Int) {
   (step, speed) = (ramp.frequency * ramp.frequency, ramp.speed_after(ticks))
   mul_monotonic(2 * step, interval * interval * ramp.energy(steps), step)
   goes_far_enough(step, speed * interval, ramp.rate * interval * interval)
-  mul_monotonic(2 * step, 2 * speed * interval + ramp.rate * interval * interval, ramp.rate)
 }
 
 // In an interval, a smooth ramp travels `coasting + gained / 2`.
@@ -144,12 +143,10 @@ pub proof fn level_step_keeps_up(ramp: Ramp, step: Int, thirds: Int, energy: Int
   speed = 3 * ramp.frequency * ramp.start + ramp.rate * thirds
   mul_monotonic(1, step, ramp.rate)
   mul_monotonic(4 * ramp.rate, energy, time * time)
-  mul_monotonic(ramp.energy(step) - 2 * ramp.rate, energy, length)
   square_is_nonnegative(length - speed * time)
   mul_monotonic(2 * speed * speed, length * energy, time * time)
   mul_monotonic(time * time * energy, 2 * length, length)
   cancel(speed * time, length, length)
-  mul_monotonic(4 * speed * time + 2 * ramp.rate * time * time, 5 * length, ramp.rate)
 }
 
 pub proof fn first_corner_keeps_up(ramp: Ramp, thirds: Int) {

@@ -229,19 +229,13 @@ fn Profile.write_intervals(self, edit out: [u32]) {
     ticks.fill_ramp(@move.tick_energy(), energy, slope, edit out[..last_accelerating_at])
     prove every at in 0..last_accelerating_at { @move.has_interval(@position + at, out[at]) } by {
       prove @move.accelerates_at(@position + at + 1)
-      prove @move.rises_throughout(@position + at)
-        and @move.energy(@position + at) == energy + slope * at
     }
   }
 
   out[last_accelerating_at..cruise_at].fill(@last_accelerating_interval)
   out[cruise_at..brake_at].fill(@cruise_interval)
   out[brake_at..second_braking_at].fill(@first_braking_interval)
-  prove every at in cruise_at..brake_at { @move.has_interval(@position + at, out[at]) } by {
-    prove @move.cruises_at(@position + at)
-  }
-
-  prove every at in 0..second_braking_at { @move.has_interval(@position + at, out[at]) }
+  prove every at in cruise_at..brake_at { @move.has_interval(@position + at, out[at]) }
 
   if second_braking_at < out.size {
     energy = @braking_energy(u32(@position + second_braking_at))
@@ -251,8 +245,6 @@ fn Profile.write_intervals(self, edit out: [u32]) {
       @move.has_interval(@position + at, out[at])
     } by {
       prove @move.decelerates_at(@position + at - 1)
-      prove @move.falls_throughout(@position + at)
-        and @move.energy(@position + at) == energy + slope * (at - second_braking_at)
     }
   }
 }
@@ -269,8 +261,6 @@ fn Profile.braking_energy(self, step: u32) -> Int {
   proved require @brake_from < step < @move.steps
   claim result == @move.energy(step) and @move.falls_throughout(step)
 
-  prove @move.decelerates_at(step - 1)
-  prove @move.energy(step) == @move.falling_energy(step)
   @move.deceleration * (4 * Int(@move.steps - step) - 3)
 }
 
@@ -283,7 +273,6 @@ fn Move.interval(self, step: u32) -> u32 {
   entry = energy_at(@start_speed) + 4 * up * step
   exit = 4 * down * (Int(@steps) - 1 - step)
   cruise = i128(energy_at(@cruise_speed))
-  prove entry == @entry_energy(step) and exit == @exit_energy(step)
   plain = ticks.interval(@tick_energy(), Int(min(min(entry + up, exit + down), cruise)))
 
   is_rising = entry + 4 * up <= min(exit, cruise)

@@ -21,7 +21,6 @@ internal proof fn top_is_in_corner(move: Move, step: Int) {
   (entry, exit) = (move.entry_energy(step), move.exit_energy(step))
   (up, down) = (move.acceleration, move.deceleration)
   crossing = down * move.entry_energy(move.steps) / (up + down)
-  prove down * move.entry_energy(move.steps) == down * entry + up * exit + 4 * up * down
   top_is_between(entry, up, exit, down, move.cruise_energy(), crossing)
   gaps_fit(move.stretch_up(step), move.stretch_down(step))
 }
@@ -32,9 +31,6 @@ proof fn gaps_fit(up: Stretch, down: Stretch) {
   require down.rate * (up.top - up.energy) + up.rate * (up.top - down.energy)
     <= 4 * up.rate * down.rate
   claim losses.share_a_step(up, down)
-
-  mul_monotonic(up.gap(), 4 * up.rate, down.rate)
-  mul_monotonic(down.gap(), 4 * down.rate, up.rate)
 }
 
 proof fn top_is_between(entry: Int, up: Int, exit: Int, down: Int, cruise: Int, crossing: Int) {
@@ -76,14 +72,6 @@ proof fn longer_is_enough(move: Move, step: Int, short: Int, long: Int) {
   claim if short <= long and corners.covers(short, move.top_energy(), move.corner_length(step)) {
     corners.covers(long, move.top_energy(), move.corner_length(step))
   }
-
-  top_is_in_corner(move, step)
-  if short <= long {
-    product_grows(short, short, long, long)
-    mul_monotonic(short * short, long * long, move.energy(step))
-    mul_monotonic(short * short, long * long, move.slow_end_energy(step))
-    mul_monotonic(short * short, long * long, move.top_energy())
-  }
 }
 
 // Most proofs need no more than this to be known of an interval.
@@ -112,12 +100,6 @@ internal proof fn slower_is_longer(
   is_bounded(move, slow_step, slow)
   is_bounded(move, fast_step, fast)
   product_grows(slow, slow, fast - 1, fast - 1)
-  product_grows(
-    slow * slow,
-    move.energy(slow_step),
-    (fast - 1) * (fast - 1),
-    move.least_energy(fast_step),
-  )
 }
 
 proof fn ends_are_slowest(move: Move, first: Int, last: Int, step: Int) {
@@ -157,8 +139,5 @@ internal proof fn interval_is_unique(move: Move, step: Int, one: Int, other: Int
   if move.is_corner(step) {
     longer_is_enough(move, step, one, other - 1)
     longer_is_enough(move, step, other, one - 1)
-  } else {
-    slower_is_longer(move, step, one, step, other)
-    slower_is_longer(move, step, other, step, one)
   }
 }

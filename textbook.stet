@@ -128,13 +128,6 @@ proof fn top_is_below_crossing(move: Move) {
   claim reaches_cruise(move) == (move.top_energy() == move.cruise_energy())
   claim reaches_cruise(move)
     or (move.top_energy() + 1) * (move.acceleration + move.deceleration) > crossing(move)
-
-  (up, down) = (move.acceleration, move.deceleration)
-  mul_monotonic(move.entry_energy(0), 4 * down * move.steps, up)
-  mul_monotonic(1, move.steps, up * down)
-  prove crossing(move) >= max(2, move.entry_energy(0)) * (up + down)
-  prove move.entry_energy(0) <= move.cruise_energy()
-  prove reaches_cruise(move) == (move.cruise_energy() * (up + down) <= crossing(move))
 }
 
 // Whether the steps before `from` and from `to` on are all the whole steps of the two ramps.
@@ -154,18 +147,14 @@ proof fn ramps_end_near_top(move: Move, from: Int, to: Int) {
   top_is_below_crossing(move)
   mul_monotonic(move.entry_energy(from), move.top_energy(), down)
   mul_monotonic(move.exit_energy(to - 1), move.top_energy(), up)
-  ramps.cancel(from, to, up * down)
 }
 
 proof fn ramps_meet(move: Move, at: Int) {
   require move.is_possible(), move.steps >= 1, is_middle(move, at, at)
   claim move.entry_energy(at) == move.top_energy() and move.exit_energy(at - 1) == move.top_energy()
 
-  top_is_below_crossing(move)
   (entry, exit) = (move.entry_energy(at), move.exit_energy(at - 1))
   prove crossing(move) == move.deceleration * entry + move.acceleration * exit
-  mul_nonnegative(move.deceleration - 1, move.top_energy() - entry)
-  mul_nonnegative(move.acceleration - 1, move.top_energy() - exit)
 }
 
 // The steps that are lost to the rest of each ramp, times `scale`.
@@ -211,11 +200,8 @@ proof fn middle_is_long_enough(move: Move, intervals: [u32], from: Int, to: Int,
     step_is_long_enough(move, last, intervals[last], lost)
   } else {
     (before, after) = (Lost { ..lost, down: 0 }, Lost { ..lost, up: 0 })
-    top_is_below_crossing(move)
-    mul_monotonic(from, last, move.acceleration)
     middle_is_long_enough(move, intervals, from, last, before)
     step_is_long_enough(move, last, intervals[last], after)
-    prove intervals[from..to].sum() == intervals[from..last].sum() + intervals[last]
     losses.travels_add(
       move.top_energy(),
       lost.scale * intervals[from..last].sum(),
@@ -235,7 +221,6 @@ proof fn step_is_long_enough(move: Move, step: Int, interval: Int, lost: Lost) {
   (up, down, top) = (move.stretch_up(step), move.stretch_down(step), move.top_energy())
   (frequency, whole) = (move.timer_frequency, lost.scale + lost.up + lost.down)
   middle_step_is_at_top(move, step)
-  stepper.is_bounded(move, step, interval)
   losses.length_is_enough(up, frequency, lost.up, lost.scale)
   losses.length_is_enough(down, frequency, lost.down, lost.scale)
   if not move.is_corner(step) {
@@ -270,7 +255,6 @@ proof fn speed_is_low_enough(
   claim losses.travels(top, scale * ticks, frequency * whole)
 
   mul_monotonic(2 * frequency * frequency, ticks * ticks * energy, whole * whole)
-  mul_monotonic(whole * whole * energy, scale * scale * top, ticks * ticks)
 }
 
 proof fn middle_step_is_at_top(move: Move, step: Int) {
@@ -280,12 +264,10 @@ proof fn middle_step_is_at_top(move: Move, step: Int) {
   claim move.is_corner(step)
     or (move.cruises_at(step) and move.top_energy() == move.cruise_energy())
 
-  top_is_below_crossing(move)
   (up, down) = (move.acceleration, move.deceleration)
   (entry, exit) = (move.entry_energy(step), move.exit_energy(step))
   reached = max(min(entry + 4 * up, exit), min(entry, exit + 4 * down))
   prove crossing(move) == down * (entry + 4 * up) + up * exit
-  prove crossing(move) == down * entry + up * (exit + 4 * down)
   prove reached * (up + down) <= crossing(move)
   prove move.top_energy() >= min(reached, move.cruise_energy())
 }
@@ -444,8 +426,6 @@ pub proof fn is_not_much_slower(move: Move, intervals: [u32], cruise_from: Int, 
     }
 
     prove not move.accelerates_at(move.steps - 1) and not move.cruises_at(move.steps - 1)
-    prove brake_from < move.steps
-    prove time < thirds.up + thirds.level + thirds.down
     if reaches_cruise(move) {
       trapezoid_keeps_up(move, steps, thirds, time)
     } else {
@@ -481,16 +461,13 @@ proof fn rising_keeps_up(move: Move, intervals: [u32], cruise_from: Int, brake_f
     if step < last or not move.is_corner(last) { ramp_up(move).is_followed(step, interval) }
   } by {
     prove move.accelerates_at(step) and (step == last or move.accelerates_at(step + 1))
-    follows_its_ramp(move, step, interval)
   }
 
   if cruise_from == 0 or not move.is_corner(last) {
     ramps.keeps_up(ramp_up(move), rising)
   } else if last == 0 {
-    prove move.accelerates_at(0)
     first_corner_keeps_up(move, rising[0])
   } else {
-    prove move.accelerates_at(last)
     follows_its_ramp(move, last, rising[last])
     ramps.corner_keeps_up(ramp_up(move), rising)
   }
@@ -521,7 +498,6 @@ proof fn falling_keeps_up(move: Move, intervals: [u32], cruise_from: Int, brake_
   } else if last == 0 {
     last_corner_keeps_up(move, falling[0])
   } else {
-    prove move.decelerates_at(brake_from)
     follows_its_ramp(move, brake_from, falling[last])
     ramps.corner_keeps_up(ramp_down(move), falling)
   }
@@ -600,17 +576,16 @@ proof fn end_keeps_up(ramp: Ramp, near: Stretch, far: Stretch, energy: Int, tick
   losses.length_is_at_most_two_steps(near, far, frequency)
   if ticks * ticks * energy < 2 * frequency * frequency {
     if energy >= ramp.energy(0) {
-      mul_monotonic(ramp.energy(0), energy, ticks * ticks)
       ramps.first_corner_keeps_up(ramp, 2 * ticks)
     } else {
       mul_monotonic(near.top, 2 * energy, ticks * ticks)
     }
-  } else if length <= 96 * frequency {
-    product_grows(length, length, 96 * frequency, 96 * frequency)
-  } else {
+  } else if length > 96 * frequency {
     losses.long_end_is_mostly_ramp(near, far, frequency, length)
     mul_monotonic(2048 * ticks * ticks * near.top, length * length, ramp.energy(0))
     ramps.cancel(8 * ticks * ticks * ramp.energy(0), 27 * frequency * frequency, near.top)
+
+    // A shorter corner is within the allowance at the top speed, and this one is within the ramp's.
     ramps.first_corner_keeps_up(ramp, 2 * ticks)
   }
 }
@@ -631,6 +606,7 @@ proof fn only_step_keeps_up(move: Move, interval: Int, time: Int) {
       time,
     )
   } else if move.energy(0) == move.falling_energy(0) {
+    // This is the case above, run backward.
     ramps.first_corner_keeps_up(ramp_down(move), ticks)
     phases_add_up(
       move,
@@ -671,20 +647,15 @@ proof fn energy_is_below_top(move: Move, step: Int) {
   require move.is_possible(), 0 <= step < move.steps
   claim move.energy(step) <= move.top_energy()
 
-  top_is_below_crossing(move)
   mul_monotonic(move.energy(step), move.rising_energy(step), move.deceleration)
   mul_monotonic(move.energy(step), move.falling_energy(step), move.acceleration)
-  prove move.energy(step) * (move.acceleration + move.deceleration) <= crossing(move)
 }
 
 proof fn two_corners_need_room(move: Move, step: Int) {
   require move.is_possible(), move.is_corner(step - 1), move.is_corner(step)
   claim reaches_cruise(move)
 
-  prove move.cruise_energy() <= min(move.entry_energy(step), move.exit_energy(step - 1))
-
   mul_monotonic(move.cruise_energy(), move.entry_energy(step), move.deceleration)
-  mul_monotonic(move.cruise_energy(), move.exit_energy(step - 1), move.acceleration)
 }
 
 spec fn are_on_time(move: Move, steps: Split, thirds: Split) -> Bool {
