@@ -28,7 +28,7 @@ fn main() {
 
 | Call | What it does |
 |-|-|
-| `plan(move)` | Returns a `Profile`, a plain record of 40 bytes, or fails with a `PlanError`. |
+| `plan(move)` | Returns a `Profile`, a plain record of 48 bytes, or fails with a `PlanError`. |
 | `profile.next()` | Returns the next interval, or none once the move is over. |
 | `profile.fill(edit out)` | Writes the next intervals, and returns how many. The rest of `out` is left alone. |
 | `profile.position`, `profile.remaining_steps()` | The number of intervals that have been given out, and that are left. |
@@ -37,10 +37,10 @@ fn main() {
 
 Every number is a u32, and the direction pin is yours to set. `plan` refuses a move unless:
 - The cruise speed, the acceleration and the deceleration are above zero.
-- `start_speed <= cruise_speed <= timer_frequency <= 2,147,483,647`. The last limit keeps the arithmetic within 64 bits and every interval within 32.
+- `start_speed <= cruise_speed <= timer_frequency <= 2,147,483,647`. The last limit keeps the arithmetic of `next` and `fill` within 64 bits and every interval within 32.
 - The move is at least as long as the braking distance from its start speed. If it isn't, `:cannot_stop` holds the highest start speed that would do.
 
-Each interval is worked out from its step's number, so errors don't build up, and is rounded up to a whole tick. So a coarse timer runs a little slow: 3,000 steps per second at 1 MHz is 334 ticks, or 2,994 steps per second. A move whose ramps are only a few steps long can be a little quicker than a smoothly moving motor, and a move of one step can take as little as two thirds as long (see NOTES.md).
+Each interval is worked out from its step's number, so errors don't build up, and is rounded up to a whole tick. So a coarse timer runs slow: 3,000 steps per second is 334 ticks at 1 MHz, or 2,994 steps per second, and 2 ticks at 4 kHz, or only 2,000. A step in which a ramp ends is given time for that part of the ramp, so even a move of one step speeds up and then brakes.
 
 `next` uses floating-point registers and `fill` uses vector registers too, so your interrupt entry has to save those.
 
@@ -51,23 +51,24 @@ demo/main.stet drives an axis both ways and draws its speed. Build it with `stet
 
 These hold for every move that `plan` accepts.
 - A move gives exactly its step count of intervals.
-- It ends at rest: the last step takes at least as long as braking to a stop over one step. From rest, the first takes at least as long as accelerating over one.
+- It ends at rest: the last step always decelerates, and takes at least as long as braking to a stop over one step. From rest, the first takes at least as long as accelerating over one.
 - No step is faster than the cruise speed.
 - Between any two steps, and between the start speed and any step, the speed changes no faster than the acceleration or deceleration allows, once the slower step is allowed to be one tick shorter. NOTES.md gives the formula. Between neighboring steps, that also holds when the change is measured over time and not distance.
-- It's no slower than planned: each interval is its step's time on the planned speed curve (`Move.energy` in stepper.stet), rounded up.
-- A whole move's time is close to the textbook's, which is the least in which a smoothly moving motor could make it within the same limits. It's shorter by at most half of the move's shortest interval. It's longer by at most a tick for each step, plus a third of its first and last intervals.
-- `phases()` counts each step under the limit that holds it back. Intervals never grow while the move accelerates or shrink while it decelerates, and every cruising one is the cruise speed's, rounded up.
+- Each interval is its step's time on the planned speed curve (`Move.energy` in stepper.stet), rounded up. Only a step in which a ramp ends may be longer.
+- No move is quicker than the textbook's, which is the quickest that a smoothly moving motor could make within the same limits. It's slower by at most a tick for each step, plus a third of its first and last intervals.
+- `phases()` counts each step by the rule in NOTES.md. Intervals never grow while the move accelerates or shrink while it decelerates, and every cruising one is the cruise speed's, rounded up.
 - A batch gives the same intervals as single calls, and leaves the profile in the same state.
 - `next` and `fill` never allocate or free, and always return. No call panics.
 - `longest_interval()` is the longest interval that the move gives.
 
-The proofs stop at the intervals, so they say nothing of your timer's latency or of whether the motor keeps up. The limits on a change of speed compare whole steps, and don't describe the motion within one. The textbook's time is taken from its formula (`takes_at_most` in textbook.stet), and that no smooth motor is quicker is assumed. The compiler checks that nothing allocates or frees in this package's own native builds, and not again in yours or in JavaScript.
+The proofs stop at the intervals, so they say nothing of your timer's latency or of whether the motor keeps up. The limits on a change of speed compare whole steps, and the start speed counts as a step before the first (see NOTES.md). The textbook's time is taken from its formula (`takes_at_most` in textbook.stet), and that no smooth motor is quicker is assumed. The compiler checks that nothing allocates or frees in this package's own native builds, and not again in yours or in JavaScript.
 
 ## What's only tested
 - That each ramp is within a step of its textbook length.
+- That each single step takes at least the textbook's time for it, and at most 15.5% and two ticks more.
 - That the vector code's estimates are right on ordinary ramps. A wrong one is caught on every call and worked out again, so it only costs time.
 - The optimized machine code, on two moves of 4,294,967,295 steps (test/largest.sh).
-- The wording of a refusal, and that a `Profile` takes 40 bytes.
+- The wording of a refusal, and that a `Profile` takes 48 bytes.
 
 Nothing has been tried on a real motor.
 
