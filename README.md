@@ -28,7 +28,7 @@ fn main() {
 
 | Call | What it does |
 |-|-|
-| `plan(move)` | Returns a `Profile`, a plain record of 48 bytes, or fails with a `PlanError`. |
+| `plan(move)` | Returns a `Profile`, a plain record of 52 bytes, or fails with a `PlanError`. |
 | `profile.next()` | Returns the next interval, or none once the move is over. |
 | `profile.fill(edit out)` | Writes the next intervals, and returns how many. The rest of `out` is left alone. |
 | `profile.position`, `profile.remaining_steps()` | The number of intervals that have been given out, and that are left. |
@@ -68,7 +68,7 @@ The proofs stop at the intervals, so they say nothing of your timer's latency or
 - That each single step takes at least the textbook's time for it, and at most 15.5% and two ticks more.
 - That the vector code's estimates are right on ordinary ramps. A wrong one is caught on every call and worked out again, so it only costs time.
 - The optimized machine code, on two moves of 4,294,967,295 steps (test/largest.sh).
-- The wording of a refusal, and that a `Profile` takes 48 bytes.
+- The wording of a refusal, and that a `Profile` takes 52 bytes.
 
 Nothing has been tried on a real motor.
 

@@ -21,6 +21,7 @@ pub data Move {
   steps: u32,
   start_speed: u32 = 0,  // In steps per second.
   cruise_speed: u32,     // In steps per second.
+  end_speed: u32 = 0,    // In steps per second.
   acceleration: u32,     // In steps per second squared.
   deceleration: u32,     // In steps per second squared.
   timer_frequency: u32,  // In ticks per second.
@@ -33,7 +34,9 @@ pub type PlanError =
   | timer_too_fast
   | timer_too_slow
   | start_above_cruise
-  | cannot_stop(u32)  // Holds the highest start speed from which the move could stop.
+  | end_above_cruise
+  | cannot_stop(u32)   // Holds the highest start speed from which the move could slow in time.
+  | cannot_reach(u32)  // Holds the highest end speed that the move could reach.
 
 PlanError is Shown {
   fn text(self) -> Text {
@@ -44,7 +47,9 @@ PlanError is Shown {
       :timer_too_fast => "the timer frequency is above {max_timer_frequency} Hz"
       :timer_too_slow => "the timer frequency is below the cruise speed"
       :start_above_cruise => "the start speed is above the cruise speed"
+      :end_above_cruise => "the end speed is above the cruise speed"
       :cannot_stop(speed) => "the move is too short to stop from above {speed} steps per second"
+      :cannot_reach(speed) => "the move is too short to end at above {speed} steps per second"
     }
   }
 }
@@ -85,11 +90,14 @@ pub fn plan(move: Move) -> Profile fails PlanError {
   if move.timer_frequency > max_timer_frequency { fail :timer_too_fast }
   if move.timer_frequency < move.cruise_speed { fail :timer_too_slow }
   if move.start_speed > move.cruise_speed { fail :start_above_cruise }
+  if move.end_speed > move.cruise_speed { fail :end_above_cruise }
 
-  stoppable_speed_squared = 2 * i128(move.deceleration) * move.steps
-  if i128(move.start_speed) * move.start_speed > stoppable_speed_squared {
-    fail :cannot_stop(u32(Int(stoppable_speed_squared).isqrt()))
-  }
+  start_squared = Int(move.start_speed) * move.start_speed
+  end_squared = Int(move.end_speed) * move.end_speed
+  stoppable = end_squared + 2 * i128(move.deceleration) * move.steps
+  reachable = start_squared + 2 * i128(move.acceleration) * move.steps
+  if start_squared > stoppable { fail :cannot_stop(u32(Int(stoppable).isqrt())) }
+  if end_squared > reachable { fail :cannot_reach(u32(Int(reachable).isqrt())) }
 
   (cruise_from, brake_from) = move.phase_boundaries()
   Profile {
@@ -261,7 +269,7 @@ fn Profile.braking_energy(self, step: u32) -> Int {
   proved require @brake_from < step < @move.steps
   claim result == @move.energy(step) and @move.falls_throughout(step)
 
-  @move.deceleration * (4 * Int(@move.steps - step) - 3)
+  energy_at(@move.end_speed) + @move.deceleration * (4 * Int(@move.steps - step) - 3)
 }
 
 // Works out any step's interval, even a corner's, without knowing its phase.
@@ -271,7 +279,7 @@ fn Move.interval(self, step: u32) -> u32 {
 
   (up, down) = (i128(@acceleration), i128(@deceleration))
   entry = energy_at(@start_speed) + 4 * up * step
-  exit = 4 * down * (Int(@steps) - 1 - step)
+  exit = energy_at(@end_speed) + 4 * down * (Int(@steps) - 1 - step)
   cruise = i128(energy_at(@cruise_speed))
   plain = ticks.interval(@tick_energy(), Int(min(min(entry + up, exit + down), cruise)))
 
@@ -296,7 +304,8 @@ fn Move.ramped_interval(self, step: u32, entry: i128, exit: i128) -> u32 {
 
   proof top_is_in_corner(self, step)
   (up, down) = (i128(@acceleration), i128(@deceleration))
-  crossing = down * (energy_at(@start_speed) + 4 * up * @steps) / (up + down)
+  crossing =
+    (down * (energy_at(@start_speed) + 4 * up * @steps) + up * energy_at(@end_speed)) / (up + down)
   prove min(crossing, energy_at(@cruise_speed)) == @top_energy()
   top = Int(min(crossing, energy_at(@cruise_speed)))
 
@@ -312,17 +321,17 @@ fn Move.phase_boundaries(self) -> (u32, u32) {
   claim @has_phases(result.0, result.1)
 
   (steps, up, down) = (i128(@steps), i128(@acceleration), i128(@deceleration))
-  start_energy = i128(energy_at(@start_speed))
+  (start_energy, end_energy) = (i128(energy_at(@start_speed)), i128(energy_at(@end_speed)))
   cruise_energy = energy_at(@cruise_speed)
 
   rising_steps = steps_to_gain(cruise_energy - start_energy, 4 * up)
-  falling_steps = steps_to_gain(cruise_energy, 4 * down)
+  falling_steps = steps_to_gain(cruise_energy - end_energy, 4 * down)
   if rising_steps + falling_steps <= steps {
     return (u32(rising_steps), u32(steps - falling_steps))
   }
 
   // No whole step is taken at the cruise speed, so the move is a triangle.
-  peak = u32(steps_to_gain(4 * down * (steps - 1) - start_energy, 4 * (up + down)))
+  peak = u32(steps_to_gain(end_energy + 4 * down * (steps - 1) - start_energy, 4 * (up + down)))
   (peak, peak)
 }
 
@@ -354,7 +363,9 @@ pub spec fn Move.is_possible(self) -> Bool {
     and @acceleration >= 1
     and @deceleration >= 1
     and @start_speed <= @cruise_speed
-    and @start_speed * @start_speed <= 2 * @deceleration * @steps
+    and @end_speed <= @cruise_speed
+    and @can_stop(@start_speed, @end_speed)
+    and @can_reach(@start_speed, @end_speed)
 }
 
 pub spec fn Move.has_fault(self, reason: PlanError) -> Bool {
@@ -365,10 +376,24 @@ pub spec fn Move.has_fault(self, reason: PlanError) -> Bool {
     :timer_too_fast => @timer_frequency > max_timer_frequency
     :timer_too_slow => @timer_frequency < @cruise_speed
     :start_above_cruise => @start_speed > @cruise_speed
+    :end_above_cruise => @end_speed > @cruise_speed
     :cannot_stop(highest) => highest < @start_speed and every start_speed: u32 {
-      Move { ..self, start_speed }.is_possible() == (start_speed <= highest)
+      Move { ..self, start_speed }.is_possible()
+        == (start_speed <= highest and @can_reach(start_speed, @end_speed))
+    }
+    :cannot_reach(highest) => highest < @end_speed and every end_speed: u32 {
+      Move { ..self, end_speed }.is_possible()
+        == (end_speed <= highest and @can_stop(@start_speed, end_speed))
     }
   }
+}
+
+pub spec fn Move.can_stop(self, start_speed: Int, end_speed: Int) -> Bool {
+  start_speed * start_speed <= end_speed * end_speed + 2 * @deceleration * @steps
+}
+
+pub spec fn Move.can_reach(self, start_speed: Int, end_speed: Int) -> Bool {
+  end_speed * end_speed <= start_speed * start_speed + 2 * @acceleration * @steps
 }
 
 pub spec fn Move.has_interval(self, step: Int, interval: Int) -> Bool {
@@ -422,7 +447,9 @@ pub spec fn Move.entry_energy(self, step: Int) -> Int {
 }
 
 // The most that the deceleration allows as a step ends.
-pub spec fn Move.exit_energy(self, step: Int) -> Int { 4 * @deceleration * (@steps - 1 - step) }
+pub spec fn Move.exit_energy(self, step: Int) -> Int {
+  2 * @end_speed * @end_speed + 4 * @deceleration * (@steps - 1 - step)
+}
 
 pub spec fn Move.slow_end_energy(self, step: Int) -> Int {
   min(@entry_energy(step), @exit_energy(step))
@@ -430,8 +457,12 @@ pub spec fn Move.slow_end_energy(self, step: Int) -> Int {
 
 // This is where the ramps cross, rounded down, if that's below the cruise speed.
 pub spec fn Move.top_energy(self) -> Int {
-  crossing = @deceleration * @entry_energy(@steps) / max(@acceleration + @deceleration, 1)
-  min(crossing, @cruise_energy())
+  min(@crossing() / max(@acceleration + @deceleration, 1), @cruise_energy())
+}
+
+// Where the ramps cross, the energy is this divided by the sum of their rates.
+pub spec fn Move.crossing(self) -> Int {
+  @deceleration * @entry_energy(@steps) + @acceleration * @exit_energy(@steps - 1)
 }
 
 // Whether a ramp ends partway through this step.

@@ -51,6 +51,8 @@ test "a move that can't be run is refused, with the reason" {
   expect plan(Move { ..plotter, timer_frequency: max_timer_frequency + 1 }) fails :timer_too_fast
   expect plan(Move { ..plotter, timer_frequency: each(0, 3999) }) fails :timer_too_slow
   expect plan(Move { ..plotter, start_speed: 4001 }) fails :start_above_cruise
+  expect plan(Move { ..plotter, end_speed: each(4001, u32.max_value()) }) fails :end_above_cruise
+  expect plan(Move { ..plotter, start_speed: 4001, end_speed: 4001 }) fails :start_above_cruise
 }
 
 test "a move needs its braking distance, and no more" {
@@ -86,6 +88,9 @@ test "each refusal says what's wrong" {
   expect "{PlanError.start_above_cruise}" == "the start speed is above the cruise speed"
   expect "{PlanError.cannot_stop(40)}"
     == "the move is too short to stop from above 40 steps per second"
+  expect "{PlanError.end_above_cruise}" == "the end speed is above the cruise speed"
+  expect "{PlanError.cannot_reach(40)}"
+    == "the move is too short to end at above 40 steps per second"
 }
 
 fn intervals_of(move: Move) -> List<u32> { plan(move).list() }
@@ -103,6 +108,36 @@ test "the shortest moves" {
   expect intervals_of(Move { ..plotter, steps: 1 }) == [19_365]
   expect intervals_of(Move { ..plotter, steps: 2 }) == [15_812, 11_587]
   expect intervals_of(Move { ..plotter, steps: 3 }) == [15_812, 7072, 11_181]
+}
+
+test "a move between pull-in speeds brakes on the mirror image of its first ramp" {
+  move = Move { ..plotter, steps: 4, start_speed: 400, end_speed: 400, deceleration: 8000 }
+  expect intervals_of(move) == [2470, 2358, 2358, 2470]
+  expect phases_of(move) == (2, 0, 2)
+  expect intervals_of(Move { ..move, cruise_speed: 400 }) == [2500, 2500, 2500, 2500]
+  expect phases_of(Move { ..move, cruise_speed: 400 }) == (0, 4, 0)
+}
+
+test "a move needs the distance to reach its end speed, and no more" {
+  move = Move { ..plotter, steps: 10, end_speed: 400, deceleration: 8000 }
+  expect phases_of(move) == (10, 0, 0)
+  expect (intervals_of(move)[0], intervals_of(move)[9]) == (15_812, 2600)
+  expect plan(Move { ..move, end_speed: 401 }) fails :cannot_reach(400)
+  expect plan(Move { ..move, end_speed: 4001 }) fails :end_above_cruise
+}
+
+test "a move needs the distance to slow to its end speed, and no more" {
+  move = Move { ..plotter, steps: 10, start_speed: 500, end_speed: 300, deceleration: 8000 }
+  expect phases_of(move) == (0, 0, 10)
+  expect (intervals_of(move)[0], intervals_of(move)[9]) == (2050, 3262)
+  expect plan(Move { ..move, start_speed: 501 }) fails :cannot_stop(500)
+}
+
+test "a move of no steps can't change its speed" {
+  move = Move { ..plotter, steps: 0, start_speed: 300, end_speed: 300 }
+  expect intervals_of(move).is_empty()
+  expect plan(Move { ..move, start_speed: 301 }) fails :cannot_stop(300)
+  expect plan(Move { ..move, end_speed: 301 }) fails :cannot_reach(300)
 }
 
 test "a cruise interval that isn't a whole number of ticks is rounded up" {
@@ -137,21 +172,36 @@ fn any_move(max_steps: Int) -> Move {
   cruise_speed = any_up_to(timer_frequency)
   acceleration = any_up_to(u32.max_value())
   deceleration = any_up_to(u32.max_value())
-  stoppable_speed = (Int(deceleration).saturating_mul(2 * Int(steps))).isqrt()
-  start_speed = if Sim.below(2) == 0 { 0 } else { any_up_to(min(cruise_speed, stoppable_speed)) }
-  Move { steps, start_speed, cruise_speed, acceleration, deceleration, timer_frequency }
+  move = Move { steps, cruise_speed, acceleration, deceleration, timer_frequency }
+
+  // The slower end is drawn first. The other is within a ramp's reach of it.
+  slower = if Sim.below(2) == 0 { 0 } else { any_up_to(cruise_speed) }
+  is_slowing = Sim.below(2) == 0
+  rate = if is_slowing { deceleration } else { acceleration }
+  highest = Int(min(i128(slower) * slower + 2 * i128(rate) * steps, Int.max_value())).isqrt()
+  room = min(highest, cruise_speed) - slower
+  faster = if room == 0 or Sim.below(4) == 0 { slower } else { slower + any_up_to(room) }
+  if is_slowing {
+    Move { ..move, start_speed: faster, end_speed: slower }
+  } else {
+    Move { ..move, start_speed: slower, end_speed: faster }
+  }
+}
+
+fn speeds_of(move: Move) -> (i128, i128, i128) {
+  (move.start_speed, move.cruise_speed, move.end_speed)
 }
 
 // The plain version has no phases or square roots. It searches for the shortest interval that keeps
 // to every speed limit, where v² = u² + 2ax.
 fn model_interval(move: Move, step: Int) -> Int {
-  (start, cruise) = (i128(move.start_speed), i128(move.cruise_speed))
+  (start, cruise, end) = speeds_of(move)
   quarter_steps_done = i128(4 * step + 1)
   quarter_steps_left = i128(4 * (move.steps - step) - 3)
   doubled_limits = [
     2 * cruise * cruise,
     2 * start * start + move.acceleration * quarter_steps_done,
-    move.deceleration * quarter_steps_left,
+    2 * end * end + move.deceleration * quarter_steps_left,
   ]
 
   limit = doubled_limits.min() else panic("there are three")
@@ -162,21 +212,22 @@ fn model_interval(move: Move, step: Int) -> Int {
 
 // Returns the time that a step needs if a ramp ends inside it, and otherwise zero.
 fn model_corner_interval(move: Move, step: Int) -> Int {
-  (start, cruise) = (i128(move.start_speed), i128(move.cruise_speed))
+  (start, cruise, end) = speeds_of(move)
   (up, down) = (i128(move.acceleration), i128(move.deceleration))
   frequency = i128(move.timer_frequency)
 
   // Like the limits above, these are twice the squares of speeds.
-  top = min(2 * cruise * cruise, 2 * down * (start * start + 2 * up * move.steps) / (up + down))
+  peak = 2 * (down * start * start + up * end * end + 2 * up * down * move.steps) / (up + down)
+  top = min(2 * cruise * cruise, peak)
   entry = min(2 * start * start + 4 * up * step, 2 * cruise * cruise)
-  exit = min(4 * down * (move.steps - 1 - step), 2 * cruise * cruise)
+  exit = min(2 * end * end + 4 * down * (move.steps - 1 - step), 2 * cruise * cruise)
   slow_end = min(entry, exit)
   if slow_end == 2 * cruise * cruise or entry + 4 * up <= top or exit + 4 * down <= top { return 0 }
 
   var length = 64 * frequency
-  for (end, rate) in [(entry, up), (exit, down)] {
-    gap = max(top - end, 0)
-    length += (16 * frequency * gap * gap).div_round(rate * (top + 3 * end), :ceiling) else never
+  for (energy, rate) in [(entry, up), (exit, down)] {
+    gap = max(top - energy, 0)
+    length += (16 * frequency * gap * gap).div_round(rate * (top + 3 * energy), :ceiling) else never
   }
 
   (1 << 32).partition_point(time => {
@@ -207,16 +258,16 @@ data Fraction { over: i128, under: i128 }
 // The steps that the textbook's motor takes to speed up, and to brake. Each ramp ends at the cruise
 // speed or where it meets the other one, whichever is less.
 fn ramp_limits(move: Move) -> ([Fraction; 2], [Fraction; 2]) {
-  (start, cruise) = (i128(move.start_speed), i128(move.cruise_speed))
+  (start, cruise, end) = speeds_of(move)
   (up, down) = (2 * i128(move.acceleration), 2 * i128(move.deceleration))
   rising = [
     Fraction { over: cruise * cruise - start * start, under: up },
-    Fraction { over: down * move.steps - start * start, under: up + down },
+    Fraction { over: down * move.steps + end * end - start * start, under: up + down },
   ]
 
   falling = [
-    Fraction { over: cruise * cruise, under: down },
-    Fraction { over: up * move.steps + start * start, under: up + down },
+    Fraction { over: cruise * cruise - end * end, under: down },
+    Fraction { over: up * move.steps + start * start - end * end, under: up + down },
   ]
 
   (rising, falling)
@@ -289,9 +340,10 @@ test "a move takes the time that the textbook gives, or at most 0.5% longer" {
 // Adds up the textbook's three phases, with none of the algebra that the claims use.
 fn textbook_ticks(move: Move) -> F64 {
   (rising, falling) = textbook_ramps(move)
-  peak = (2.0 * F64(move.deceleration) * falling).sqrt()
+  (start, end) = (F64(move.start_speed), F64(move.end_speed))
+  peak = (end * end + 2.0 * F64(move.deceleration) * falling).sqrt()
   cruising = F64(move.steps) - rising - falling
-  seconds = 2.0 * rising / (F64(move.start_speed) + peak) + (cruising + 2.0 * falling) / peak
+  seconds = 2.0 * rising / (start + peak) + cruising / peak + 2.0 * falling / (end + peak)
   seconds * F64(move.timer_frequency)
 }
 
@@ -315,9 +367,11 @@ fn textbook_step_ticks(move: Move, step: Int) -> F64 {
   (before, after) = (F64(step), F64(move.steps - 1 - step))
   (up_part, down_part) = ((rising - before).clamp(0.0, 1.0), (falling - after).clamp(0.0, 1.0))
   entry = (F64(move.start_speed).powi(2) + 2.0 * up * before).sqrt()
+  exit = (F64(move.end_speed).powi(2) + 2.0 * down * after).sqrt()
+  peak = (F64(move.end_speed).powi(2) + 2.0 * down * falling).sqrt()
   seconds = ramp_seconds(entry, up, up_part)
-    + (1.0 - up_part - down_part) / (2.0 * down * falling).sqrt()
-    + ramp_seconds((2.0 * down * after).sqrt(), down, down_part)
+    + (1.0 - up_part - down_part) / peak
+    + ramp_seconds(exit, down, down_part)
 
   seconds * F64(move.timer_frequency)
 }
@@ -399,9 +453,9 @@ test "batches are right around each corner of a move of billions of steps" (_run
 }
 
 // `memory_size` rounds up as the allocator does, so it takes lists of many sizes to tell exactly.
-test "a profile takes the 48 bytes that README.md gives" {
+test "a profile takes the 52 bytes that README.md gives" {
   for size in 1..100 {
-    expected = bytes.memory_size(List.filled(size, [u8(0); 48])) else panic("bytes have a size")
+    expected = bytes.memory_size(List.filled(size, [u8(0); 52])) else panic("bytes have a size")
     expect bytes.memory_size(List.filled(size, plan(plotter))) == expected
   }
 }

@@ -20,7 +20,7 @@ internal proof fn top_is_in_corner(move: Move, step: Int) {
 
   (entry, exit) = (move.entry_energy(step), move.exit_energy(step))
   (up, down) = (move.acceleration, move.deceleration)
-  crossing = down * move.entry_energy(move.steps) / (up + down)
+  crossing = move.crossing() / (up + down)
   top_is_between(entry, up, exit, down, move.cruise_energy(), crossing)
   gaps_fit(move.stretch_up(step), move.stretch_down(step))
 }

@@ -118,16 +118,13 @@ proof fn step_keeps_to_ramps(move: Move, step: Int, interval: Int) {
   mul_monotonic(move.energy(step), move.falling_energy(step), interval * interval)
 }
 
-// Where the ramps cross, the energy is this divided by the sum of their rates.
-spec fn crossing(move: Move) -> Int { move.deceleration * move.entry_energy(move.steps) }
-
 proof fn top_is_below_crossing(move: Move) {
   require move.is_possible(), move.steps >= 1
   claim max(2, move.entry_energy(0)) <= move.top_energy() <= move.cruise_energy()
-  claim move.top_energy() * (move.acceleration + move.deceleration) <= crossing(move)
+  claim move.top_energy() * (move.acceleration + move.deceleration) <= move.crossing()
   claim reaches_cruise(move) == (move.top_energy() == move.cruise_energy())
   claim reaches_cruise(move)
-    or (move.top_energy() + 1) * (move.acceleration + move.deceleration) > crossing(move)
+    or (move.top_energy() + 1) * (move.acceleration + move.deceleration) > move.crossing()
 }
 
 // Whether the steps before `from` and from `to` on are all the whole steps of the two ramps.
@@ -154,7 +151,7 @@ proof fn ramps_meet(move: Move, at: Int) {
   claim move.entry_energy(at) == move.top_energy() and move.exit_energy(at - 1) == move.top_energy()
 
   (entry, exit) = (move.entry_energy(at), move.exit_energy(at - 1))
-  prove crossing(move) == move.deceleration * entry + move.acceleration * exit
+  prove move.crossing() == move.deceleration * entry + move.acceleration * exit
 }
 
 // The steps that are lost to the rest of each ramp, times `scale`.
@@ -267,8 +264,8 @@ proof fn middle_step_is_at_top(move: Move, step: Int) {
   (up, down) = (move.acceleration, move.deceleration)
   (entry, exit) = (move.entry_energy(step), move.exit_energy(step))
   reached = max(min(entry + 4 * up, exit), min(entry, exit + 4 * down))
-  prove crossing(move) == down * (entry + 4 * up) + up * exit
-  prove reached * (up + down) <= crossing(move)
+  prove move.crossing() == down * (entry + 4 * up) + up * exit
+  prove reached * (up + down) <= move.crossing()
   prove move.top_energy() >= min(reached, move.cruise_energy())
 }
 
@@ -290,7 +287,7 @@ proof fn times_add_up(move: Move, from: Int, to: Int, ticks: Split) {
   top_is_below_crossing(move)
   losses_cancel(up, down, move.timer_frequency, to - from, ticks.level, up_speed, down_speed)
   prove down.rate * up.energy + up.rate * down.energy + 4 * up.rate * down.rate * (to - from)
-    == crossing(move)
+    == move.crossing()
   prove down.rate * up_speed + up.rate * down_speed + up.rate * down.rate * ticks.level
     == move.deceleration * ramp_up(move).speed_after(total)
   leveling_off_is_no_quicker(move, total)
@@ -360,20 +357,20 @@ proof fn leveling_off_is_no_quicker(move: Move, ticks: Int) {
     move.top_energy(),
     4 * move.deceleration * ramp_up(move).speed_after(ticks),
     move.timer_frequency
-      * ((move.acceleration + move.deceleration) * move.top_energy() + crossing(move)),
+      * ((move.acceleration + move.deceleration) * move.top_energy() + move.crossing()),
   )
   claim takes_at_most(move, ticks, move.timer_frequency)
 
   (top, frequency, down) = (move.top_energy(), move.timer_frequency, move.deceleration)
   (rates, speed) = (move.acceleration + down, ramp_up(move).speed_after(ticks))
-  distance = frequency * (rates * top + crossing(move))
+  distance = frequency * (rates * top + move.crossing())
   top_is_below_crossing(move)
   if reaches_cruise(move) {
     losses.roots_keep_order(distance, 4 * move.cruise_speed * down * speed)
   } else {
-    ramps.square_is_nonnegative(frequency * (rates * top - crossing(move)))
+    ramps.square_is_nonnegative(frequency * (rates * top - move.crossing()))
     ramps.cancel(
-      frequency * frequency * rates * crossing(move),
+      frequency * frequency * rates * move.crossing(),
       2 * down * down * speed * speed,
       top,
     )
