@@ -1,5 +1,6 @@
 // The package's promises about a whole move, stated in ticks and speeds and not in the terms that
 // the code uses. This file is only here for its proofs, and the package's users can't import it.
+import ./legs { Leg }
 import ./stepper { Move, Phases }
 import ./textbook
 import ./ticks
@@ -29,19 +30,21 @@ pub fn run(move: Move) -> List<u32> {
   }
 
   claim if succeeds {
-    every step, interval in result { follows_start(move, interval, step + 1) }
+    every step, interval in result { follows_start(move.leg(), interval, step + 1) }
   }
 
   // This covers every two steps, and not just neighbors, so the tick of slack can't add up.
   claim if succeeds {
     every late in 0..result.size {
-      every early in 0..late { follows(move, result[early], result[late], late - early) }
+      every early in 0..late {
+        follows(move.leg(), result[early], result[late], late - early)
+      }
     }
   }
 
   // The limits also hold when a change of speed is measured over time, and not distance.
   claim if succeeds {
-    every step in 1..result.size { follows_in_time(move, result[step - 1], result[step]) }
+    every step in 1..result.size { follows_in_time(move.leg(), result[step - 1], result[step]) }
   }
 
   var profile = stepper.plan(move), intervals = List<u32>()
@@ -54,15 +57,16 @@ pub fn run(move: Move) -> List<u32> {
   }
 
   prove every step, interval in intervals {
-    interval * move.cruise_speed >= move.timer_frequency and follows_start(move, interval, step + 1)
+    interval * move.cruise_speed >= move.timer_frequency
+      and follows_start(move.leg(), interval, step + 1)
   } by {
-    one_step(move, step, interval)
+    one_step(move.leg(), step, interval)
   }
 
   if not intervals.is_empty() {
-    proof rounding_keeps_bounds(move, 0, intervals[0], 0, move.rising_energy(0))
+    proof rounding_keeps_bounds(move.leg(), 0, intervals[0], 0, move.leg().rising_energy(0))
     proof rounding_keeps_bounds(
-      move,
+      move.leg(),
       move.steps - 1,
       intervals[move.steps - 1],
       0,
@@ -72,16 +76,16 @@ pub fn run(move: Move) -> List<u32> {
 
   prove every late in 0..intervals.size {
     every early in 0..late {
-      follows(move, intervals[early], intervals[late], late - early)
+      follows(move.leg(), intervals[early], intervals[late], late - early)
     }
   } by {
-    two_steps(move, early, intervals[early], late, intervals[late])
+    two_steps(move.leg(), early, intervals[early], late, intervals[late])
   }
 
   prove every step in 1..intervals.size {
-    follows_in_time(move, intervals[step - 1], intervals[step])
+    follows_in_time(move.leg(), intervals[step - 1], intervals[step])
   } by {
-    neighbors(move, step, intervals[step - 1], intervals[step])
+    neighbors(move.leg(), step, intervals[step - 1], intervals[step])
   }
 
   intervals
@@ -99,17 +103,19 @@ pub fn run_in_phases(move: Move) -> (Phases, List<u32>) {
   spec cruise_from = phases.accelerating
   spec brake_from = phases.accelerating + phases.cruising
 
-  prove move.steps == 0 or move.decelerates_at(move.steps - 1)
+  prove move.steps == 0 or move.leg().decelerates_at(move.steps - 1)
   prove every step in 1..cruise_from { intervals[step] <= intervals[step - 1] } by {
-    stepper.slower_is_longer(move, step - 1, intervals[step - 1], step, intervals[step])
+    legs.slower_is_longer(move.leg(), step - 1, intervals[step - 1], step, intervals[step])
   }
 
-  prove every step in cruise_from..brake_from { is_cruise_interval(move, intervals[step]) } by {
-    cruising_step(move, step, intervals[step])
+  prove every step in cruise_from..brake_from {
+    is_cruise_interval(move.leg(), intervals[step])
+  } by {
+    cruising_step(move.leg(), step, intervals[step])
   }
 
   prove every step in brake_from + 1..intervals.size { intervals[step] >= intervals[step - 1] } by {
-    stepper.slower_is_longer(move, step, intervals[step], step - 1, intervals[step - 1])
+    legs.slower_is_longer(move.leg(), step, intervals[step], step - 1, intervals[step - 1])
   }
 
   (phases, intervals)
@@ -121,13 +127,13 @@ spec fn describes(move: Move, phases: Phases, intervals: [u32]) -> Bool {
 
   intervals.size == brake_from + phases.decelerating
     and (every step in 1..cruise_from { intervals[step] <= intervals[step - 1] })
-    and (every step in cruise_from..brake_from { is_cruise_interval(move, intervals[step]) })
+    and (every step in cruise_from..brake_from { is_cruise_interval(move.leg(), intervals[step]) })
     and (every step in brake_from + 1..intervals.size { intervals[step] >= intervals[step - 1] })
 }
 
 // Whether this is the shortest interval that keeps to the cruise speed.
-spec fn is_cruise_interval(move: Move, interval: Int) -> Bool {
-  (interval - 1) * move.cruise_speed < move.timer_frequency <= interval * move.cruise_speed
+spec fn is_cruise_interval(leg: Leg, interval: Int) -> Bool {
+  (interval - 1) * leg.cruise_speed < leg.timer_frequency <= interval * leg.cruise_speed
 }
 
 // Returns the longest interval that a profile announces, along with the intervals that it gives.
@@ -138,7 +144,7 @@ pub fn run_with_longest(move: Move) -> (u32?, List<u32>) {
   (announced, intervals) = (stepper.plan(move).longest_interval(), run(move))
   if announced is some(longest) {
     spec slowest = if move.has_interval(0, longest) { 0 } else { move.steps - 1 }
-    proof stepper.interval_is_unique(move, slowest, intervals[slowest], longest)
+    proof legs.interval_is_unique(move.leg(), slowest, intervals[slowest], longest)
   }
 
   (announced, intervals)
@@ -150,24 +156,24 @@ pub fn run_against_textbook(move: Move) -> List<u32> {
 
   // No move asks the motor to get there, and stop, sooner than its limits allow.
   claim if succeeds {
-    textbook.takes_at_most(move, result.sum(), move.timer_frequency)
+    textbook.takes_at_most(move.leg(), result.sum(), move.timer_frequency)
   }
 
   // The textbook's time is more than the total, less a tick for each step and a third of the first
   // and last intervals.
   claim if succeeds and result.first() is some(first) and result.last() is some(last) {
     not textbook.takes_at_most(
-      move,
+      move.leg(),
       3 * (result.sum() - move.steps) - first - last,
       3 * move.timer_frequency,
     )
   }
 
   (phases, intervals) = (stepper.plan(move).phases(), run(move))
-  proof textbook.is_no_quicker(move, intervals)
+  proof textbook.is_no_quicker(move.leg(), intervals)
   if not intervals.is_empty() {
     spec brake_from = phases.accelerating + phases.cruising
-    proof textbook.is_not_much_slower(move, intervals, phases.accelerating, brake_from)
+    proof textbook.is_not_much_slower(move.leg(), intervals, phases.accelerating, brake_from)
   }
 
   intervals
@@ -194,9 +200,9 @@ fn is_accepted(move: Move) -> Bool {
 
 // Whether the motor can get from one interval to another in `distance` steps, given that the slower
 // of the two may have been rounded up by a tick.
-spec fn follows(move: Move, earlier: Int, later: Int, distance: Int) -> Bool {
-  gains_at_most(move.timer_frequency, earlier - 1, later, 2 * move.acceleration * distance)
-    and gains_at_most(move.timer_frequency, later - 1, earlier, 2 * move.deceleration * distance)
+spec fn follows(leg: Leg, earlier: Int, later: Int, distance: Int) -> Bool {
+  gains_at_most(leg.timer_frequency, earlier - 1, later, 2 * leg.acceleration * distance)
+    and gains_at_most(leg.timer_frequency, later - 1, earlier, 2 * leg.deceleration * distance)
 }
 
 // (frequency / fast)² - (frequency / slow)² <= gain, multiplied out.
@@ -205,9 +211,9 @@ spec fn gains_at_most(frequency: Int, slow: Int, fast: Int, gain: Int) -> Bool {
 }
 
 // Whether the motor can get from one interval to the next, in the time between their middles.
-spec fn follows_in_time(move: Move, earlier: Int, later: Int) -> Bool {
-  gains_in_time(move.timer_frequency, earlier - 1, later, move.acceleration)
-    and gains_in_time(move.timer_frequency, later - 1, earlier, move.deceleration)
+spec fn follows_in_time(leg: Leg, earlier: Int, later: Int) -> Bool {
+  gains_in_time(leg.timer_frequency, earlier - 1, later, leg.acceleration)
+    and gains_in_time(leg.timer_frequency, later - 1, earlier, leg.deceleration)
 }
 
 // frequency / fast - frequency / slow <= rate * (slow + fast) / (2 * frequency), multiplied out.
@@ -216,60 +222,60 @@ spec fn gains_in_time(frequency: Int, slow: Int, fast: Int, rate: Int) -> Bool {
 }
 
 // Whether the motor can get from the start speed to an interval in `distance` steps.
-spec fn follows_start(move: Move, interval: Int, distance: Int) -> Bool {
-  highest_speed_squared = move.start_speed * move.start_speed + 2 * move.acceleration * distance
-  lowest_speed_squared = move.start_speed * move.start_speed - 2 * move.deceleration * distance
-  frequency_squared = move.timer_frequency * move.timer_frequency
+spec fn follows_start(leg: Leg, interval: Int, distance: Int) -> Bool {
+  highest_speed_squared = leg.start_squared + 2 * leg.acceleration * distance
+  lowest_speed_squared = leg.start_squared - 2 * leg.deceleration * distance
+  frequency_squared = leg.timer_frequency * leg.timer_frequency
 
   frequency_squared <= interval * interval * highest_speed_squared
     and frequency_squared >= (interval - 1) * (interval - 1) * lowest_speed_squared
 }
 
-proof fn one_step(move: Move, step: Int, interval: Int) {
-  require move.is_possible(), 0 <= step < move.steps, move.has_interval(step, interval)
-  claim interval * move.cruise_speed >= move.timer_frequency
-  claim follows_start(move, interval, step + 1)
+proof fn one_step(leg: Leg, step: Int, interval: Int) {
+  require leg.is_possible(), 0 <= step < leg.steps, leg.has_interval(step, interval)
+  claim interval * leg.cruise_speed >= leg.timer_frequency
+  claim follows_start(leg, interval, step + 1)
 
   // The ramps stay within what the start speed allows, and the rest is rounding.
-  start_energy = 2 * move.start_speed * move.start_speed
-  highest = start_energy + 4 * move.acceleration * (step + 1)
-  lowest = start_energy - 4 * move.deceleration * (step + 1)
-  rounding_keeps_bounds(move, step, interval, lowest, highest)
-  rounding_keeps_bounds(move, step, interval, 0, move.cruise_energy())
+  start_energy = 2 * leg.start_squared
+  highest = start_energy + 4 * leg.acceleration * (step + 1)
+  lowest = start_energy - 4 * leg.deceleration * (step + 1)
+  rounding_keeps_bounds(leg, step, interval, lowest, highest)
+  rounding_keeps_bounds(leg, step, interval, 0, leg.cruise_energy())
 }
 
-proof fn cruising_step(move: Move, step: Int, interval: Int) {
-  require move.is_possible(), move.cruises_at(step), move.has_interval(step, interval)
-  claim is_cruise_interval(move, interval)
+proof fn cruising_step(leg: Leg, step: Int, interval: Int) {
+  require leg.is_possible(), leg.cruises_at(step), leg.has_interval(step, interval)
+  claim is_cruise_interval(leg, interval)
 }
 
-proof fn rounding_keeps_bounds(move: Move, step: Int, interval: Int, low: Int, high: Int) {
-  require move.is_possible(), 0 <= step < move.steps, move.has_interval(step, interval)
-  require low <= move.least_energy(step), move.energy(step) <= high
-  claim move.keeps_to(high, interval) and not move.keeps_to(low, interval - 1)
+proof fn rounding_keeps_bounds(leg: Leg, step: Int, interval: Int, low: Int, high: Int) {
+  require leg.is_possible(), 0 <= step < leg.steps, leg.has_interval(step, interval)
+  require low <= leg.least_energy(step), leg.energy(step) <= high
+  claim leg.keeps_to(high, interval) and not leg.keeps_to(low, interval - 1)
 
-  stepper.is_bounded(move, step, interval)
+  legs.is_bounded(leg, step, interval)
 }
 
-proof fn two_steps(move: Move, early: Int, earlier: Int, late: Int, later: Int) {
-  require move.is_possible(), 0 <= early < late < move.steps
-  require move.has_interval(early, earlier), move.has_interval(late, later)
-  claim follows(move, earlier, later, late - early)
+proof fn two_steps(leg: Leg, early: Int, earlier: Int, late: Int, later: Int) {
+  require leg.is_possible(), 0 <= early < late < leg.steps
+  require leg.has_interval(early, earlier), leg.has_interval(late, later)
+  claim follows(leg, earlier, later, late - early)
 
-  rounding_gains_nothing(move, early, earlier, late, later, 2 * move.acceleration * (late - early))
-  rounding_gains_nothing(move, late, later, early, earlier, 2 * move.deceleration * (late - early))
+  rounding_gains_nothing(leg, early, earlier, late, later, 2 * leg.acceleration * (late - early))
+  rounding_gains_nothing(leg, late, later, early, earlier, 2 * leg.deceleration * (late - early))
 }
 
-proof fn neighbors(move: Move, step: Int, earlier: Int, later: Int) {
-  require move.is_possible(), 1 <= step < move.steps
-  require move.has_interval(step - 1, earlier), move.has_interval(step, later)
-  claim follows_in_time(move, earlier, later)
+proof fn neighbors(leg: Leg, step: Int, earlier: Int, later: Int) {
+  require leg.is_possible(), 1 <= step < leg.steps
+  require leg.has_interval(step - 1, earlier), leg.has_interval(step, later)
+  claim follows_in_time(leg, earlier, later)
 
-  two_steps(move, step - 1, earlier, step, later)
-  distance_is_stricter(move.timer_frequency, earlier - 1, later, move.acceleration)
+  two_steps(leg, step - 1, earlier, step, later)
+  distance_is_stricter(leg.timer_frequency, earlier - 1, later, leg.acceleration)
 
   // Slowing down is the same, run backward.
-  distance_is_stricter(move.timer_frequency, later - 1, earlier, move.deceleration)
+  distance_is_stricter(leg.timer_frequency, later - 1, earlier, leg.deceleration)
 }
 
 proof fn distance_is_stricter(frequency: Int, slow: Int, fast: Int, rate: Int) {
@@ -281,21 +287,20 @@ proof fn distance_is_stricter(frequency: Int, slow: Int, fast: Int, rate: Int) {
 }
 
 proof fn rounding_gains_nothing(
-  move: Move,
+  leg: Leg,
   slow_step: Int,
   slow: Int,
   fast_step: Int,
   fast: Int,
   gain: Int,
 ) {
-  require move.is_possible(), 0 <= slow_step < move.steps, 0 <= fast_step < move.steps
-  require move.has_interval(slow_step, slow), move.has_interval(fast_step, fast)
-  require move.energy(fast_step) <= move.least_energy(slow_step) + 2 * gain
-  claim gains_at_most(move.timer_frequency, slow - 1, fast, gain)
+  require leg.is_possible(), 0 <= slow_step < leg.steps, 0 <= fast_step < leg.steps
+  require leg.has_interval(slow_step, slow), leg.has_interval(fast_step, fast)
+  require leg.energy(fast_step) <= leg.least_energy(slow_step) + 2 * gain
+  claim gains_at_most(leg.timer_frequency, slow - 1, fast, gain)
 
-  (slow_energy, square) =
-    (move.least_energy(slow_step), move.timer_frequency * move.timer_frequency)
-  rounding_keeps_bounds(move, slow_step, slow, slow_energy, move.energy(slow_step))
-  rounding_keeps_bounds(move, fast_step, fast, 0, slow_energy + 2 * gain)
+  (slow_energy, square) = (leg.least_energy(slow_step), leg.timer_frequency * leg.timer_frequency)
+  rounding_keeps_bounds(leg, slow_step, slow, slow_energy, leg.energy(slow_step))
+  rounding_keeps_bounds(leg, fast_step, fast, 0, slow_energy + 2 * gain)
   mul_monotonic((slow - 1) * (slow - 1) * slow_energy, 2 * square, fast * fast)
 }

@@ -246,9 +246,10 @@ test "every interval is the plain version's" (_run: u64) {
 
 test "a move of billions of steps is right around each of its corners" (_run: u64) {
   profile = plan(any_move(u32.max_value()))
-  for corner in [0, profile.cruise_from, profile.brake_from, profile.move.steps] {
+  for corner in [0, profile.schedule.cruise_from, profile.schedule.brake_from, profile.move.steps] {
     for step in max(Int(corner) - 3, 0)..min(Int(corner) + 3, profile.move.steps) {
-      expect profile.interval_at(u32(step)) == model_interval(profile.move, step)
+      var ahead = Profile { ..profile, position: u32(step) }
+      expect ahead.next() == model_interval(profile.move, step)
     }
   }
 }
@@ -446,7 +447,7 @@ test "batches of any size, mixed with single calls, give the same intervals" (_r
 
 test "batches are right around each corner of a move of billions of steps" (_run: u64) {
   planned = plan(any_move(u32.max_value()))
-  for corner in [0, planned.cruise_from, planned.brake_from, planned.move.steps] {
+  for corner in [0, planned.schedule.cruise_from, planned.schedule.brake_from, planned.move.steps] {
     var profile = Profile { ..planned, position: corner.saturating_sub(u32(Sim.below(100))) }
     check_batch(edit profile, Sim.below(200))
   }
