@@ -6,6 +6,8 @@ must not panic
 
 import ./legs { Leg, Schedule }
 
+part paths
+
 // The highest frequency whose energy (see legs.stet), at one step for each tick, fits in an Int. At
 // this frequency the longest possible interval still fits in a u32.
 pub const max_timer_frequency = 2_147_483_647

@@ -1,0 +1,157 @@
+fn path_of(rate: u32, take segments: List<Segment>) -> Path {
+  Path { segments, acceleration: rate, deceleration: rate, timer_frequency: 1_000_000 }
+}
+
+fn segment(steps: u32, cruise_speed: u32, end_limit: u32? = none) -> Segment {
+  Segment { steps, cruise_speed, end_limit }
+}
+
+fn run(path: Path) -> List<u32> { plan_path(path).list() }
+
+fn total(intervals: [u32]) -> Int { intervals.sum(interval => Int(interval)) }
+
+// The move that a path was cut from.
+fn uncut(path: Path) -> Move {
+  Move {
+    steps: u32(path.segments.sum(segment => segment.steps)),
+    start_speed: path.start_speed,
+    cruise_speed: path.segments[0].cruise_speed,
+    end_speed: path.end_speed,
+    acceleration: path.acceleration,
+    deceleration: path.deceleration,
+    timer_frequency: path.timer_frequency,
+  }
+}
+
+test "a curve of 100 segments takes as long as one move" {
+  path = path_of(40_000, List.filled(100, segment(80, 8000)))
+  expect run(path) == plan(uncut(path)).list()
+  expect (run(path).size, total(run(path))) == (8000, 1_202_454)
+}
+
+test "segments of one step build up speed, though their joints' speeds aren't whole numbers" {
+  path = path_of(1000, List.filled(4000, segment(1, 1500)))
+  expect run(path) == plan(uncut(path)).list()
+  expect total(run(path)) == 4_178_754
+  expect run(path).min() == 667
+}
+
+const slow_middle = path_of(10_000, [segment(2000, 4000), segment(500, 1000), segment(2000, 4000)])
+
+test "the motor is at a slow segment's cruise speed from end to end" {
+  intervals = run(slow_middle)
+  expect total(intervals) == 2_130_220
+  expect intervals[1998..2000] == [988, 998]
+  expect intervals[2000..2500].all(interval => interval == 1000)
+  expect intervals[2500..2502] == [998, 988]
+}
+
+test "braking for a limit begins several segments before it" {
+  segments: List<Segment> = [
+    segment(1000, 4000),
+    segment(3, 4000),
+    segment(2, 4000, 300),
+    segment(1000, 4000),
+  ]
+  intervals = run(path_of(10_000, segments))
+  expect intervals[998..1007] == [2157, 2265, 2391, 2541, 2722, 2949, 3245, 3245, 2949]
+  expect total(intervals) == 1_215_063
+}
+
+test "a limit of zero is a full stop, even on an empty segment" {
+  segments: List<Segment> = each(
+    [segment(3, 4000, 0), segment(1, 4000)],
+    [segment(3, 4000), segment(0, 4000, 0), segment(1, 4000)],
+  )
+
+  path = Path { ..path_of(8000, segments), deceleration: 16_000 }
+  expect run(path) == [15_812, 7072, 11_181, 19_365]
+}
+
+test "an empty segment's cruise speed applies where it stands" {
+  limited = path_of(8000, [segment(50, 4000, 300), segment(50, 4000)])
+  expect run(path_of(8000, [segment(50, 4000), segment(0, 300), segment(50, 4000)])) == run(limited)
+
+  path = path_of(8000, [
+    segment(0, 4000),
+    segment(0, 300),
+    segment(50, 4000),
+    segment(0, 200),
+    segment(0, 4000),
+  ])
+  expect plan_path(Path { ..path, start_speed: 300, end_speed: 200 }) succeeds
+  expect plan_path(Path { ..path, start_speed: 301 }) fails :cannot_stop(300)
+  expect plan_path(Path { ..path, end_speed: 201 }) fails :cannot_reach(200)
+}
+
+test "a limit above the cruise speeds changes nothing" {
+  limited = path_of(8000, [segment(50, 400, u32.max_value()), segment(50, 400, u32.max_value())])
+  expect run(limited) == plan(uncut(limited)).list()
+}
+
+test "the start speed in a refusal allows for a limit ahead" {
+  path = path_of(8000, [segment(4, 4000), segment(6, 4000, 300), segment(10_000, 4000)])
+  expect plan_path(Path { ..path, start_speed: 500 }) succeeds
+  expect plan_path(Path { ..path, start_speed: 501 }) fails :cannot_stop(500)
+}
+
+test "the end speed in a refusal allows for a limit behind" {
+  path = path_of(8000, [segment(10_000, 4000, 300), segment(10, 4000)])
+  expect plan_path(Path { ..path, end_speed: 500 }) succeeds
+  expect plan_path(Path { ..path, end_speed: 501 }) fails :cannot_reach(500)
+}
+
+test "the last segment's limit counts in both refusals, and doesn't lower the end speed" {
+  path = Path { ..path_of(8000, [segment(10, 4000, 300)]), end_speed: 400 }
+  expect plan_path(Path { ..path, start_speed: 501 }) fails :cannot_stop(500)
+  expect plan_path(Path { ..path, start_speed: 500 }) fails :cannot_reach(300)
+  expect plan_path(Path { ..path, start_speed: 500, end_speed: 300 }) succeeds
+}
+
+test "a path's faults are reported in a move's order, with the first segment that has one" {
+  var path = Path { ..path_of(0, []), start_speed: 4001, end_speed: 4001, timer_frequency: 1 << 31 }
+  expect plan_path(path) fails :no_segments
+  path.segments = [segment(5, 4000), segment(5, 2_000_000), segment(5, 0), segment(5, 0)]
+  expect plan_path(path) fails :zero_cruise_speed(2)
+  expect plan_path(path_of(8000, path.segments)) fails :zero_cruise_speed(2)
+  path.segments = [
+    segment(5, 4000, 0),
+    segment(0, 2_000_000),
+    segment(5, 3_000_000),
+    segment(5, 4000),
+  ]
+  expect plan_path(path) fails :zero_acceleration
+  path.acceleration = 8000
+  expect plan_path(path) fails :zero_deceleration
+  path.deceleration = 8000
+  expect plan_path(path) fails :timer_too_fast
+  path.timer_frequency = 1_000_000
+  expect plan_path(path) fails :timer_too_slow(1)
+  path.timer_frequency = 3_000_000
+  expect plan_path(path) fails :start_above_cruise
+  path.start_speed = 4000
+  expect plan_path(path) fails :end_above_cruise
+  path.end_speed = 4000
+  expect plan_path(path) fails :cannot_stop(282)
+  path.start_speed = 282
+  expect plan_path(path) fails :cannot_reach(400)
+  path.end_speed = 400
+  expect run(path).size == 15
+}
+
+test "each of a path's refusals says what's wrong" {
+  expect "{PathError.no_segments}" == "the path has no segments"
+  expect "{PathError.zero_cruise_speed(2)}" == "the cruise speed is zero in segment 2"
+  expect "{PathError.zero_acceleration}" == "the acceleration is zero"
+  expect "{PathError.zero_deceleration}" == "the deceleration is zero"
+  expect "{PathError.timer_too_fast}" == "the timer frequency is above 2147483647 Hz"
+  expect "{PathError.timer_too_slow(1)}"
+    == "the timer frequency is below the cruise speed in segment 1"
+  expect "{PathError.start_above_cruise}"
+    == "the start speed is above the cruise speed in the first segment"
+  expect "{PathError.end_above_cruise}"
+    == "the end speed is above the cruise speed in the last segment"
+  expect "{PathError.cannot_stop(40)}"
+    == "the path can't slow in time from above 40 steps per second"
+  expect "{PathError.cannot_reach(40)}" == "the path can't end at above 40 steps per second"
+}
