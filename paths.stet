@@ -49,15 +49,20 @@ PathError is Shown {
   }
 }
 
+// Where a path's next step is. `remaining_steps` counts that step.
+pub data SegmentProgress { index: Size, remaining_steps: u32 }
+
 // A planned path, and how far it has got.
 pub type PathProfile {
   stages: List<Stage>,
+  steps: i128,
+  longest: u32?,
   stage_index: Size,    // The stage that the next step is in, or past the last once finished.
   stage_position: u32,  // The number of that stage's intervals that have been given out.
 }
 
 // A planned segment. An empty one has no stage, so running a path never has to skip anything.
-type Stage { leg: Leg, schedule: Schedule }
+type Stage { segment: Size, first_step: i128, leg: Leg, schedule: Schedule }
 
 // Checks a path, and plans each segment between the highest speeds that its joints allow.
 pub fn plan_path(path: Path) -> PathProfile fails PathError {
@@ -82,7 +87,7 @@ pub fn plan_path(path: Path) -> PathProfile fails PathError {
   if first < squared(path.start_speed) { fail :cannot_stop(u32(first.isqrt())) }
   if last < squared(path.end_speed) { fail :cannot_reach(u32(last.isqrt())) }
 
-  PathProfile { stages: path.stages(joints), stage_index: 0, stage_position: 0 }
+  path.profile(joints)
 }
 
 // Returns the square of each joint's speed. The first and last fall short of the start and end
@@ -124,8 +129,8 @@ fn Path.speed_limit(self, joint: Size) -> u32 {
   limit
 }
 
-fn Path.stages(self, joints: [u64]) -> List<Stage> {
-  var stages = List<Stage>()
+fn Path.profile(self, joints: [u64]) -> PathProfile {
+  var stages = List<Stage>(), steps: i128 = 0, longest: u32? = none
   for at, segment in @segments {
     if segment.steps == 0 { continue }
     leg = Leg {
@@ -138,10 +143,34 @@ fn Path.stages(self, joints: [u64]) -> List<Stage> {
       timer_frequency: @timer_frequency,
     }
 
-    stages.push(Stage { leg, schedule: leg.schedule() })
+    schedule = leg.schedule()
+    stages.push(Stage { segment: at, first_step: steps, leg, schedule })
+    steps += segment.steps
+    longest = max(longest else 0, schedule.longest_interval(leg))
   }
 
-  stages
+  PathProfile { stages, steps, longest, stage_index: 0, stage_position: 0 }
+}
+
+// Returns the longest interval in the whole path, or none if it has no steps.
+pub fn PathProfile.longest_interval(self) -> u32? { @longest }
+
+// This is an i128 so that there needn't be a limit on the number of segments.
+pub fn PathProfile.remaining_steps(self) -> i128 {
+  claim never allocates
+  claim never frees
+
+  stage = @stages.get(@stage_index) else return 0
+  @steps - stage.first_step - @stage_position
+}
+
+// Returns the segment that the next step belongs to, or none once the path is over.
+pub fn PathProfile.current_segment(self) -> SegmentProgress? {
+  claim never allocates
+  claim never frees
+
+  stage = try @stages.get(@stage_index)
+  SegmentProgress { index: stage.segment, remaining_steps: stage.leg.steps - @stage_position }
 }
 
 pub PathProfile is Iterator {

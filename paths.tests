@@ -155,3 +155,54 @@ test "each of a path's refusals says what's wrong" {
     == "the path can't slow in time from above 40 steps per second"
   expect "{PathError.cannot_reach(40)}" == "the path can't end at above 40 steps per second"
 }
+
+fn skip(edit profile: PathProfile, steps: Int) {
+  for _ in 0..steps { expect profile.next() is not none }
+}
+
+test "a path tells its longest interval, and where its next step is" {
+  var profile = plan_path(slow_middle)
+  expect profile.longest_interval() == 14_143
+  skip(edit profile, 1999)
+  expect profile.current_segment() == SegmentProgress { index: 0, remaining_steps: 1 }
+  skip(edit profile, 1)
+  expect profile.current_segment() == SegmentProgress { index: 1, remaining_steps: 500 }
+  expect profile.remaining_steps() == 2500
+  skip(edit profile, 2500)
+  expect profile.next() is none
+  expect profile.next() is none
+  expect profile.current_segment() is none
+  expect profile.remaining_steps() == 0
+  expect profile.longest_interval() == 14_143
+}
+
+test "a path's longest interval can be in its middle" {
+  path = path_of(8000, [segment(100, 4000), segment(1, 10), segment(100, 4000)])
+  expect plan_path(path).longest_interval() == 100_000
+}
+
+test "no step belongs to an empty segment" {
+  var profile = plan_path(path_of(8000, [segment(3, 4000), segment(0, 4000, 0), segment(1, 4000)]))
+  skip(edit profile, 3)
+  expect profile.current_segment() == SegmentProgress { index: 2, remaining_steps: 1 }
+
+  profile = plan_path(path_of(8000, [segment(0, 4000), segment(1, 4000), segment(0, 4000)]))
+  expect profile.current_segment() == SegmentProgress { index: 1, remaining_steps: 1 }
+  skip(edit profile, 1)
+  expect profile.current_segment() is none
+}
+
+test "a path of empty segments is finished from the start" {
+  var profile = plan_path(path_of(8000, [segment(0, 4000), segment(0, 4000)]))
+  expect profile.longest_interval() is none
+  expect profile.current_segment() is none
+  expect profile.remaining_steps() == 0
+  expect profile.next() is none
+}
+
+test "a path can have more steps than fit in 32 bits" {
+  var profile = plan_path(path_of(8000, List.filled(2, segment(u32.max_value(), 4000))))
+  expect profile.remaining_steps() == 8_589_934_590
+  expect profile.next() == 15_812
+  expect profile.remaining_steps() == 8_589_934_589
+}
