@@ -187,6 +187,26 @@ pub PathProfile is Iterator {
   }
 }
 
+// Writes the next intervals to the start of `out`, and returns how many there are. That's less than
+// `out.size` only when the path ends, and the rest of `out` is then left as it was.
+pub fn PathProfile.fill(edit self, edit out: [u32]) -> Size {
+  claim never allocates
+  claim never frees
+  claim terminates
+
+  var count: Size = 0
+  while count < out.size and @stages.get(@stage_index) is some(stage) {
+    decreases out.size - count
+
+    steps = u32(min(out.size - count, stage.leg.steps - @stage_position))
+    stage.schedule.write_intervals(stage.leg, @stage_position, edit out[count..count + steps])
+    @advance(steps)
+    count += steps
+  }
+
+  count
+}
+
 // Moves on within the current stage, and to the next if that finishes it.
 fn PathProfile.advance(edit self, steps: u32) {
   @stage_position += steps

@@ -206,3 +206,26 @@ test "a path can have more steps than fit in 32 bits" {
   expect profile.next() == 15_812
   expect profile.remaining_steps() == 8_589_934_589
 }
+
+test "batches run straight across joints, and only the last is short" {
+  var profile = plan_path(slow_middle), buffer = [u32(0); 64], intervals = List<u32>()
+  for _ in 0..70 {
+    expect profile.fill(edit buffer) == 64
+    intervals.extend(buffer)
+  }
+
+  buffer.fill(7)
+  expect profile.fill(edit buffer[..0]) == 0
+  expect profile.fill(edit buffer) == 20
+  expect intervals + buffer[..20] == run(slow_middle)
+  expect profile.fill(edit buffer) == 0
+  expect buffer[20..].all(untouched => untouched == 7)
+}
+
+test "a batch can be longer than many segments" {
+  path = path_of(8000, List.filled_by(300, at => segment(u32(at % 3), 4000)))
+  var profile = plan_path(path), buffer = [u32(0); 300]
+  expect profile.fill(edit buffer) == 300
+  expect buffer[..] == plan(uncut(path)).list()
+  expect profile.current_segment() is none
+}
