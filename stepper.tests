@@ -188,41 +188,42 @@ fn any_move(max_steps: Int) -> Move {
   }
 }
 
-fn speeds_of(move: Move) -> (i128, i128, i128) {
-  (move.start_speed, move.cruise_speed, move.end_speed)
+// Returns the squares of the start, cruise and end speeds.
+fn squares_of(leg: Leg) -> (i128, i128, i128) {
+  (leg.start_squared, i128(leg.cruise_speed) * leg.cruise_speed, leg.end_squared)
 }
 
 // The plain version has no phases or square roots. It searches for the shortest interval that keeps
 // to every speed limit, where v² = u² + 2ax.
-fn model_interval(move: Move, step: Int) -> Int {
-  (start, cruise, end) = speeds_of(move)
+fn model_interval(leg: Leg, step: Int) -> Int {
+  (start, cruise, end) = squares_of(leg)
   quarter_steps_done = i128(4 * step + 1)
-  quarter_steps_left = i128(4 * (move.steps - step) - 3)
+  quarter_steps_left = i128(4 * (leg.steps - step) - 3)
   doubled_limits = [
-    2 * cruise * cruise,
-    2 * start * start + move.acceleration * quarter_steps_done,
-    2 * end * end + move.deceleration * quarter_steps_left,
+    2 * cruise,
+    2 * start + leg.acceleration * quarter_steps_done,
+    2 * end + leg.deceleration * quarter_steps_left,
   ]
 
   limit = doubled_limits.min() else panic("there are three")
-  frequency = i128(move.timer_frequency)
+  frequency = i128(leg.timer_frequency)
   plain = (1 << 32).partition_point(time => limit * time * time < 2 * frequency * frequency)
-  max(plain, model_corner_interval(move, step))
+  max(plain, model_corner_interval(leg, step))
 }
 
 // Returns the time that a step needs if a ramp ends inside it, and otherwise zero.
-fn model_corner_interval(move: Move, step: Int) -> Int {
-  (start, cruise, end) = speeds_of(move)
-  (up, down) = (i128(move.acceleration), i128(move.deceleration))
-  frequency = i128(move.timer_frequency)
+fn model_corner_interval(leg: Leg, step: Int) -> Int {
+  (start, cruise, end) = squares_of(leg)
+  (up, down) = (i128(leg.acceleration), i128(leg.deceleration))
+  frequency = i128(leg.timer_frequency)
 
   // Like the limits above, these are twice the squares of speeds.
-  peak = 2 * (down * start * start + up * end * end + 2 * up * down * move.steps) / (up + down)
-  top = min(2 * cruise * cruise, peak)
-  entry = min(2 * start * start + 4 * up * step, 2 * cruise * cruise)
-  exit = min(2 * end * end + 4 * down * (move.steps - 1 - step), 2 * cruise * cruise)
+  peak = 2 * (down * start + up * end + 2 * up * down * leg.steps) / (up + down)
+  top = min(2 * cruise, peak)
+  entry = min(2 * start + 4 * up * step, 2 * cruise)
+  exit = min(2 * end + 4 * down * (leg.steps - 1 - step), 2 * cruise)
   slow_end = min(entry, exit)
-  if slow_end == 2 * cruise * cruise or entry + 4 * up <= top or exit + 4 * down <= top { return 0 }
+  if slow_end == 2 * cruise or entry + 4 * up <= top or exit + 4 * down <= top { return 0 }
 
   var length = 64 * frequency
   for (energy, rate) in [(entry, up), (exit, down)] {
@@ -240,7 +241,7 @@ test "every interval is the plain version's" (_run: u64) {
   move = any_move(200)
   intervals = intervals_of(move)
   expect intervals.size == move.steps
-  for step, interval in intervals { expect interval == model_interval(move, step) }
+  for step, interval in intervals { expect interval == model_interval(move.leg(), step) }
   expect plan(move).longest_interval() == intervals.max()
 }
 
@@ -249,7 +250,7 @@ test "a move of billions of steps is right around each of its corners" (_run: u6
   for corner in [0, profile.schedule.cruise_from, profile.schedule.brake_from, profile.move.steps] {
     for step in max(Int(corner) - 3, 0)..min(Int(corner) + 3, profile.move.steps) {
       var ahead = Profile { ..profile, position: u32(step) }
-      expect ahead.next() == model_interval(profile.move, step)
+      expect ahead.next() == model_interval(profile.move.leg(), step)
     }
   }
 }
@@ -258,17 +259,17 @@ data Fraction { over: i128, under: i128 }
 
 // The steps that the textbook's motor takes to speed up, and to brake. Each ramp ends at the cruise
 // speed or where it meets the other one, whichever is less.
-fn ramp_limits(move: Move) -> ([Fraction; 2], [Fraction; 2]) {
-  (start, cruise, end) = speeds_of(move)
-  (up, down) = (2 * i128(move.acceleration), 2 * i128(move.deceleration))
+fn ramp_limits(leg: Leg) -> ([Fraction; 2], [Fraction; 2]) {
+  (start, cruise, end) = squares_of(leg)
+  (up, down) = (2 * i128(leg.acceleration), 2 * i128(leg.deceleration))
   rising = [
-    Fraction { over: cruise * cruise - start * start, under: up },
-    Fraction { over: down * move.steps + end * end - start * start, under: up + down },
+    Fraction { over: cruise - start, under: up },
+    Fraction { over: down * leg.steps + end - start, under: up + down },
   ]
 
   falling = [
-    Fraction { over: cruise * cruise - end * end, under: down },
-    Fraction { over: up * move.steps + start * start - end * end, under: up + down },
+    Fraction { over: cruise - end, under: down },
+    Fraction { over: up * leg.steps + start - end, under: up + down },
   ]
 
   (rising, falling)
@@ -278,8 +279,8 @@ fn least(limits: [Fraction; 2]) -> F64 {
   min(F64(limits[0].over) / F64(limits[0].under), F64(limits[1].over) / F64(limits[1].under))
 }
 
-fn textbook_ramps(move: Move) -> (F64, F64) {
-  (rising, falling) = ramp_limits(move)
+fn textbook_ramps(leg: Leg) -> (F64, F64) {
+  (rising, falling) = ramp_limits(leg)
   (least(rising), least(falling))
 }
 
@@ -291,7 +292,7 @@ fn is_near_least(count: Int, limits: [Fraction; 2]) -> Bool {
 
 fn check_ramp_lengths(move: Move) {
   (accelerating, _, decelerating) = phases_of(move)
-  (rising, falling) = ramp_limits(move)
+  (rising, falling) = ramp_limits(move.leg())
   expect is_near_least(accelerating, rising)
   expect is_near_least(decelerating, falling)
 }
@@ -339,42 +340,45 @@ test "a move takes the time that the textbook gives, or at most 0.5% longer" {
 }
 
 // Adds up the textbook's three phases, with none of the algebra that the claims use.
-fn textbook_ticks(move: Move) -> F64 {
-  (rising, falling) = textbook_ramps(move)
-  (start, end) = (F64(move.start_speed), F64(move.end_speed))
-  peak = (end * end + 2.0 * F64(move.deceleration) * falling).sqrt()
-  cruising = F64(move.steps) - rising - falling
+fn textbook_ticks(leg: Leg) -> F64 {
+  (rising, falling) = textbook_ramps(leg)
+  (start, end) = (F64(leg.start_squared).sqrt(), F64(leg.end_squared).sqrt())
+  peak = (F64(leg.end_squared) + 2.0 * F64(leg.deceleration) * falling).sqrt()
+  cruising = F64(leg.steps) - rising - falling
   seconds = 2.0 * rising / (start + peak) + cruising / peak + 2.0 * falling / (end + peak)
-  seconds * F64(move.timer_frequency)
+  seconds * F64(leg.timer_frequency)
 }
 
 // This leaves room for the floats' own rounding, since the lower limit can be met exactly.
 const float_error = 1e-9
 
-test "any move takes the textbook's time, or a little longer" (_run: u64) {
-  move = any_move(each(4, 300))
-  intervals = intervals_of(move)
+fn check_total_time(leg: Leg, intervals: [u32]) {
   total = F64(intervals.sum(interval => Int(interval)))
-  expect textbook_ticks(move) * (1.0 - float_error) <= total
+  expect textbook_ticks(leg) * (1.0 - float_error) <= total
 
   ends = F64(intervals[0]) + F64(intervals[intervals.size - 1])
-  expect total < textbook_ticks(move) + F64(move.steps) + ends / 3.0
+  expect total < textbook_ticks(leg) + F64(leg.steps) + ends / 3.0
+}
+
+test "any move takes the textbook's time, or a little longer" (_run: u64) {
+  move = any_move(each(4, 300))
+  check_total_time(move.leg(), intervals_of(move))
 }
 
 // The time that the textbook's motor takes over one step: on each ramp, and level between them.
-fn textbook_step_ticks(move: Move, step: Int) -> F64 {
-  (rising, falling) = textbook_ramps(move)
-  (up, down) = (F64(move.acceleration), F64(move.deceleration))
-  (before, after) = (F64(step), F64(move.steps - 1 - step))
+fn textbook_step_ticks(leg: Leg, step: Int) -> F64 {
+  (rising, falling) = textbook_ramps(leg)
+  (up, down) = (F64(leg.acceleration), F64(leg.deceleration))
+  (before, after) = (F64(step), F64(leg.steps - 1 - step))
   (up_part, down_part) = ((rising - before).clamp(0.0, 1.0), (falling - after).clamp(0.0, 1.0))
-  entry = (F64(move.start_speed).powi(2) + 2.0 * up * before).sqrt()
-  exit = (F64(move.end_speed).powi(2) + 2.0 * down * after).sqrt()
-  peak = (F64(move.end_speed).powi(2) + 2.0 * down * falling).sqrt()
+  entry = (F64(leg.start_squared) + 2.0 * up * before).sqrt()
+  exit = (F64(leg.end_squared) + 2.0 * down * after).sqrt()
+  peak = (F64(leg.end_squared) + 2.0 * down * falling).sqrt()
   seconds = ramp_seconds(entry, up, up_part)
     + (1.0 - up_part - down_part) / peak
     + ramp_seconds(exit, down, down_part)
 
-  seconds * F64(move.timer_frequency)
+  seconds * F64(leg.timer_frequency)
 }
 
 fn ramp_seconds(speed: F64, rate: F64, steps: F64) -> F64 {
@@ -386,12 +390,16 @@ fn ramp_seconds(speed: F64, rate: F64, steps: F64) -> F64 {
 }
 
 // The slowest, at 2 / sqrt(3) times the textbook's, is a first step that triples its start speed.
-test "each step takes the textbook's time for it, or a little longer" (_run: u64) {
-  move = any_move(each(4, 300))
-  for step, interval in intervals_of(move) {
-    needed = textbook_step_ticks(move, step)
+fn check_step_times(leg: Leg, intervals: [u32]) {
+  for step, interval in intervals {
+    needed = textbook_step_ticks(leg, step)
     expect needed * (1.0 - float_error) <= F64(interval) <= needed * 1.155 + 2.0
   }
+}
+
+test "each step takes the textbook's time for it, or a little longer" (_run: u64) {
+  move = any_move(each(4, 300))
+  check_step_times(move.leg(), intervals_of(move))
 }
 
 test "a move of one step has time both to speed up and to stop" {
@@ -413,7 +421,7 @@ test "a ramp that's shorter than a step still takes its time" {
   }
 
   expect intervals_of(crawl) == [12_500, 10_000, 12_500]
-  expect textbook_ticks(crawl).round() == 35_000.0
+  expect textbook_ticks(crawl.leg()).round() == 35_000.0
 }
 
 test "a batch that passes the end of the move leaves the rest of the array alone" {
