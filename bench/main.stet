@@ -1,9 +1,11 @@
-// Times single calls and batches, on a move that's all ramps and on one that mostly cruises.
-import stepper { Move, Profile }
+// Times single calls and batches, on a move that's all ramps and on one that mostly cruises, and on
+// each of them cut into a path.
+import stepper { Move, Path, PathProfile, Profile, Segment }
 
 type BatchSize = u16 where it >= 1
 
 const batch_sizes: List<BatchSize> = [4, 8, 16, 64, 1024]
+const path_segments = 100_000
 
 // The sum of the intervals is returned so that the work can't be optimized away.
 fn run_singly(profile: Profile) -> Int {
@@ -24,19 +26,57 @@ fn run_in_batches(planned: Profile, size: BatchSize) -> Int {
   total
 }
 
+fn run_path_singly(edit profile: PathProfile) -> Int {
+  var total = 0
+  while profile.next() is some(interval) { total += interval }
+  total
+}
+
+fn run_path_in_batches(edit profile: PathProfile) -> Int {
+  var total = 0, buffer = [u32(0); 64]
+  while profile.remaining_steps() > 0 {
+    decreases profile.remaining_steps()
+
+    count = profile.fill(edit buffer)
+    total += sum(buffer[..count])
+  }
+
+  total
+}
+
 fn sum(intervals: [u32]) -> Int {
   var total = 0
   for interval in intervals { total +%= Int(interval) }
   total
 }
 
-fn time(name: Str, move: Move, run: fn(Profile) -> Int) {
+fn time(name: Str, move: Move, run: fn() -> Int) {
   start = Clock.monotonic()
-  ticks = run(stepper.plan(move))
+  ticks = run()
   nanoseconds = (Clock.monotonic() - start).float_seconds() * 1e9 / F64(move.steps)
   Console.print(
     "  {name.pad_end(15)} {nanoseconds.to_fixed(2).pad_start(6)} ns a step, {ticks} ticks"
   )
+}
+
+fn time_path(move: Move) {
+  path = Path {
+    segments: List.filled_by(path_segments, at => Segment {
+      steps: u32((move.steps + at) / path_segments),
+      cruise_speed: move.cruise_speed,
+    }),
+    acceleration: move.acceleration,
+    deceleration: move.deceleration,
+    timer_frequency: move.timer_frequency,
+  }
+
+  start = Clock.monotonic()
+  var singly = stepper.plan_path(path)
+  Console.print("  as {path_segments} segments, planned in {(Clock.monotonic() - start).ms()} ms")
+
+  var in_batches = copy singly
+  time("single calls", move, () => run_path_singly(edit singly))
+  time("batches of 64", move, () => run_path_in_batches(edit in_batches))
 }
 
 fn requested_steps() -> u32? {
@@ -64,10 +104,13 @@ fn main() -> u8 {
   trapezoid = Move { ..triangle, acceleration: 1_000_000, deceleration: 1_000_000 }
   for (name, move) in [("Triangle", triangle), ("Trapezoid", trapezoid)] {
     Console.print("{name} of {steps} steps")
-    time("single calls", move, profile => run_singly(profile))
+    profile = stepper.plan(move)
+    time("single calls", move, () => run_singly(profile))
     for size in batch_sizes {
-      time("batches of {size}", move, profile => run_in_batches(profile, size))
+      time("batches of {size}", move, () => run_in_batches(profile, size))
     }
+
+    time_path(move)
   }
 
   0

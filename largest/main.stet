@@ -1,12 +1,13 @@
-// Runs moves of the most steps that there can be, for test/largest.sh. The claims cover the source,
-// and this covers the optimized vector code that's made from it.
-import stepper { Move, Profile }
+// Runs moves of the most steps that there can be, and long paths, for test/largest.sh. The claims
+// cover the source, and this covers the optimized vector code that's made from it.
+import stepper { Move, Path, Profile, Segment }
 
 // Single calls are slower, so only one batch in this many is compared with them.
 const batches_per_comparison = 64
 
 data Mismatch { position: u32 }
 data WrongEnd { steps: Int, ticks: Int }
+data TooSlow { took: Duration }
 
 fn compare(before: Profile, batch: [u32]) {
   var single = before
@@ -46,7 +47,62 @@ fn check(move: Move, textbook_seconds: F64) {
   }
 }
 
+fn path_of(take segments: List<Segment>) -> Path {
+  Path { segments, acceleration: 8000, deceleration: 8000, timer_frequency: 1_000_000 }
+}
+
+// Returns a path's steps and ticks, once it has been run in batches.
+fn run_path(path: Path) -> (Int, Int) {
+  var profile = stepper.plan_path(path), buffer = [u32(0); 1000], steps = 0, ticks = 0
+  loop {
+    count = profile.fill(edit buffer)
+    steps += count
+    ticks += sum(buffer[..count])
+    if count < buffer.size { return (steps, ticks) }
+  }
+}
+
+// The path takes as long as its two ramps do in a short move, and 250 ticks for each other step.
+fn check_longest_segments() {
+  (_, ramp_ticks) = run_path(path_of([Segment { steps: 2000, cruise_speed: 4000 }]))
+  longest = Segment { steps: u32.max_value(), cruise_speed: 4000 }
+  (steps, ticks) = run_path(path_of([longest, longest]))
+  if steps != 8_589_934_590 or ticks != ramp_ticks + 250 * (steps - 2000) {
+    fail WrongEnd { steps, ticks }
+  }
+}
+
+// Planning and running this path take about 20 ms together, so the limit has room for a slow
+// machine.
+fn check_many_segments() {
+  var segments = List.filled_by(100_000, at => Segment {
+    steps: 5,
+    cruise_speed: u32(200 + at % 300),
+    end_limit: u32(at % 250),
+  })
+
+  segments.grow_by(100_000, Segment { steps: 0, cruise_speed: 4000 })
+  segments.push(Segment { steps: 1, cruise_speed: 4000 })
+  path = path_of(segments)
+
+  start = Clock.monotonic()
+  var profile = stepper.plan_path(path), steps = 0, ticks = 0
+  while profile.current_segment() is not none {
+    decreases profile.remaining_steps()
+
+    ticks += profile.next() else panic("a segment has steps left")
+    steps += 1
+  }
+
+  took = Clock.monotonic() - start
+  if took > 1s { fail TooSlow { took } }
+  if steps != 500_001 or run_path(path) != (steps, ticks) { fail WrongEnd { steps, ticks } }
+}
+
 fn main() {
+  check_many_segments()
+  check_longest_segments()
+
   triangle = Move {
     steps: u32.max_value(),
     cruise_speed: 500_000,
