@@ -27,7 +27,7 @@ pub data Leg {
 pub type Schedule {
   pub readonly cruise_from: u32,
   pub readonly brake_from: u32,
-  cruise_interval: u32,
+  pub readonly cruise_interval: u32,
 
   // Only these two steps can be corners, which are slow to work out. Each is zero if its phase has
   // no steps.
@@ -70,11 +70,13 @@ pub fn Schedule.longest_interval(self, leg: Leg) -> u32 {
   max(first, last)
 }
 
+pub fn Schedule.is_cruising(self, step: u32) -> Bool { @cruise_from <= step < @brake_from }
+
 pub fn Schedule.interval_at(self, leg: Leg, step: u32) -> u32 {
   proved require @fits(leg), step < leg.steps
   claim leg.has_interval(step, result)
 
-  if @cruise_from <= step < @brake_from { return @cruise_interval }
+  if @is_cruising(step) { return @cruise_interval }
   if step + 1 == @cruise_from { return @last_accelerating_interval }
   if step == @brake_from { return @first_braking_interval }
   energy = if step < @cruise_from {

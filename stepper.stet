@@ -119,6 +119,9 @@ pub Profile is Iterator {
     step = @position
     if step == @move.steps { return none }
     @position += 1
+
+    // Making the leg first would slow a cruising step by about a fifth.
+    if @schedule.is_cruising(step) { return @schedule.cruise_interval }
     @schedule.interval_at(@move.leg(), step)
   }
 }
