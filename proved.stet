@@ -19,14 +19,14 @@ pub fn run(move: Move) -> List<u32> {
     every interval in result { interval * move.cruise_speed >= move.timer_frequency }
   }
 
-  // The last step takes at least sqrt(2 / deceleration) seconds, as it does when braking to a stop.
+  // The last step takes at least as long as braking to the end speed over one step.
   claim if succeeds and result.last() is some(last) {
-    last * last * move.deceleration >= 2 * move.timer_frequency * move.timer_frequency
+    has_time_for_ramp(move.timer_frequency, last, move.end_speed, move.deceleration)
   }
 
-  // From rest, the first step likewise takes at least sqrt(2 / acceleration) seconds.
-  claim if succeeds and move.start_speed == 0 and result.first() is some(first) {
-    first * first * move.acceleration >= 2 * move.timer_frequency * move.timer_frequency
+  // The first likewise takes at least as long as accelerating from the start speed over one.
+  claim if succeeds and result.first() is some(first) {
+    has_time_for_ramp(move.timer_frequency, first, move.start_speed, move.acceleration)
   }
 
   claim if succeeds {
@@ -64,14 +64,8 @@ pub fn run(move: Move) -> List<u32> {
   }
 
   if not intervals.is_empty() {
-    proof rounding_keeps_bounds(move.leg(), 0, intervals[0], 0, move.leg().rising_energy(0))
-    proof rounding_keeps_bounds(
-      move.leg(),
-      move.steps - 1,
-      intervals[move.steps - 1],
-      0,
-      move.deceleration,
-    )
+    proof first_has_time(move.leg(), intervals[0], move.start_speed)
+    proof last_has_time(move.leg(), intervals[move.steps - 1], move.end_speed)
   }
 
   prove every late in 0..intervals.size {
@@ -96,14 +90,14 @@ pub fn run_in_phases(move: Move) -> (Phases, List<u32>) {
   claim succeeds == move.is_possible()
   claim if succeeds { describes(move, result.0, result.1) }
 
-  // However short a move is, it ends by braking.
-  claim if succeeds and move.steps >= 1 { result.0.decelerating >= 1 }
+  // However short a move to rest is, it ends by braking.
+  claim if succeeds and move.steps >= 1 and move.end_speed == 0 { result.0.decelerating >= 1 }
 
   (phases, intervals) = (stepper.plan(move).phases(), run(move))
   spec cruise_from = phases.accelerating
   spec brake_from = phases.accelerating + phases.cruising
 
-  prove move.steps == 0 or move.leg().decelerates_at(move.steps - 1)
+  prove move.steps == 0 or move.end_speed > 0 or move.leg().decelerates_at(move.steps - 1)
   prove every step in 1..cruise_from { intervals[step] <= intervals[step - 1] } by {
     legs.slower_is_longer(move.leg(), step - 1, intervals[step - 1], step, intervals[step])
   }
@@ -156,7 +150,12 @@ pub fn run_against_textbook(move: Move) -> List<u32> {
 
   // No move asks the motor to get there, and stop, sooner than its limits allow.
   claim if succeeds {
-    textbook.takes_at_most(move.leg(), result.sum(), move.timer_frequency)
+    textbook.takes_at_most(
+      move.leg(),
+      textbook.exact_ends(move),
+      result.sum(),
+      move.timer_frequency,
+    )
   }
 
   // The textbook's time is more than the total, less a tick for each step and a third of the first
@@ -164,29 +163,45 @@ pub fn run_against_textbook(move: Move) -> List<u32> {
   claim if succeeds and result.first() is some(first) and result.last() is some(last) {
     not textbook.takes_at_most(
       move.leg(),
+      textbook.exact_ends(move),
       3 * (result.sum() - move.steps) - first - last,
       3 * move.timer_frequency,
     )
   }
 
   (phases, intervals) = (stepper.plan(move).phases(), run(move))
-  proof textbook.is_no_quicker(move.leg(), intervals)
+  proof textbook.is_no_quicker(move.leg(), textbook.exact_ends(move), intervals)
   if not intervals.is_empty() {
     spec brake_from = phases.accelerating + phases.cruising
-    proof textbook.is_not_much_slower(move.leg(), intervals, phases.accelerating, brake_from)
+    proof textbook.is_not_much_slower(
+      move.leg(),
+      textbook.exact_ends(move),
+      intervals,
+      phases.accelerating,
+      brake_from,
+    )
   }
 
   intervals
 }
 
-// Plans a move again with another start speed, as a caller would after `:cannot_stop`. Returns
-// whether that's accepted at every speed up to the one that was reported, and at none above it.
-pub fn retry_goes_as_reported(move: Move, start_speed: u32) -> Bool {
+// Plans a move again with another start or end speed, as a caller would after a refusal. Returns
+// whether that's accepted at the speed that was reported, and at none above it. Below it, it has to
+// be accepted at least down to the speed at the move's other end.
+pub fn retry_goes_as_reported(move: Move, speed: u32) -> Bool {
   claim result
 
   _ = stepper.plan(move) catch reason {
     if reason is :cannot_stop(highest) {
-      return is_accepted(Move { ..move, start_speed }) == (start_speed <= highest)
+      return highest >= move.end_speed
+        and (speed < move.end_speed
+          or is_accepted(Move { ..move, start_speed: speed }) == (speed <= highest))
+    }
+
+    if reason is :cannot_reach(highest) {
+      return highest >= move.start_speed
+        and (speed < move.start_speed
+          or is_accepted(Move { ..move, end_speed: speed }) == (speed <= highest))
     }
   }
 
@@ -229,6 +244,42 @@ spec fn follows_start(leg: Leg, interval: Int, distance: Int) -> Bool {
 
   frequency_squared <= interval * interval * highest_speed_squared
     and frequency_squared >= (interval - 1) * (interval - 1) * lowest_speed_squared
+}
+
+// Whether a smooth ramp from `speed` covers a step in this interval, by x = ut + at² / 2. Braking
+// to that speed is the same, run backward.
+spec fn has_time_for_ramp(frequency: Int, interval: Int, speed: Int, rate: Int) -> Bool {
+  2 * speed * interval * frequency + rate * interval * interval >= 2 * frequency * frequency
+}
+
+proof fn first_has_time(leg: Leg, interval: Int, speed: Int) {
+  require leg.is_possible(), leg.steps >= 1, leg.has_interval(0, interval)
+  require speed >= 0, leg.start_squared <= speed * speed
+  claim has_time_for_ramp(leg.timer_frequency, interval, speed, leg.acceleration)
+
+  rounding_keeps_bounds(leg, 0, interval, 0, 2 * speed * speed + leg.acceleration)
+  quarter_step_is_enough(leg.timer_frequency, interval, speed, leg.acceleration)
+}
+
+proof fn last_has_time(leg: Leg, interval: Int, speed: Int) {
+  require leg.is_possible(), leg.steps >= 1, leg.has_interval(leg.steps - 1, interval)
+  require speed >= 0, leg.end_squared <= speed * speed
+  claim has_time_for_ramp(leg.timer_frequency, interval, speed, leg.deceleration)
+
+  rounding_keeps_bounds(leg, leg.steps - 1, interval, 0, 2 * speed * speed + leg.deceleration)
+  quarter_step_is_enough(leg.timer_frequency, interval, speed, leg.deceleration)
+}
+
+proof fn quarter_step_is_enough(frequency: Int, interval: Int, speed: Int, rate: Int) {
+  require frequency >= 1, interval >= 0, speed >= 0, rate >= 0
+  require 2 * frequency * frequency <= interval * interval * (2 * speed * speed + rate)
+  claim has_time_for_ramp(frequency, interval, speed, rate)
+
+  if speed * interval < frequency {
+    mul_monotonic(speed * interval, frequency, speed * interval)
+  } else {
+    mul_monotonic(frequency, speed * interval, frequency)
+  }
 }
 
 proof fn one_step(leg: Leg, step: Int, interval: Int) {

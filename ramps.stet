@@ -1,32 +1,51 @@
 // Adds up the intervals of a ramp, for the proofs in textbook.stet.
 
-// A ramp's steps are counted from its slow end, so braking is a ramp from rest that's run backward.
-pub spec data Ramp { frequency: Int, start: Int, rate: Int }
+// A ramp's steps are counted from its slow end, so braking is a ramp that's run backward. The speed
+// at that end is a square root, so a smooth ramp starts from the fraction `start / scale` instead.
+pub spec data Ramp { frequency: Int, start_squared: Int, rate: Int, start: Int, scale: Int }
 
-pub spec fn Ramp.is_valid(self) -> Bool { @frequency >= 1 and @start >= 0 and @rate >= 1 }
+pub spec fn Ramp.is_valid(self) -> Bool {
+  @frequency >= 1 and @start_squared >= 0 and @rate >= 1 and @start >= 0 and @scale >= 1
+}
 
-pub spec fn Ramp.energy(self, step: Int) -> Int { 2 * @start * @start + @rate * (4 * step + 1) }
+pub spec fn Ramp.is_rounded_up(self) -> Bool {
+  @is_valid() and @start * @start >= @scale * @scale * @start_squared
+}
+
+pub spec fn Ramp.is_rounded_down(self) -> Bool {
+  @is_valid() and @start * @start <= @scale * @scale * @start_squared
+}
+
+pub spec fn Ramp.energy(self, step: Int) -> Int { 2 * @start_squared + @rate * (4 * step + 1) }
 
 pub spec fn Ramp.allows_interval(self, step: Int, interval: Int) -> Bool {
   2 * @frequency * @frequency <= interval * interval * @energy(step)
 }
 
-// A smooth ramp's speed, times the frequency.
-pub spec fn Ramp.speed_after(self, ticks: Int) -> Int { @start * @frequency + @rate * ticks }
+// A smooth ramp's speed after `time / per_second` seconds, times `per_second` and the scale.
+pub spec fn Ramp.speed_after(self, time: Int, per_second: Int) -> Int {
+  @start * per_second + @rate * @scale * time
+}
 
 // Whether a smooth ramp covers at least `steps` in `ticks`, by v² = u² + 2ax.
 pub spec fn Ramp.covers(self, steps: Int, ticks: Int) -> Bool {
-  speed = @speed_after(ticks)
-  @frequency * @frequency * (@start * @start + 2 * @rate * steps) <= speed * speed
+  (speed, unit) = (@speed_after(ticks, @frequency), @frequency * @scale)
+  unit * unit * (@start_squared + 2 * @rate * steps) <= speed * speed
 }
 
 pub proof fn is_never_ahead(ramp: Ramp, intervals: [u32]) {
-  require ramp.is_valid()
+  require ramp.is_rounded_up()
   require every step, interval in intervals { ramp.allows_interval(step, interval) }
   claim ramp.covers(intervals.size, intervals.sum())
   decreases intervals.size
 
-  if not intervals.is_empty() {
+  if intervals.is_empty() {
+    mul_monotonic(
+      ramp.scale * ramp.scale * ramp.start_squared,
+      ramp.start * ramp.start,
+      ramp.frequency * ramp.frequency,
+    )
+  } else {
     last = intervals.size - 1
     is_never_ahead(ramp, intervals[..last])
     covers_one_more(ramp, last, intervals[..last].sum(), intervals[last])
@@ -38,9 +57,30 @@ proof fn covers_one_more(ramp: Ramp, steps: Int, ticks: Int, interval: Int) {
   require ramp.covers(steps, ticks), ramp.allows_interval(steps, interval)
   claim ramp.covers(steps + 1, ticks + interval)
 
-  (step, speed) = (ramp.frequency * ramp.frequency, ramp.speed_after(ticks))
-  mul_monotonic(2 * step, interval * interval * ramp.energy(steps), step)
-  goes_far_enough(step, speed * interval, ramp.rate * interval * interval)
+  mul_monotonic(
+    2 * ramp.frequency * ramp.frequency,
+    interval * interval * ramp.energy(steps),
+    ramp.scale * ramp.scale,
+  )
+
+  gains_enough(
+    ramp.frequency * ramp.scale * ramp.frequency * ramp.scale,
+    ramp.start_squared + 2 * ramp.rate * steps,
+    ramp.rate,
+    ramp.speed_after(ticks, ramp.frequency),
+    ramp.scale * interval,
+  )
+}
+
+proof fn gains_enough(step: Int, squared: Int, rate: Int, speed: Int, time: Int) {
+  require step >= 1, rate >= 1, speed >= 0, time >= 0
+  require step * squared <= speed * speed, 2 * step <= time * time * (2 * squared + rate)
+  claim step * (squared + 2 * rate) <= (speed + rate * time) * (speed + rate * time)
+
+  mul_monotonic(2 * step, time * time * (2 * squared + rate), step)
+  mul_monotonic(step * squared, speed * speed, time * time)
+  goes_far_enough(step, speed * time, rate * time * time)
+  mul_monotonic(2 * step, 2 * speed * time + rate * time * time, rate)
 }
 
 // In an interval, a smooth ramp travels `coasting + gained / 2`.
@@ -62,47 +102,92 @@ pub spec fn trimmed_time(intervals: [u32]) -> Int {
 
 // Whether a smooth ramp covers at most this many quarters of a step in this many thirds of a tick.
 pub spec fn Ramp.covers_at_most(self, quarters: Int, thirds: Int) -> Bool {
-  speed = 3 * @frequency * @start + @rate * thirds
-  thirds >= 0
-    and 2 * speed * speed <= 9 * @frequency * @frequency * (2 * @start * @start + @rate * quarters)
+  (speed, unit) = (@speed_after(thirds, 3 * @frequency), 3 * @frequency * @scale)
+  thirds >= 0 and 2 * speed * speed <= unit * unit * (2 * @start_squared + @rate * quarters)
+}
+
+pub proof fn starts_in_place(ramp: Ramp) {
+  require ramp.is_rounded_down()
+  claim ramp.covers_at_most(0, 0)
+
+  mul_monotonic(
+    ramp.start * ramp.start,
+    ramp.scale * ramp.scale * ramp.start_squared,
+    ramp.frequency * ramp.frequency,
+  )
+}
+
+// In `time` more thirds, a smooth ramp covers at most `more` quarters. Of the two conditions, the
+// first is close for a step at speed, and the second for a step from rest.
+proof fn goes_on(ramp: Ramp, quarters: Int, thirds: Int, more: Int, time: Int) {
+  require ramp.is_valid(), ramp.covers_at_most(quarters, thirds), time >= 0
+  require is_short(
+    9 * ramp.frequency * ramp.frequency,
+    2 * ramp.start_squared + ramp.rate * quarters,
+    ramp.rate,
+    more,
+    time,
+  )
+  claim ramp.covers_at_most(quarters + more, thirds + time)
+
+  (length, energy) =
+    (9 * ramp.frequency * ramp.frequency, 2 * ramp.start_squared + ramp.rate * quarters)
+  stays_short(length, energy, ramp.rate, more, time, ramp.scale)
+  gains_little(
+    length * ramp.scale * ramp.scale,
+    energy,
+    ramp.rate,
+    more,
+    ramp.scale * time,
+    ramp.speed_after(thirds, 3 * ramp.frequency),
+  )
+}
+
+spec fn is_short(length: Int, energy: Int, rate: Int, more: Int, time: Int) -> Bool {
+  (energy + 2 * rate) * time * time <= (more - 2) * length
+    or 2 * (energy + rate) * time * time <= (more - 1) * length
+}
+
+proof fn stays_short(length: Int, energy: Int, rate: Int, more: Int, time: Int, scale: Int) {
+  require is_short(length, energy, rate, more, time)
+  claim is_short(length * scale * scale, energy, rate, more, scale * time)
+
+  if (energy + 2 * rate) * time * time <= (more - 2) * length {
+    mul_monotonic((energy + 2 * rate) * time * time, (more - 2) * length, scale * scale)
+  } else {
+    mul_monotonic(2 * (energy + rate) * time * time, (more - 1) * length, scale * scale)
+  }
+}
+
+proof fn gains_little(length: Int, energy: Int, rate: Int, more: Int, time: Int, speed: Int) {
+  require length >= 1, rate >= 1, 2 * speed * speed <= length * energy
+  require is_short(length, energy, rate, more, time)
+  claim 2 * (speed + rate * time) * (speed + rate * time) <= length * (energy + rate * more)
+
+  mul_monotonic(2 * speed * speed, length * energy, time * time)
+  square_is_nonnegative(length - speed * time)
+  cancel(4 * speed * time, 2 * length + energy * time * time, length)
+  square_is_nonnegative(length - 2 * speed * time)
+  cancel(4 * speed * time, length + 2 * energy * time * time, length)
+  mul_monotonic(4 * speed * time + 2 * rate * time * time, more * length, rate)
 }
 
 // With its time trimmed, a ramp stays a quarter of a step ahead of a smooth one. That margin lets
 // each step be compared with the stretch of the smooth ramp whose middle has the same speed.
 pub proof fn keeps_up(ramp: Ramp, intervals: [u32]) {
-  require ramp.is_valid()
+  require ramp.is_rounded_down()
   require every step, interval in intervals { ramp.is_followed(step, interval) }
   claim ramp.covers_at_most(max(4 * intervals.size - 1, 0), trimmed_time(intervals))
   decreases intervals.size
 
   last = intervals.size - 1
+  starts_in_place(ramp)
   if last == 0 {
-    first_step_keeps_up(ramp, intervals[0])
+    goes_on(ramp, 0, 0, 3, 2 * (intervals[0] - 1))
   } else if last > 0 {
     keeps_up(ramp, intervals[..last])
-    next_step_keeps_up(ramp, last, trimmed_time(intervals[..last]), intervals[last])
+    goes_on(ramp, 4 * last - 1, trimmed_time(intervals[..last]), 4, 3 * (intervals[last] - 1))
   }
-}
-
-proof fn first_step_keeps_up(ramp: Ramp, interval: Int) {
-  require ramp.is_valid(), ramp.is_followed(0, interval)
-  claim ramp.covers_at_most(3, 2 * (interval - 1))
-
-  (frequency, time) = (ramp.frequency, interval - 1)
-  square_is_nonnegative(4 * ramp.start * time - 3 * frequency)
-}
-
-proof fn next_step_keeps_up(ramp: Ramp, step: Int, thirds: Int, interval: Int) {
-  require ramp.is_valid(),
-    ramp.covers_at_most(4 * step - 1, thirds),
-    ramp.is_followed(step, interval)
-  claim ramp.covers_at_most(4 * step + 3, thirds + 3 * (interval - 1))
-
-  (length, time) = (9 * ramp.frequency * ramp.frequency, 3 * (interval - 1))
-  speed = 3 * ramp.frequency * ramp.start + ramp.rate * thirds
-  square_is_nonnegative(length - speed * time)
-  mul_monotonic(2 * speed * speed, length * (ramp.energy(step) - 2 * ramp.rate), time * time)
-  cancel(2 * speed * time + ramp.rate * time * time, 2 * length, length)
 }
 
 // Whether a motor at the top speed covers at most one step in this many thirds of a tick.
@@ -118,7 +203,7 @@ pub spec fn Ramp.is_nearly_followed(self, step: Int, interval: Int) -> Bool {
 
 // A ramp's last step may be a corner, which uses up the quarter of a step.
 pub proof fn corner_keeps_up(ramp: Ramp, intervals: [u32]) {
-  require ramp.is_valid(), intervals.size >= 2
+  require ramp.is_rounded_down(), intervals.size >= 2
   require every step in 0..intervals.size - 1 { ramp.is_followed(step, intervals[step]) }
   require ramp.is_nearly_followed(intervals.size - 1, intervals[intervals.size - 1])
   claim ramp.covers_at_most(4 * intervals.size, trimmed_time(intervals))
@@ -139,38 +224,41 @@ pub proof fn level_step_keeps_up(ramp: Ramp, step: Int, thirds: Int, energy: Int
   require energy >= ramp.energy(step) - ramp.rate, ramp.is_level(energy, time)
   claim ramp.covers_at_most(4 * step + 4, thirds + time)
 
-  length = 9 * ramp.frequency * ramp.frequency
-  speed = 3 * ramp.frequency * ramp.start + ramp.rate * thirds
   mul_monotonic(1, step, ramp.rate)
-  mul_monotonic(4 * ramp.rate, energy, time * time)
-  square_is_nonnegative(length - speed * time)
-  mul_monotonic(2 * speed * speed, length * energy, time * time)
-  mul_monotonic(time * time * energy, 2 * length, length)
-  cancel(speed * time, length, length)
+  mul_monotonic(2 * ramp.energy(step), 3 * energy, time * time)
+  goes_on(ramp, 4 * step - 1, thirds, 5, time)
 }
 
 pub proof fn first_corner_keeps_up(ramp: Ramp, thirds: Int) {
-  require ramp.is_valid(), thirds >= 0
+  require ramp.is_rounded_down(), thirds >= 0
   require 2 * thirds * thirds * ramp.energy(0) <= 27 * ramp.frequency * ramp.frequency
   claim ramp.covers_at_most(4, thirds)
 
-  square_is_nonnegative(2 * ramp.start * thirds - 3 * ramp.frequency)
-  mul_monotonic(
-    12 * ramp.frequency * ramp.start * thirds + 2 * ramp.rate * thirds * thirds,
-    36 * ramp.frequency * ramp.frequency,
-    ramp.rate,
-  )
+  starts_in_place(ramp)
+  goes_on(ramp, 0, 0, 4, thirds)
 }
 
 // A smooth ramp is never further behind a motor at any steady speed than when it reaches that
 // speed.
 pub proof fn loses_at_most(ramp: Ramp, steps: Int, thirds: Int, top: Int) {
   require ramp.is_valid(), ramp.covers_at_most(4 * steps, thirds)
-  claim 2 * ramp.rate * top * thirds
-    <= 3 * ramp.frequency * ((top - ramp.start) * (top - ramp.start) + 2 * ramp.rate * steps)
+  claim 2 * top * ramp.speed_after(thirds, 3 * ramp.frequency)
+    <= 3 * ramp.frequency * ramp.scale * (top * top + ramp.start_squared + 2 * ramp.rate * steps)
 
-  per_second = 3 * ramp.frequency
-  square_is_nonnegative(per_second * (top - ramp.start) - ramp.rate * thirds)
+  product_is_below_mean(
+    top,
+    ramp.speed_after(thirds, 3 * ramp.frequency),
+    3 * ramp.frequency * ramp.scale,
+    ramp.start_squared + 2 * ramp.rate * steps,
+  )
+}
+
+proof fn product_is_below_mean(top: Int, speed: Int, unit: Int, squared: Int) {
+  require unit >= 1, speed * speed <= unit * unit * squared
+  claim 2 * top * speed <= unit * (top * top + squared)
+
+  square_is_nonnegative(unit * top - speed)
+  cancel(2 * top * speed, unit * (top * top + squared), unit)
 }
 
 pub proof fn cancel(less: Int, more: Int, factor: Int) {
