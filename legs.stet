@@ -59,8 +59,7 @@ pub fn Leg.schedule(self) -> Schedule {
 
 pub fn Schedule.longest_interval(self, leg: Leg) -> u32 {
   proved require @fits(leg), leg.steps >= 1
-  claim every step in 0..leg.steps { leg.is_at_most(step, result) }
-  claim leg.has_interval(0, result) or leg.has_interval(leg.steps - 1, result)
+  claim leg.keeps_within(result) and leg.has_at_an_end(result)
 
   (first, last) = (@interval_at(leg, 0), @interval_at(leg, leg.steps - 1))
   prove every step in 0..leg.steps { leg.is_at_most(step, max(first, last)) } by {
@@ -249,6 +248,14 @@ pub spec fn Leg.has_interval(self, step: Int, interval: Int) -> Bool {
   } else {
     ticks.is_interval(interval, 2 * @timer_frequency * @timer_frequency, @energy(step))
   }
+}
+
+pub spec fn Leg.keeps_within(self, limit: Int) -> Bool {
+  every step in 0..@steps { @is_at_most(step, limit) }
+}
+
+pub spec fn Leg.has_at_an_end(self, interval: Int) -> Bool {
+  @steps >= 1 and (@has_interval(0, interval) or @has_interval(@steps - 1, interval))
 }
 
 pub spec fn Leg.is_at_most(self, step: Int, limit: Int) -> Bool {

@@ -135,3 +135,8 @@ internal proof fn interval_is_unique(leg: Leg, step: Int, one: Int, other: Int) 
     longer_is_enough(leg, step, other, one - 1)
   }
 }
+
+internal proof fn keeps_within_more(leg: Leg, limit: Int, higher: Int) {
+  require leg.keeps_within(limit), limit <= higher
+  claim leg.keeps_within(higher)
+}

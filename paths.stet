@@ -54,18 +54,34 @@ pub data SegmentProgress { index: Size, remaining_steps: u32 }
 
 // A planned path, and how far it has got.
 pub type PathProfile {
+  pub readonly path: ProofOnly<Path>,
   stages: List<Stage>,
   steps: i128,
   longest: u32?,
   stage_index: Size,    // The stage that the next step is in, or past the last once finished.
   stage_position: u32,  // The number of that stage's intervals that have been given out.
 }
+  claim @path.is_possible() and @steps == @path.steps()
+  claim every stage in @stages { stage.is_part_of(@path) }
+  claim are_consecutive(@stages, @steps)
+  claim @path.has_longest(@path.segments.size, @longest)
+  claim @stage_index <= @stages.size
+  claim if @stage_index < @stages.size {
+    @stage_position < @stages[@stage_index].leg.steps
+  } else {
+    @stage_position == 0
+  }
 
 // A planned segment. An empty one has no stage, so running a path never has to skip anything.
 type Stage { segment: Size, first_step: i128, leg: Leg, schedule: Schedule }
+  claim @leg.steps >= 1 and @schedule.fits(@leg)
 
 // Checks a path, and plans each segment between the highest speeds that its joints allow.
 pub fn plan_path(path: Path) -> PathProfile fails PathError {
+  claim succeeds == path.is_possible()
+  claim if succeeds { result.path == path and result.position() == 0 }
+  claim if fails PathError(reason) { path.has_fault(reason) }
+
   segments = path.segments
   if segments.is_empty() { fail :no_segments }
   if segments.find_where(segment => segment.cruise_speed == 0) is some(at) {
@@ -83,22 +99,30 @@ pub fn plan_path(path: Path) -> PathProfile fails PathError {
   if path.end_speed > segments[segments.size - 1].cruise_speed { fail :end_above_cruise }
 
   joints = path.joint_speeds()
+  proof ends_are_met(path)
   (first, last) = (joints[0], joints[segments.size])
   if first < squared(path.start_speed) { fail :cannot_stop(u32(first.isqrt())) }
   if last < squared(path.end_speed) { fail :cannot_reach(u32(last.isqrt())) }
 
+  prove every at in 0..segments.size { path.leg(at).is_possible() } by { leg_is_possible(path, at) }
   path.profile(joints)
 }
 
 // Returns the square of each joint's speed. The first and last fall short of the start and end
 // speeds if the path can't meet those.
 fn Path.joint_speeds(self) -> List<u64> {
+  proved require @segments.size >= 1
+  claim result.size == @segments.size + 1
+  claim every at, speed in result { speed == @joint_speed(at) }
+
   last = @segments.size
   var joints = List.filled(last + 1, u64(0))
 
   // Backward: how fast the motor can be at each joint, and still slow in time.
   joints[last] = min(squared(@end_speed), squared(@speed_limit(last)))
   for at in reverse 0..last {
+    invariant every done in at..last + 1 { joints[done] == @stoppable(done) }
+
     joints[at] =
       ramped(joints[at + 1], @deceleration, @segments[at].steps, squared(@speed_limit(at)))
   }
@@ -106,6 +130,9 @@ fn Path.joint_speeds(self) -> List<u64> {
   // Forward: how much of that it can reach.
   joints[0] = min(joints[0], squared(@start_speed))
   for at in 0..last {
+    invariant every done in 0..at + 1 { joints[done] == @joint_speed(done) }
+    invariant every ahead in at + 1..last + 1 { joints[ahead] == @stoppable(ahead) }
+
     joints[at + 1] = ramped(joints[at], @acceleration, @segments[at].steps, joints[at + 1])
   }
 
@@ -130,8 +157,18 @@ fn Path.speed_limit(self, joint: Size) -> u32 {
 }
 
 fn Path.profile(self, joints: [u64]) -> PathProfile {
+  proved require @is_possible(), joints.size == @segments.size + 1
+  proved require every at, speed in joints { speed == @joint_speed(at) }
+  proved require every at in 0..@segments.size { @leg(at).is_possible() }
+  claim result.path == self and result.position() == 0
+
   var stages = List<Stage>(), steps: i128 = 0, longest: u32? = none
   for at, segment in @segments {
+    invariant steps == @steps_before(at) and first_step_of(stages, steps, 0) == 0
+    invariant every stage in stages { stage.is_part_of(self) }
+    invariant are_consecutive(stages, steps)
+    invariant @has_longest(at, longest)
+
     if segment.steps == 0 { continue }
     leg = Leg {
       steps: segment.steps,
@@ -143,20 +180,28 @@ fn Path.profile(self, joints: [u64]) -> PathProfile {
       timer_frequency: @timer_frequency,
     }
 
+    prove leg == @leg(at)
     schedule = leg.schedule()
     stages.push(Stage { segment: at, first_step: steps, leg, schedule })
     steps += segment.steps
-    longest = max(longest else 0, schedule.longest_interval(leg))
+    own_longest = schedule.longest_interval(leg)
+    proof longest_grows(self, at, longest, own_longest)
+    longest = max(longest else 0, own_longest)
   }
 
-  PathProfile { stages, steps, longest, stage_index: 0, stage_position: 0 }
+  PathProfile { path: proof_only(self), stages, steps, longest, stage_index: 0, stage_position: 0 }
 }
 
 // Returns the longest interval in the whole path, or none if it has no steps.
-pub fn PathProfile.longest_interval(self) -> u32? { @longest }
+pub fn PathProfile.longest_interval(self) -> u32? {
+  claim @path.has_longest(@path.segments.size, result)
+
+  @longest
+}
 
 // This is an i128 so that there needn't be a limit on the number of segments.
 pub fn PathProfile.remaining_steps(self) -> i128 {
+  claim @position() + result == @path.steps()
   claim never allocates
   claim never frees
 
@@ -166,6 +211,12 @@ pub fn PathProfile.remaining_steps(self) -> i128 {
 
 // Returns the segment that the next step belongs to, or none once the path is over.
 pub fn PathProfile.current_segment(self) -> SegmentProgress? {
+  claim (result is none) == (@position() == @path.steps())
+  claim if result is some(current) {
+    @path.holds(current.index, @position())
+      and @position() + current.remaining_steps == @path.steps_before(current.index + 1)
+  }
+
   claim never allocates
   claim never frees
 
@@ -179,8 +230,13 @@ pub PathProfile is Iterator {
     claim never allocates
     claim never frees
     claim terminates
+    claim (result is none) == ((old self).position() == @path.steps())
+    claim if result is some(interval) { @path.has_interval((old self).position(), interval) }
+    claim @position() == min((old self).position() + 1, @path.steps())
+    claim @is_same_plan(old self)
 
     stage = try @stages.get(@stage_index)
+    proof stage_is_in_path(@path, stage)
     interval = stage.schedule.interval_at(stage.leg, @stage_position)
     @advance(1)
     interval
@@ -193,11 +249,19 @@ pub fn PathProfile.fill(edit self, edit out: [u32]) -> Size {
   claim never allocates
   claim never frees
   claim terminates
+  claim result == min(out.size, @path.steps() - (old self).position())
+  claim @position() == (old self).position() + result and @is_same_plan(old self)
+  claim every at in 0..result { @path.has_interval((old self).position() + at, out[at]) }
+  claim out[result..] == (old out)[result..]
 
   var count: Size = 0
   while count < out.size and @stages.get(@stage_index) is some(stage) {
+    invariant count <= out.size and out[count..] == (old out)[count..]
+    invariant @position() == (old self).position() + count and @is_same_plan(old self)
+    invariant every at in 0..count { @path.has_interval((old self).position() + at, out[at]) }
     decreases out.size - count
 
+    proof stage_is_in_path(@path, stage)
     steps = u32(min(out.size - count, stage.leg.steps - @stage_position))
     stage.schedule.write_intervals(stage.leg, @stage_position, edit out[count..count + steps])
     @advance(steps)
@@ -209,9 +273,142 @@ pub fn PathProfile.fill(edit self, edit out: [u32]) -> Size {
 
 // Moves on within the current stage, and to the next if that finishes it.
 fn PathProfile.advance(edit self, steps: u32) {
+  proved require @stage_index < @stages.size
+  proved require @stage_position + steps <= @stages[@stage_index].leg.steps
+  claim @position() == (old self).position() + steps and @is_same_plan(old self)
+
   @stage_position += steps
   if @stage_position == @stages[@stage_index].leg.steps {
     @stage_index += 1
     @stage_position = 0
   }
+}
+
+// The rest of this file defines the terms that the claims use.
+
+pub spec fn Path.is_possible(self) -> Bool {
+  @segments.size >= 1
+    and (every segment in @segments { 1 <= segment.cruise_speed <= @timer_frequency })
+    and @timer_frequency <= max_timer_frequency
+    and @acceleration >= 1
+    and @deceleration >= 1
+    and @start_speed * @start_speed <= @stoppable(0)
+    and @end_speed * @end_speed <= @reachable(@segments.size)
+}
+
+pub spec fn Path.has_fault(self, reason: PathError) -> Bool {
+  match reason {
+    :no_segments => @segments.is_empty()
+    :zero_cruise_speed(at) => @segments.find_where(segment => segment.cruise_speed == 0) == at
+    :zero_acceleration => @acceleration == 0
+    :zero_deceleration => @deceleration == 0
+    :timer_too_fast => @timer_frequency > max_timer_frequency
+    :timer_too_slow(at) =>
+      @segments.find_where(segment => @timer_frequency < segment.cruise_speed) == at
+    :start_above_cruise => @segments.first() is some(first) and @start_speed > first.cruise_speed
+    :end_above_cruise => @segments.last() is some(last) and @end_speed > last.cruise_speed
+    :cannot_stop(highest) => highest < @start_speed and is_root(highest, @stoppable(0))
+    :cannot_reach(highest) => highest < @end_speed and is_root(highest, @reachable(@segments.size))
+  }
+}
+
+pub spec fn is_root(speed: Int, square: Int) -> Bool {
+  speed * speed <= square < (speed + 1) * (speed + 1)
+}
+
+// The square of the highest speed at a joint from which the motor can slow in time for all that
+// follows.
+pub spec fn Path.stoppable(self, joint: Int) -> Int {
+  claim 0 <= result <= @most_at(joint)
+  decreases @segments.size - joint
+
+  if not (0 <= joint < @segments.size) { return min(@end_speed * @end_speed, @most_at(joint)) }
+  min(@stoppable(joint + 1) + 2 * @deceleration * @segments[joint].steps, @most_at(joint))
+}
+
+// The square of the highest speed at a joint that the motor can get to from the start.
+pub spec fn Path.reachable(self, joint: Int) -> Int {
+  claim 0 <= result <= @most_at(joint)
+  decreases joint
+
+  if not (0 < joint <= @segments.size) { return min(@start_speed * @start_speed, @most_at(joint)) }
+  min(@reachable(joint - 1) + 2 * @acceleration * @segments[joint - 1].steps, @most_at(joint))
+}
+
+pub spec fn Path.most_at(self, joint: Int) -> Int {
+  claim 0 <= result <= u64.max_value()
+
+  if 0 <= joint <= @segments.size { squared(@speed_limit(joint)) } else { 0 }
+}
+
+// The square of the speed at which a joint is passed.
+pub spec fn Path.joint_speed(self, joint: Int) -> Int { min(@stoppable(joint), @reachable(joint)) }
+
+internal spec fn Path.leg(self, segment: Int) -> Leg {
+  given = @segments.get(segment) else Segment { steps: 0, cruise_speed: 0 }
+  Leg {
+    steps: given.steps,
+    start_squared: u64(@joint_speed(segment)),
+    cruise_speed: given.cruise_speed,
+    end_squared: u64(@joint_speed(segment + 1)),
+    acceleration: @acceleration,
+    deceleration: @deceleration,
+    timer_frequency: @timer_frequency,
+  }
+}
+
+pub spec fn Path.steps(self) -> Int { @steps_before(@segments.size) }
+
+pub spec fn Path.steps_before(self, joint: Int) -> Int {
+  claim 0 <= result <= max(joint, 0) * u32.max_value()
+  decreases joint
+
+  if 0 < joint <= @segments.size {
+    @steps_before(joint - 1) + @segments[joint - 1].steps
+  } else {
+    0
+  }
+}
+
+// Whether a step, counted from the start of the path, belongs to this segment.
+pub spec fn Path.holds(self, segment: Int, step: Int) -> Bool {
+  0 <= segment < @segments.size and @steps_before(segment) <= step < @steps_before(segment + 1)
+}
+
+// Finds the segment that holds a step, among the first `count`.
+pub spec fn Path.segment_of(self, step: Int, count: Int) -> Int {
+  claim if 0 <= step < @steps_before(count) { result < count and @holds(result, step) }
+  decreases count
+
+  if count <= 0 or @steps_before(count - 1) <= step {
+    count - 1
+  } else {
+    @segment_of(step, count - 1)
+  }
+}
+
+pub spec fn Path.has_interval(self, step: Int, interval: Int) -> Bool {
+  opaque
+  segment = @segment_of(step, @segments.size)
+  @leg(segment).has_interval(step - @steps_before(segment), interval)
+}
+
+// Whether this is the longest interval in the first `count` segments.
+pub spec fn Path.has_longest(self, count: Int, longest: u32?) -> Bool {
+  ticks = longest else return @steps_before(count) == 0
+  (every segment in 0..count { @leg(segment).keeps_within(ticks) })
+    and (any segment in 0..count { @leg(segment).has_at_an_end(ticks) })
+}
+
+// The number of intervals that have been given out.
+pub spec fn PathProfile.position(self) -> Int {
+  first_step_of(@stages, @steps, @stage_index) + @stage_position
+}
+
+// Whether two profiles differ only in how far they have got.
+pub spec fn PathProfile.is_same_plan(self, other: PathProfile) -> Bool {
+  @path == other.path
+    and @stages == other.stages
+    and @steps == other.steps
+    and @longest == other.longest
 }

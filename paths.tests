@@ -442,7 +442,8 @@ test "a path's batches of any size, mixed with single calls, give the same inter
       expect single.next() == if at < count { interval } else { none }
     }
 
-    expect profile == single
+    expect profile.stage_index == single.stage_index
+    expect profile.stage_position == single.stage_position
     if Sim.below(2) == 0 { _ = profile.next() }
   }
 }

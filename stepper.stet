@@ -6,7 +6,7 @@ must not panic
 
 import ./legs { Leg, Schedule }
 
-part paths
+part paths, paths_lemmas
 
 // The highest frequency whose energy (see legs.stet), at one step for each tick, fits in an Int. At
 // this frequency the longest possible interval still fits in a u32.

@@ -1,0 +1,86 @@
+// The lemmas that planning and running a path need.
+part of stepper
+
+spec fn Stage.is_part_of(self, path: Path) -> Bool {
+  @segment < path.segments.size
+    and @leg == path.leg(@segment)
+    and 0 <= @first_step == path.steps_before(@segment)
+    and @first_step + @leg.steps == path.steps_before(@segment + 1)
+}
+
+// Past the last stage, this is where the path ends.
+spec fn first_step_of(stages: [Stage], steps: Int, index: Int) -> Int {
+  if 0 <= index < stages.size { stages[index].first_step } else { steps }
+}
+
+spec fn are_consecutive(stages: [Stage], steps: Int) -> Bool {
+  every at, stage in stages {
+    stage.first_step + stage.leg.steps == first_step_of(stages, steps, at + 1) <= steps
+  }
+}
+
+// If the start speed can slow in time, only what can be reached limits the end speed.
+proof fn ends_are_met(path: Path) {
+  require path.segments.size >= 1
+  claim path.joint_speed(0) == min(path.start_speed * path.start_speed, path.stoppable(0))
+  claim path.joint_speed(path.segments.size)
+    == min(path.end_speed * path.end_speed, path.reachable(path.segments.size))
+}
+
+internal proof fn leg_is_possible(path: Path, segment: Int) {
+  require path.is_possible(), 0 <= segment < path.segments.size
+  claim path.leg(segment).is_possible()
+
+  cruise = path.segments[segment].cruise_speed
+  (start, end) = (path.speed_limit(segment), path.speed_limit(segment + 1))
+  product_grows(start, start, cruise, cruise)
+  product_grows(end, end, cruise, cruise)
+}
+
+internal proof fn steps_add_up(path: Path, early: Int, late: Int) {
+  require 0 <= early <= late <= path.segments.size
+  claim path.steps_before(early) <= path.steps_before(late)
+  decreases late
+
+  if early < late { steps_add_up(path, early, late - 1) }
+}
+
+// A step is in only one segment, which gives it its interval.
+internal proof fn interval_is_its_segments(path: Path, segment: Int, step: Int, interval: Int) {
+  require path.holds(segment, step)
+  claim path.has_interval(step, interval)
+    == path.leg(segment).has_interval(step - path.steps_before(segment), interval)
+
+  steps_add_up(path, segment + 1, path.segments.size)
+  found = path.segment_of(step, path.segments.size)
+  if found < segment { steps_add_up(path, found + 1, segment) }
+  if segment < found { steps_add_up(path, segment + 1, found) }
+}
+
+proof fn stage_is_in_path(path: Path, stage: Stage) {
+  require stage.is_part_of(path)
+  claim every step in stage.first_step..stage.first_step + stage.leg.steps {
+    every interval: u32 {
+      path.has_interval(step, interval) == stage.leg.has_interval(step - stage.first_step, interval)
+    }
+  } by {
+    interval_is_its_segments(path, stage.segment, step, interval)
+  }
+}
+
+proof fn longest_grows(path: Path, segment: Int, longest: u32?, own: u32) {
+  require path.is_possible(), 0 <= segment < path.segments.size, path.has_longest(segment, longest)
+  require path.leg(segment).keeps_within(own), path.leg(segment).has_at_an_end(own)
+  claim path.has_longest(segment + 1, max(longest else 0, own))
+
+  ticks = max(longest else 0, own)
+  legs.keeps_within_more(path.leg(segment), own, ticks)
+  prove every earlier in 0..segment { path.leg(earlier).keeps_within(ticks) } by {
+    if longest is some(before) {
+      legs.keeps_within_more(path.leg(earlier), before, ticks)
+    } else {
+      steps_add_up(path, earlier + 1, segment)
+      prove path.leg(earlier).steps == 0
+    }
+  }
+}
