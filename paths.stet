@@ -234,6 +234,7 @@ pub PathProfile is Iterator {
     claim if result is some(interval) { @path.has_interval((old self).position(), interval) }
     claim @position() == min((old self).position() + 1, @path.steps())
     claim @is_same_plan(old self)
+    claim result is not none or identical(self, old self)
 
     stage = try @stages.get(@stage_index)
     proof stage_is_in_path(@path, stage)
@@ -246,13 +247,12 @@ pub PathProfile is Iterator {
 // Writes the next intervals to the start of `out`, and returns how many there are. That's less than
 // `out.size` only when the path ends, and the rest of `out` is then left as it was.
 pub fn PathProfile.fill(edit self, edit out: [u32]) -> Size {
+  claim same as PathProfile.plain_fill
+  claim result == min(out.size, @path.steps() - (old self).position())
+  claim @position() == (old self).position() + result and @is_same_plan(old self)
   claim never allocates
   claim never frees
   claim terminates
-  claim result == min(out.size, @path.steps() - (old self).position())
-  claim @position() == (old self).position() + result and @is_same_plan(old self)
-  claim every at in 0..result { @path.has_interval((old self).position() + at, out[at]) }
-  claim out[result..] == (old out)[result..]
 
   var count: Size = 0
   while count < out.size and @stages.get(@stage_index) is some(stage) {
@@ -268,7 +268,33 @@ pub fn PathProfile.fill(edit self, edit out: [u32]) -> Size {
     count += steps
   }
 
+  // After each pass, the plain loop has moved one step on, and written the same interval.
+  spec start = (old self).position()
+  prove every at in 0..count + 1 {
+    PathProfile.plain_fill.after(at).self.is_same_plan(self)
+      and PathProfile.plain_fill.after(at).self.position() == start + at
+  }
+
+  prove every at in 0..count {
+    @path.has_interval(start + at, PathProfile.plain_fill.after(at + 1).out[at])
+  }
+
+  prove every at in 0..count { PathProfile.plain_fill.after(at + 1).out[at] == out[at] } by {
+    interval_is_unique(@path, start + at, PathProfile.plain_fill.after(at + 1).out[at], out[at])
+  }
+
+  prove every at in 0..count + 1 {
+    PathProfile.plain_fill.after(at).out == out[..at] + (old out)[at..]
+  }
+
+  proof position_settles_state(PathProfile.plain_fill.after(count).self, self)
   count
+}
+
+// Says what `fill` has to do.
+fn PathProfile.plain_fill(edit self, edit out: [u32]) -> Size {
+  for at in 0..out.size { out[at] = @next() else return at }
+  out.size
 }
 
 // Moves on within the current stage, and to the next if that finishes it.

@@ -84,3 +84,35 @@ proof fn longest_grows(path: Path, segment: Int, longest: u32?, own: u32) {
     }
   }
 }
+
+internal proof fn interval_is_unique(path: Path, step: Int, one: Int, other: Int) {
+  require path.is_possible(), 0 <= step < path.steps()
+  require path.has_interval(step, one), path.has_interval(step, other)
+  claim one == other
+
+  segment = path.segment_of(step, path.segments.size)
+  leg_is_possible(path, segment)
+  interval_is_its_segments(path, segment, step, one)
+  interval_is_its_segments(path, segment, step, other)
+  legs.interval_is_unique(path.leg(segment), step - path.steps_before(segment), one, other)
+}
+
+proof fn position_settles_state(one: PathProfile, other: PathProfile) {
+  require one.is_same_plan(other), one.position() == other.position()
+  claim identical(one, other)
+
+  stages_are_in_order(
+    one.stages,
+    one.steps,
+    min(one.stage_index, other.stage_index) + 1,
+    max(one.stage_index, other.stage_index),
+  )
+}
+
+proof fn stages_are_in_order(stages: [Stage], steps: Int, early: Int, late: Int) {
+  require are_consecutive(stages, steps), early >= 0, late <= stages.size
+  claim early > late or first_step_of(stages, steps, early) <= first_step_of(stages, steps, late)
+  decreases late
+
+  if early < late { stages_are_in_order(stages, steps, early, late - 1) }
+}

@@ -1,9 +1,11 @@
 // The package's promises about a whole move, stated in ticks and speeds and not in the terms that
 // the code uses. This file is only here for its proofs, and the package's users can't import it.
 import ./legs { Leg }
-import ./stepper { Move, Phases }
-import ./textbook
+import ./stepper { Move, Path, Phases }
+import ./textbook { Ends }
 import ./ticks
+
+part proved_paths
 
 // Runs a move as a caller would, until it gives no more intervals.
 pub fn run(move: Move) -> List<u32> {

@@ -1,0 +1,150 @@
+// The package's promises about a whole path.
+part of proved
+
+// Runs a path as a caller would, until it gives no more intervals.
+pub fn run_path(path: Path) -> List<u32> {
+  claim terminates
+  claim succeeds == path.is_possible()
+  claim if succeeds { are_intervals(path, result) }
+
+  var profile = stepper.plan_path(path), intervals = List<u32>()
+  while profile.next() is some(interval) {
+    invariant profile.path == path and intervals.size == profile.position()
+    invariant every step, given in intervals { path.has_interval(step, given) }
+    decreases path.steps() - profile.position()
+
+    intervals.push(interval)
+  }
+
+  intervals
+}
+
+spec fn are_intervals(path: Path, intervals: [u32]) -> Bool {
+  intervals.size == path.steps()
+    and every step, interval in intervals { path.has_interval(step, interval) }
+}
+
+// Runs a path, and returns the intervals of one of its segments.
+pub fn run_segment(path: Path, segment: Size) -> List<u32> {
+  require segment < path.segments.size
+  claim succeeds == path.is_possible()
+  claim if succeeds { result.size == path.segments[segment].steps }
+
+  // No step is faster than its segment's cruise speed.
+  claim if succeeds {
+    every interval in result {
+      interval * path.segments[segment].cruise_speed >= path.timer_frequency
+    }
+  }
+
+  // These are a move's two bounds on time, between the speeds at the segment's joints.
+  claim if succeeds {
+    every ends: Ends {
+      if ends.are_rounded_up(path.leg(segment)) {
+        textbook.takes_at_most(path.leg(segment), ends, result.sum(), path.timer_frequency)
+      }
+    }
+  }
+
+  claim if succeeds and result.first() is some(first) and result.last() is some(last) {
+    every ends: Ends {
+      if ends.are_rounded_down(path.leg(segment)) {
+        not textbook.takes_at_most(
+          path.leg(segment),
+          ends,
+          3 * (result.sum() - result.size) - first - last,
+          3 * path.timer_frequency,
+        )
+      }
+    }
+  }
+
+  all = run_path(path)
+  var from = 0
+  for at in 0..segment {
+    invariant from == path.steps_before(at)
+
+    proof stepper.steps_add_up(path, at + 1, path.segments.size)
+    from += path.segments[at].steps
+  }
+
+  proof stepper.steps_add_up(path, segment + 1, path.segments.size)
+  intervals = copy all[from..from + path.segments[segment].steps]
+  spec leg = path.leg(segment)
+  proof stepper.leg_is_possible(path, segment)
+  prove every step, interval in intervals { leg.has_interval(step, interval) } by {
+    stepper.interval_is_its_segments(path, segment, from + step, interval)
+  }
+
+  proof keeps_to_rules(leg, intervals)
+  intervals
+}
+
+proof fn keeps_to_rules(leg: Leg, intervals: [u32]) {
+  require leg.is_possible(), textbook.are_intervals(leg, intervals)
+  claim every step, interval in intervals {
+    interval * leg.cruise_speed >= leg.timer_frequency
+  } by {
+    one_step(leg, step, interval)
+  }
+
+  claim every ends: Ends {
+    if ends.are_rounded_up(leg) {
+      textbook.takes_at_most(leg, ends, intervals.sum(), leg.timer_frequency)
+    }
+  } by {
+    textbook.is_no_quicker(leg, ends, intervals)
+  }
+
+  claim every ends: Ends {
+    if intervals.size >= 1 and ends.are_rounded_down(leg) {
+      not textbook.takes_at_most(
+        leg,
+        ends,
+        3 * (intervals.sum() - leg.steps) - intervals[0] - intervals[leg.steps - 1],
+        3 * leg.timer_frequency,
+      )
+    }
+  } by {
+    schedule = leg.schedule()
+    textbook.is_not_much_slower(leg, ends, intervals, schedule.cruise_from, schedule.brake_from)
+  }
+}
+
+// Returns the longest interval that a path announces, along with the intervals that it gives.
+pub fn run_path_with_longest(path: Path) -> (u32?, List<u32>) {
+  claim succeeds == path.is_possible()
+  claim if succeeds { result.0 == result.1.max() }
+
+  (announced, intervals) = (stepper.plan_path(path).longest_interval(), run_path(path))
+  if announced is some(longest) {
+    proof is_longest(path, intervals, longest)
+  }
+
+  (announced, intervals)
+}
+
+proof fn is_longest(path: Path, intervals: [u32], longest: u32) {
+  require path.is_possible(), are_intervals(path, intervals)
+  require path.has_longest(path.segments.size, longest)
+  claim every step, interval in intervals { interval <= longest } by {
+    segment = path.segment_of(step, path.segments.size)
+    stepper.interval_is_its_segments(path, segment, step, interval)
+    prove path.leg(segment).keeps_within(longest)
+    prove path.leg(segment).is_at_most(step - path.steps_before(segment), longest)
+  }
+
+  claim intervals.has(longest)
+
+  prove every segment in 0..path.segments.size {
+    if path.leg(segment).has_at_an_end(longest) { intervals.has(longest) }
+  } by {
+    leg = path.leg(segment)
+    at = if leg.has_interval(0, longest) { 0 } else { leg.steps - 1 }
+    step = path.steps_before(segment) + at
+    stepper.steps_add_up(path, segment + 1, path.segments.size)
+    stepper.interval_is_its_segments(path, segment, step, intervals[step])
+    stepper.leg_is_possible(path, segment)
+    legs.interval_is_unique(leg, at, intervals[step], longest)
+  }
+}
