@@ -313,13 +313,17 @@ fn PathProfile.advance(edit self, steps: u32) {
 // The rest of this file defines the terms that the claims use.
 
 pub spec fn Path.is_possible(self) -> Bool {
+  @passes_first_checks()
+    and @start_speed * @start_speed <= @stoppable(0)
+    and @end_speed * @end_speed <= @reachable(@segments.size)
+}
+
+pub spec fn Path.passes_first_checks(self) -> Bool {
   @segments.size >= 1
     and (every segment in @segments { 1 <= segment.cruise_speed <= @timer_frequency })
     and @timer_frequency <= max_timer_frequency
     and @acceleration >= 1
     and @deceleration >= 1
-    and @start_speed * @start_speed <= @stoppable(0)
-    and @end_speed * @end_speed <= @reachable(@segments.size)
 }
 
 pub spec fn Path.has_fault(self, reason: PathError) -> Bool {

@@ -31,10 +31,22 @@ internal proof fn leg_is_possible(path: Path, segment: Int) {
   require path.is_possible(), 0 <= segment < path.segments.size
   claim path.leg(segment).is_possible()
 
+  limits_apply(path, segment)
+}
+
+internal proof fn limits_apply(path: Path, segment: Int) {
+  require 0 <= segment < path.segments.size
+  claim max(path.most_at(segment), path.most_at(segment + 1))
+    <= path.segments[segment].cruise_speed * path.segments[segment].cruise_speed
+  claim if path.segments[segment].end_limit is some(limit) {
+    path.most_at(segment + 1) <= limit * limit
+  }
+
   cruise = path.segments[segment].cruise_speed
   (start, end) = (path.speed_limit(segment), path.speed_limit(segment + 1))
   product_grows(start, start, cruise, cruise)
   product_grows(end, end, cruise, cruise)
+  if path.segments[segment].end_limit is some(limit) { product_grows(end, end, limit, limit) }
 }
 
 internal proof fn steps_add_up(path: Path, early: Int, late: Int) {

@@ -5,7 +5,7 @@ import ./stepper { Move, Path, Phases }
 import ./textbook { Ends }
 import ./ticks
 
-part proved_paths
+part proved_paths, proved_joints
 
 // Runs a move as a caller would, until it gives no more intervals.
 pub fn run(move: Move) -> List<u32> {

@@ -1,0 +1,153 @@
+// The package's promises about a path's joints. `speeds` has the square of a speed for each joint.
+part of proved
+
+spec fn keep_to_limits(path: Path, speeds: [Int]) -> Bool {
+  speeds.size == path.segments.size + 1 and every at, segment in path.segments {
+    max(speeds[at], speeds[at + 1]) <= segment.cruise_speed * segment.cruise_speed
+      and (if segment.end_limit is some(limit) { speeds[at + 1] <= limit * limit } else { true })
+  }
+}
+
+spec fn slow_in_time(path: Path, speeds: [Int]) -> Bool {
+  keep_to_limits(path, speeds)
+    and speeds[path.segments.size] <= path.end_speed * path.end_speed
+    and every at, segment in path.segments {
+      speeds[at] <= speeds[at + 1] + 2 * path.deceleration * segment.steps
+    }
+}
+
+spec fn can_be_reached(path: Path, speeds: [Int]) -> Bool {
+  keep_to_limits(path, speeds)
+    and speeds[0] <= path.start_speed * path.start_speed
+    and every at, segment in path.segments {
+      speeds[at + 1] <= speeds[at] + 2 * path.acceleration * segment.steps
+    }
+}
+
+spec fn can_be_driven(path: Path, speeds: [Int]) -> Bool {
+  slow_in_time(path, speeds)
+    and can_be_reached(path, speeds)
+    and speeds[0] == path.start_speed * path.start_speed
+    and speeds[path.segments.size] == path.end_speed * path.end_speed
+}
+
+spec fn joints_of(path: Path) -> [Int] { range_list(0, path.segments.size + 1) }
+
+// The planned speeds can be driven, and no speeds that can are higher at any joint. A path that
+// passes the first checks is accepted if there are any such speeds.
+pub proof fn joints_are_fastest(path: Path, other: [Int], joint: Int) {
+  require 0 <= joint <= path.segments.size, path.segments.size >= 1
+  claim if path.is_possible() {
+    can_be_driven(path, joints_of(path).map(at => path.joint_speed(at)))
+  }
+
+  claim if can_be_driven(path, other) { other[joint] <= path.joint_speed(joint) }
+  claim if can_be_driven(path, other) { path.is_possible() == path.passes_first_checks() }
+
+  if path.is_possible() {
+    speeds = joints_of(path).map(at => path.joint_speed(at))
+    are_within_limits(path, speeds)
+    prove slow_in_time(path, speeds)
+    prove can_be_reached(path, speeds)
+  }
+
+  if can_be_driven(path, other) {
+    stoppable_is_highest(path, other, joint)
+    reachable_is_highest(path, other, joint)
+    stoppable_is_highest(path, other, 0)
+    reachable_is_highest(path, other, path.segments.size)
+  }
+}
+
+// `:cannot_stop` reports the root of the first of these.
+pub proof fn stoppable_is_highest(path: Path, other: [Int], joint: Int) {
+  require 0 <= joint <= path.segments.size, path.segments.size >= 1
+  claim slow_in_time(path, joints_of(path).map(at => path.stoppable(at)))
+  claim if slow_in_time(path, other) { other[joint] <= path.stoppable(joint) }
+  decreases path.segments.size - joint
+
+  are_within_limits(path, joints_of(path).map(at => path.stoppable(at)))
+  if slow_in_time(path, other) { is_within_limits(path, other, joint) }
+  if joint < path.segments.size { stoppable_is_highest(path, other, joint + 1) }
+}
+
+// `:cannot_reach` reports the root of the last of these.
+pub proof fn reachable_is_highest(path: Path, other: [Int], joint: Int) {
+  require 0 <= joint <= path.segments.size, path.segments.size >= 1
+  claim can_be_reached(path, joints_of(path).map(at => path.reachable(at)))
+  claim if can_be_reached(path, other) { other[joint] <= path.reachable(joint) }
+  decreases joint
+
+  are_within_limits(path, joints_of(path).map(at => path.reachable(at)))
+  if can_be_reached(path, other) { is_within_limits(path, other, joint) }
+  if joint > 0 { reachable_is_highest(path, other, joint - 1) }
+}
+
+proof fn is_within_limits(path: Path, speeds: [Int], joint: Int) {
+  require 0 <= joint <= path.segments.size, path.segments.size >= 1, keep_to_limits(path, speeds)
+  claim speeds[joint] <= path.most_at(joint)
+}
+
+proof fn are_within_limits(path: Path, speeds: [Int]) {
+  require speeds.size == path.segments.size + 1
+  require every joint, speed in speeds { speed <= path.most_at(joint) }
+  claim keep_to_limits(path, speeds)
+
+  prove every at, segment in path.segments {
+    max(speeds[at], speeds[at + 1]) <= segment.cruise_speed * segment.cruise_speed
+      and (if segment.end_limit is some(limit) { speeds[at + 1] <= limit * limit } else { true })
+  } by {
+    stepper.limits_apply(path, at)
+  }
+}
+
+// Runs a path, and checks the step before each limit and the last step of all.
+pub fn run_against_limits(path: Path) -> List<u32> {
+  claim succeeds == path.is_possible()
+  claim if succeeds {
+    every at, segment in path.segments {
+      if segment.end_limit is some(limit) { brakes_for(path, result, at + 1, limit) }
+    }
+  }
+
+  claim if succeeds { brakes_for(path, result, path.segments.size, path.end_speed) }
+
+  intervals = run_path(path)
+  prove every at, segment in path.segments {
+    if segment.end_limit is some(limit) { brakes_for(path, intervals, at + 1, limit) }
+  } by {
+    stepper.limits_apply(path, at)
+    if segment.end_limit is some(limit) { slows_in_time(path, intervals, at + 1, limit) }
+  }
+
+  proof slows_in_time(path, intervals, path.segments.size, path.end_speed)
+  intervals
+}
+
+// Whether the step before a joint, if there is one, takes at least as long as braking to `speed`
+// over one step.
+spec fn brakes_for(path: Path, intervals: [u32], joint: Int, speed: Int) -> Bool {
+  step = path.steps_before(joint) - 1
+  step < 0
+    or (step < intervals.size
+      and has_time_for_ramp(path.timer_frequency, intervals[step], speed, path.deceleration))
+}
+
+proof fn slows_in_time(path: Path, intervals: [u32], joint: Int, speed: Int) {
+  require path.is_possible(), are_intervals(path, intervals), 0 <= joint <= path.segments.size
+  require speed >= 0, path.joint_speed(joint) <= speed * speed
+  claim brakes_for(path, intervals, joint, speed)
+  decreases joint
+
+  if joint > 0 {
+    stepper.leg_is_possible(path, joint - 1)
+    if path.segments[joint - 1].steps == 0 {
+      slows_in_time(path, intervals, joint - 1, speed)
+    } else {
+      step = path.steps_before(joint) - 1
+      stepper.steps_add_up(path, joint, path.segments.size)
+      stepper.interval_is_its_segments(path, joint - 1, step, intervals[step])
+      last_has_time(path.leg(joint - 1), intervals[step], speed)
+    }
+  }
+}
