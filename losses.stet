@@ -105,7 +105,7 @@ pub proof fn slow_end_is_enough(
 }
 
 // Each stretch has a share of the step, and gets at most that share of `whole`.
-proof fn shares_add_up(up: Stretch, down: Stretch, up_part: Int, down_part: Int, whole: Int) {
+pub proof fn shares_add_up(up: Stretch, down: Stretch, up_part: Int, down_part: Int, whole: Int) {
   require share_a_step(up, down), whole >= 0
   require 4 * up.rate * up_part <= whole * up.gap(), 4 * down.rate * down_part <= whole * down.gap()
   claim up_part + down_part <= whole
@@ -142,7 +142,7 @@ pub proof fn length_is_at_most_two_steps(up: Stretch, down: Stretch, frequency: 
 }
 
 // A stretch loses at most `over / under` of its own length.
-proof fn length_is_at_most(stretch: Stretch, frequency: Int, over: Int, under: Int) {
+pub proof fn length_is_at_most(stretch: Stretch, frequency: Int, over: Int, under: Int) {
   require stretch.is_valid(), frequency >= 1, over >= 0, under >= 1
   require under * stretch.gap() <= over * (stretch.top + 3 * stretch.energy)
   claim stretch.length(frequency) >= 0

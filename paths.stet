@@ -145,7 +145,7 @@ fn ramped(from: u64, rate: u32, steps: u32, most: u64) -> u64 {
 }
 
 // Returns the lowest of a joint's limit and its neighbors' cruise speeds.
-fn Path.speed_limit(self, joint: Size) -> u32 {
+internal fn Path.speed_limit(self, joint: Size) -> u32 {
   var limit = u32.max_value()
   if @segments.get(joint) is some(after) { limit = after.cruise_speed }
   if @segments.get(joint - 1) is some(before) {

@@ -1,11 +1,12 @@
 // The package's promises about a whole move, stated in ticks and speeds and not in the terms that
 // the code uses. This file is only here for its proofs, and the package's users can't import it.
+import ./bends
 import ./legs { Leg }
 import ./stepper { Move, Path, Phases }
 import ./textbook { Ends }
 import ./ticks
 
-part proved_paths, proved_joints
+part proved_paths, proved_joints, proved_rates
 
 // Runs a move as a caller would, until it gives no more intervals.
 pub fn run(move: Move) -> List<u32> {
@@ -352,8 +353,17 @@ proof fn rounding_gains_nothing(
   require leg.energy(fast_step) <= leg.least_energy(slow_step) + 2 * gain
   claim gains_at_most(leg.timer_frequency, slow - 1, fast, gain)
 
-  (slow_energy, square) = (leg.least_energy(slow_step), leg.timer_frequency * leg.timer_frequency)
+  slow_energy = leg.least_energy(slow_step)
   rounding_keeps_bounds(leg, slow_step, slow, slow_energy, leg.energy(slow_step))
   rounding_keeps_bounds(leg, fast_step, fast, 0, slow_energy + 2 * gain)
-  mul_monotonic((slow - 1) * (slow - 1) * slow_energy, 2 * square, fast * fast)
+  energies_bound_gain(leg.timer_frequency, slow - 1, slow_energy, fast, gain)
+}
+
+proof fn energies_bound_gain(frequency: Int, slow: Int, slow_energy: Int, fast: Int, gain: Int) {
+  require slow * slow * slow_energy <= 2 * frequency * frequency
+  require 2 * frequency * frequency <= fast * fast * (slow_energy + 2 * gain)
+  claim gains_at_most(frequency, slow, fast, gain)
+
+  mul_monotonic(slow * slow * slow_energy, 2 * frequency * frequency, fast * fast)
+  mul_monotonic(2 * frequency * frequency, fast * fast * (slow_energy + 2 * gain), slow * slow)
 }
