@@ -6,7 +6,7 @@ import ./stepper { Move, Path, Phases }
 import ./textbook { Ends }
 import ./ticks
 
-part proved_paths, proved_joints, proved_rates
+part proved_paths, proved_joints, proved_rates, proved_cuts
 
 // Runs a move as a caller would, until it gives no more intervals.
 pub fn run(move: Move) -> List<u32> {
