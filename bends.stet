@@ -78,7 +78,6 @@ proof fn length_is_bounded(near: Stretch, far: Stretch, frequency: Int) {
     <= 128 * frequency * (near.top + near.energy)
 
   (gap, weight) = (near.top - near.energy, near.top + 3 * near.energy)
-  product_grows(weight, far.gap(), far.top + 3 * far.energy, gap)
   losses.length_is_at_most(near, frequency, gap, weight)
   losses.length_is_at_most(far, frequency, gap, weight)
   losses.shares_add_up(
@@ -123,14 +122,6 @@ proof fn takes_two_steps(joint: Int, entry: Int, frequency: Int, travel: Int) {
   require 16 * frequency * entry <= joint
   require 4 * frequency * frequency * joint <= travel * travel * (joint + 3 * entry)
   claim travel == 2 * frequency
-
-  if travel < 2 * frequency {
-    product_grows(travel, travel, 2 * frequency - 1, 2 * frequency - 1)
-    mul_monotonic(travel * travel, (2 * frequency - 1) * (2 * frequency - 1), joint)
-    mul_monotonic(travel * travel, 4 * frequency * frequency, entry)
-    mul_monotonic(16 * frequency * entry, joint, frequency)
-    mul_monotonic(1, frequency, joint)
-  }
 }
 
 proof fn excess_is_small(joint: Int, rate: Int, entry: Int, frequency: Int, time: Int) {
@@ -138,16 +129,6 @@ proof fn excess_is_small(joint: Int, rate: Int, entry: Int, frequency: Int, time
   require 2 * frequency * frequency <= time * (joint - 3 * rate)
   require joint <= entry + 4 * rate, 16 * frequency * entry <= joint
   claim joint >= 4 * rate and (joint - 4 * rate) * time <= 4 * rate
-
-  excess = joint - 4 * rate
-  prove time >= 1
-  ramps.cancel(4 * rate, joint, time)
-  if excess >= 1 {
-    mul_monotonic(excess, entry, frequency)
-    mul_monotonic(16 * frequency * excess, joint, time)
-    ramps.cancel(2 * excess * time, frequency, frequency)
-    mul_nonnegative(frequency - 1, excess - 1)
-  }
 }
 
 // `slow` and `fast` are the squares of two intervals.

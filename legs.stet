@@ -109,15 +109,11 @@ pub fn Schedule.write_intervals(self, leg: Leg, position: u32, edit out: [u32]) 
   out[last_accelerating_at..cruise_at].fill(@last_accelerating_interval)
   out[cruise_at..brake_at].fill(@cruise_interval)
   out[brake_at..second_braking_at].fill(@first_braking_interval)
-  prove every at in cruise_at..brake_at { leg.has_interval(position + at, out[at]) }
 
   if second_braking_at < out.size {
     energy = @braking_energy(leg, u32(position + second_braking_at))
     slope = -4 * Int(leg.deceleration)
     ticks.fill_ramp(leg.tick_energy(), energy, slope, edit out[second_braking_at..])
-    prove every at in second_braking_at..out.size { leg.has_interval(position + at, out[at]) } by {
-      prove leg.decelerates_at(position + at - 1)
-    }
   }
 }
 
@@ -169,7 +165,6 @@ fn Leg.ramped_interval(self, step: u32, entry: i128, exit: i128) -> u32 {
   proof top_is_in_corner(self, step)
   (up, down) = (i128(@acceleration), i128(@deceleration))
   crossing = (down * (@start_energy() + 4 * up * @steps) + up * @end_energy()) / (up + down)
-  prove min(crossing, energy_at(@cruise_speed)) == @top_energy()
   top = Int(min(crossing, energy_at(@cruise_speed)))
 
   up_loss = corners.loss(@timer_frequency, top, entry, @acceleration)

@@ -101,7 +101,6 @@ pub proof fn slow_end_is_enough(
   (top, slow) = (up.top, min(up.energy, down.energy))
   (weight, most) = (top + 3 * slow, scale * (top - slow))
   shares_add_up(up, down, up_lost * weight, down_lost * weight, most)
-  ratio_is_small(top, slow, scale + up_lost + down_lost, scale)
 }
 
 // Each stretch has a share of the step, and gets at most that share of `whole`.
@@ -111,12 +110,6 @@ pub proof fn shares_add_up(up: Stretch, down: Stretch, up_part: Int, down_part: 
   claim up_part + down_part <= whole
 
   mul_monotonic(4 * up.rate * up_part, whole * up.gap(), down.rate)
-}
-
-proof fn ratio_is_small(top: Int, slow: Int, whole: Int, scale: Int) {
-  require top >= 1, 0 <= slow <= top, whole >= 0, scale >= 0
-  require whole * (top + 3 * slow) <= 2 * scale * (top + slow)
-  claim whole * whole * slow <= scale * scale * top
 }
 
 // The estimate in `lost_length` takes the product of the two speeds as a little less than it is.

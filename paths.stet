@@ -104,7 +104,9 @@ pub fn plan_path(path: Path) -> PathProfile fails PathError {
   if first < squared(path.start_speed) { fail :cannot_stop(u32(first.isqrt())) }
   if last < squared(path.end_speed) { fail :cannot_reach(u32(last.isqrt())) }
 
+  // A ramp can join each joint's speed to the next, so no segment has to be checked again.
   prove every at in 0..segments.size { path.leg(at).is_possible() } by { leg_is_possible(path, at) }
+
   path.profile(joints)
 }
 
@@ -131,6 +133,8 @@ fn Path.joint_speeds(self) -> List<u64> {
   joints[0] = min(joints[0], squared(@start_speed))
   for at in 0..last {
     invariant every done in 0..at + 1 { joints[done] == @joint_speed(done) }
+
+    // The joints ahead still hold what the backward pass left.
     invariant every ahead in at + 1..last + 1 { joints[ahead] == @stoppable(ahead) }
 
     joints[at + 1] = ramped(joints[at], @acceleration, @segments[at].steps, joints[at + 1])
@@ -167,7 +171,6 @@ fn Path.profile(self, joints: [u64]) -> PathProfile {
     invariant steps == @steps_before(at) and first_step_of(stages, steps, 0) == 0
     invariant every stage in stages { stage.is_part_of(self) }
     invariant are_consecutive(stages, steps)
-    invariant @has_longest(at, longest)
 
     if segment.steps == 0 { continue }
     leg = Leg {
@@ -180,7 +183,6 @@ fn Path.profile(self, joints: [u64]) -> PathProfile {
       timer_frequency: @timer_frequency,
     }
 
-    prove leg == @leg(at)
     schedule = leg.schedule()
     stages.push(Stage { segment: at, first_step: steps, leg, schedule })
     steps += segment.steps

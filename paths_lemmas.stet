@@ -41,12 +41,6 @@ internal proof fn limits_apply(path: Path, segment: Int) {
   claim if path.segments[segment].end_limit is some(limit) {
     path.most_at(segment + 1) <= limit * limit
   }
-
-  cruise = path.segments[segment].cruise_speed
-  (start, end) = (path.speed_limit(segment), path.speed_limit(segment + 1))
-  product_grows(start, start, cruise, cruise)
-  product_grows(end, end, cruise, cruise)
-  if path.segments[segment].end_limit is some(limit) { product_grows(end, end, limit, limit) }
 }
 
 internal proof fn steps_add_up(path: Path, early: Int, late: Int) {
@@ -63,7 +57,6 @@ internal proof fn interval_is_its_segments(path: Path, segment: Int, step: Int, 
   claim path.has_interval(step, interval)
     == path.leg(segment).has_interval(step - path.steps_before(segment), interval)
 
-  steps_add_up(path, segment + 1, path.segments.size)
   found = path.segment_of(step, path.segments.size)
   if found < segment { steps_add_up(path, found + 1, segment) }
   if segment < found { steps_add_up(path, segment + 1, found) }
@@ -88,12 +81,7 @@ proof fn longest_grows(path: Path, segment: Int, longest: u32?, own: u32) {
   ticks = max(longest else 0, own)
   legs.keeps_within_more(path.leg(segment), own, ticks)
   prove every earlier in 0..segment { path.leg(earlier).keeps_within(ticks) } by {
-    if longest is some(before) {
-      legs.keeps_within_more(path.leg(earlier), before, ticks)
-    } else {
-      steps_add_up(path, earlier + 1, segment)
-      prove path.leg(earlier).steps == 0
-    }
+    if longest is none { steps_add_up(path, earlier + 1, segment) }
   }
 }
 
@@ -104,8 +92,6 @@ internal proof fn interval_is_unique(path: Path, step: Int, one: Int, other: Int
 
   segment = path.segment_of(step, path.segments.size)
   leg_is_possible(path, segment)
-  interval_is_its_segments(path, segment, step, one)
-  interval_is_its_segments(path, segment, step, other)
   legs.interval_is_unique(path.leg(segment), step - path.steps_before(segment), one, other)
 }
 

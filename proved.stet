@@ -53,7 +53,6 @@ pub fn run(move: Move) -> List<u32> {
   var profile = stepper.plan(move), intervals = List<u32>()
   while profile.next() is some(interval) {
     invariant profile.move == move and intervals.size == profile.position
-    invariant every step, given in intervals { move.has_interval(step, given) }
     decreases move.steps - profile.position
 
     intervals.push(interval)
@@ -261,7 +260,6 @@ proof fn first_has_time(leg: Leg, interval: Int, speed: Int) {
   claim has_time_for_ramp(leg.timer_frequency, interval, speed, leg.acceleration)
 
   rounding_keeps_bounds(leg, 0, interval, 0, 2 * speed * speed + leg.acceleration)
-  quarter_step_is_enough(leg.timer_frequency, interval, speed, leg.acceleration)
 }
 
 proof fn last_has_time(leg: Leg, interval: Int, speed: Int) {
@@ -270,19 +268,6 @@ proof fn last_has_time(leg: Leg, interval: Int, speed: Int) {
   claim has_time_for_ramp(leg.timer_frequency, interval, speed, leg.deceleration)
 
   rounding_keeps_bounds(leg, leg.steps - 1, interval, 0, 2 * speed * speed + leg.deceleration)
-  quarter_step_is_enough(leg.timer_frequency, interval, speed, leg.deceleration)
-}
-
-proof fn quarter_step_is_enough(frequency: Int, interval: Int, speed: Int, rate: Int) {
-  require frequency >= 1, interval >= 0, speed >= 0, rate >= 0
-  require 2 * frequency * frequency <= interval * interval * (2 * speed * speed + rate)
-  claim has_time_for_ramp(frequency, interval, speed, rate)
-
-  if speed * interval < frequency {
-    mul_monotonic(speed * interval, frequency, speed * interval)
-  } else {
-    mul_monotonic(frequency, speed * interval, frequency)
-  }
 }
 
 proof fn one_step(leg: Leg, step: Int, interval: Int) {
@@ -355,7 +340,6 @@ proof fn rounding_gains_nothing(
 
   slow_energy = leg.least_energy(slow_step)
   rounding_keeps_bounds(leg, slow_step, slow, slow_energy, leg.energy(slow_step))
-  rounding_keeps_bounds(leg, fast_step, fast, 0, slow_energy + 2 * gain)
   energies_bound_gain(leg.timer_frequency, slow - 1, slow_energy, fast, gain)
 }
 
@@ -365,5 +349,4 @@ proof fn energies_bound_gain(frequency: Int, slow: Int, slow_energy: Int, fast: 
   claim gains_at_most(frequency, slow, fast, gain)
 
   mul_monotonic(slow * slow * slow_energy, 2 * frequency * frequency, fast * fast)
-  mul_monotonic(2 * frequency * frequency, fast * fast * (slow_energy + 2 * gain), slow * slow)
 }

@@ -45,8 +45,6 @@ proof fn stoppable_is_the_moves(path: Path, move: Move, joint: Int) {
     == min(move.leg().exit_energy(path.steps_before(joint) - 1), move.leg().cruise_energy())
   decreases path.segments.size - joint
 
-  prove path.speed_limit(joint) == move.cruise_speed
-
   if joint < path.segments.size { stoppable_is_the_moves(path, move, joint + 1) }
 }
 
@@ -55,8 +53,6 @@ proof fn reachable_is_the_moves(path: Path, move: Move, joint: Int) {
   claim 2 * path.reachable(joint)
     == min(move.leg().entry_energy(path.steps_before(joint)), move.leg().cruise_energy())
   decreases joint
-
-  prove path.speed_limit(joint) == move.cruise_speed
 
   if joint > 0 { reachable_is_the_moves(path, move, joint - 1) }
 }
@@ -69,9 +65,7 @@ proof fn cut_keeps_interval(path: Path, move: Move, position: Int, interval: Int
   step = step_at(path, position, interval)
   step_is_found(path, position, interval)
   stoppable_is_the_moves(path, move, step.segment)
-  stoppable_is_the_moves(path, move, step.segment + 1)
   reachable_is_the_moves(path, move, step.segment)
-  reachable_is_the_moves(path, move, step.segment + 1)
   piece_follows_whole(path.leg(step.segment), move.leg(), path.steps_before(step.segment), step.at)
   ends_settle_interval(path.leg(step.segment), step.at, move.leg(), position, interval)
 }
@@ -93,11 +87,6 @@ proof fn piece_follows_whole(piece: Leg, whole: Leg, from: Int, step: Int) {
   require 2 * piece.end_squared == energy_after(whole, from + piece.steps)
   claim energy_after(piece, step) == energy_after(whole, from + step)
   claim energy_after(piece, step + 1) == energy_after(whole, from + step + 1)
-
-  mul_nonnegative(piece.acceleration, step)
-  mul_nonnegative(piece.deceleration, step)
-  mul_nonnegative(piece.acceleration, piece.steps - 1 - step)
-  mul_nonnegative(piece.deceleration, piece.steps - 1 - step)
 }
 
 // A step's interval depends only on how fast a smooth motor enters it and leaves it.
@@ -116,10 +105,8 @@ proof fn ends_settle_interval(one: Leg, step: Int, other: Leg, other_step: Int, 
     legs.top_is_in_corner(other, other_step)
     if max(one.entry_energy(step), one.exit_energy(step)) < one.cruise_energy() {
       prove one.entry_energy(step) == other.entry_energy(other_step)
-      prove one.exit_energy(step) == other.exit_energy(other_step)
       crossing_is_local(one, step)
       crossing_is_local(other, other_step)
-      prove one.crossing() == other.crossing()
     }
 
     prove one.top_energy() == other.top_energy()

@@ -53,8 +53,6 @@ pub proof fn joints_are_fastest(path: Path, other: [Int], joint: Int) {
 
   if can_be_driven(path, other) {
     stoppable_is_highest(path, other, joint)
-    reachable_is_highest(path, other, joint)
-    stoppable_is_highest(path, other, 0)
     reachable_is_highest(path, other, path.segments.size)
   }
 }
@@ -66,8 +64,6 @@ pub proof fn stoppable_is_highest(path: Path, other: [Int], joint: Int) {
   claim if slow_in_time(path, other) { other[joint] <= path.stoppable(joint) }
   decreases path.segments.size - joint
 
-  are_within_limits(path, joints_of(path).map(at => path.stoppable(at)))
-  if slow_in_time(path, other) { is_within_limits(path, other, joint) }
   if joint < path.segments.size { stoppable_is_highest(path, other, joint + 1) }
 }
 
@@ -79,26 +75,13 @@ pub proof fn reachable_is_highest(path: Path, other: [Int], joint: Int) {
   decreases joint
 
   are_within_limits(path, joints_of(path).map(at => path.reachable(at)))
-  if can_be_reached(path, other) { is_within_limits(path, other, joint) }
   if joint > 0 { reachable_is_highest(path, other, joint - 1) }
-}
-
-proof fn is_within_limits(path: Path, speeds: [Int], joint: Int) {
-  require 0 <= joint <= path.segments.size, path.segments.size >= 1, keep_to_limits(path, speeds)
-  claim speeds[joint] <= path.most_at(joint)
 }
 
 proof fn are_within_limits(path: Path, speeds: [Int]) {
   require speeds.size == path.segments.size + 1
   require every joint, speed in speeds { speed <= path.most_at(joint) }
   claim keep_to_limits(path, speeds)
-
-  prove every at, segment in path.segments {
-    max(speeds[at], speeds[at + 1]) <= segment.cruise_speed * segment.cruise_speed
-      and (if segment.end_limit is some(limit) { speeds[at + 1] <= limit * limit } else { true })
-  } by {
-    stepper.limits_apply(path, at)
-  }
 }
 
 // Runs a path, and checks the step before each limit and the last step of all.
@@ -116,11 +99,12 @@ pub fn run_against_limits(path: Path) -> List<u32> {
   prove every at, segment in path.segments {
     if segment.end_limit is some(limit) { brakes_for(path, intervals, at + 1, limit) }
   } by {
-    stepper.limits_apply(path, at)
     if segment.end_limit is some(limit) { slows_in_time(path, intervals, at + 1, limit) }
   }
 
+  // The end speed is a limit on the last joint.
   proof slows_in_time(path, intervals, path.segments.size, path.end_speed)
+
   intervals
 }
 
@@ -145,7 +129,6 @@ proof fn slows_in_time(path: Path, intervals: [u32], joint: Int, speed: Int) {
       slows_in_time(path, intervals, joint - 1, speed)
     } else {
       step = path.steps_before(joint) - 1
-      stepper.steps_add_up(path, joint, path.segments.size)
       stepper.interval_is_its_segments(path, joint - 1, step, intervals[step])
       last_has_time(path.leg(joint - 1), intervals[step], speed)
     }

@@ -10,7 +10,6 @@ pub fn run_path(path: Path) -> List<u32> {
   var profile = stepper.plan_path(path), intervals = List<u32>()
   while profile.next() is some(interval) {
     invariant profile.path == path and intervals.size == profile.position()
-    invariant every step, given in intervals { path.has_interval(step, given) }
     decreases path.steps() - profile.position()
 
     intervals.push(interval)
@@ -61,14 +60,8 @@ pub fn run_segment(path: Path, segment: Size) -> List<u32> {
 
   all = run_path(path)
   var from = 0
-  for at in 0..segment {
-    invariant from == path.steps_before(at)
+  for at in 0..segment { from += path.segments[at].steps }
 
-    proof stepper.steps_add_up(path, at + 1, path.segments.size)
-    from += path.segments[at].steps
-  }
-
-  proof stepper.steps_add_up(path, segment + 1, path.segments.size)
   intervals = copy all[from..from + path.segments[segment].steps]
   spec leg = path.leg(segment)
   proof stepper.leg_is_possible(path, segment)
@@ -130,7 +123,6 @@ proof fn is_longest(path: Path, intervals: [u32], longest: u32) {
   claim every step, interval in intervals { interval <= longest } by {
     segment = path.segment_of(step, path.segments.size)
     stepper.interval_is_its_segments(path, segment, step, interval)
-    prove path.leg(segment).keeps_within(longest)
     prove path.leg(segment).is_at_most(step - path.steps_before(segment), longest)
   }
 
@@ -143,7 +135,6 @@ proof fn is_longest(path: Path, intervals: [u32], longest: u32) {
     at = if leg.has_interval(0, longest) { 0 } else { leg.steps - 1 }
     step = path.steps_before(segment) + at
     stepper.steps_add_up(path, segment + 1, path.segments.size)
-    stepper.interval_is_its_segments(path, segment, step, intervals[step])
     stepper.leg_is_possible(path, segment)
     legs.interval_is_unique(leg, at, intervals[step], longest)
   }

@@ -30,6 +30,7 @@ pub fn run_against_rates(path: Path) -> List<u32> {
     one_path_step(path, step, interval)
   }
 
+  // Any two steps are compared directly, so the tick of slack can't add up from joint to joint.
   prove every late in 0..intervals.size {
     every early in 0..late {
       follows(path.leg(0), intervals[early], intervals[late], late - early)
@@ -47,12 +48,6 @@ pub fn run_against_rates(path: Path) -> List<u32> {
       intervals[step - 1] - 1,
       intervals[step],
       path.acceleration,
-    )
-    distance_is_stricter(
-      path.timer_frequency,
-      intervals[step] - 1,
-      intervals[step - 1],
-      path.deceleration,
     )
   }
 
@@ -82,7 +77,6 @@ proof fn step_is_found(path: Path, position: Int, interval: Int) {
 
   segment = path.segment_of(position, path.segments.size)
   stepper.leg_is_possible(path, segment)
-  stepper.interval_is_its_segments(path, segment, position, interval)
 }
 
 proof fn joints_follow(path: Path, early: Int, late: Int) {
@@ -93,10 +87,7 @@ proof fn joints_follow(path: Path, early: Int, late: Int) {
     <= 2 * path.deceleration * (path.steps_before(late) - path.steps_before(early))
   decreases late
 
-  if early < late {
-    stepper.leg_is_possible(path, late - 1)
-    joints_follow(path, early, late - 1)
-  }
+  if early < late { joints_follow(path, early, late - 1) }
 }
 
 proof fn one_path_step(path: Path, position: Int, interval: Int) {
@@ -157,7 +148,6 @@ proof fn speeds_up_across(path: Path, early: Step, late: Step, joint: Int) {
 
   (leg, other) = (path.leg(early.segment), path.leg(late.segment))
   past = late.position(path) - path.steps_before(joint)
-  stepper.steps_add_up(path, joint, late.segment)
   joints_follow(path, early.segment + 1, joint)
   joints_follow(path, joint, late.segment)
 
@@ -170,10 +160,7 @@ proof fn speeds_up_across(path: Path, early: Step, late: Step, joint: Int) {
     // The next segment brakes all the way.
     prove path.joint_speed(joint + 1) + 2 * path.deceleration * path.segments[joint].steps
       <= leg.end_squared
-    if joint < late.segment {
-      stepper.steps_add_up(path, joint + 1, late.segment)
-      joints_follow(path, joint + 1, late.segment)
-    }
+    if joint < late.segment { joints_follow(path, joint + 1, late.segment) }
 
     rounding_keeps_bounds(other, late.at, late.interval, 0, energy_past(leg, 4 * past))
     leaves_leg(leg, early.at, early.interval, late.interval, past, 0)
@@ -211,10 +198,7 @@ proof fn slows_across(path: Path, early: Step, late: Step, joint: Int) {
   } else {
     prove path.joint_speed(joint - 1) + 2 * path.acceleration * path.segments[joint - 1].steps
       <= leg.end_squared
-    if early.segment < joint - 1 {
-      stepper.steps_add_up(path, early.segment + 1, joint - 1)
-      joints_follow(path, early.segment + 1, joint - 1)
-    }
+    if early.segment < joint - 1 { joints_follow(path, early.segment + 1, joint - 1) }
 
     rounding_keeps_bounds(other, early.at, early.interval, 0, energy_past(leg, 4 * past))
     leaves_leg(leg, at, late.interval, early.interval, past, 0)
@@ -304,15 +288,10 @@ proof fn is_slow_corner(leg: Leg, step: Int, interval: Int) {
 
   (energy, ticks) = (energy_past(leg, 1 - 4 * (leg.steps - step)), interval - 1)
   legs.is_bounded(leg, step, interval)
-  if energy <= leg.least_energy(step) {
-    mul_monotonic(energy, leg.least_energy(step), ticks * ticks)
-  }
 
   mul_monotonic(1, leg.steps - step, leg.acceleration)
   mul_nonnegative(leg.steps - 1 - step, leg.deceleration)
-  if step < leg.steps - 1 { mul_monotonic(2, leg.steps - step, leg.acceleration) }
   prove leg.least_energy(step) < energy <= leg.energy(step)
-  prove leg.is_corner(step) and step == leg.steps - 1
   mul_monotonic(energy, leg.energy(step), ticks * ticks)
   legs.top_is_in_corner(leg, step)
 }

@@ -39,13 +39,7 @@ pub proof fn is_never_ahead(ramp: Ramp, intervals: [u32]) {
   claim ramp.covers(intervals.size, intervals.sum())
   decreases intervals.size
 
-  if intervals.is_empty() {
-    mul_monotonic(
-      ramp.scale * ramp.scale * ramp.start_squared,
-      ramp.start * ramp.start,
-      ramp.frequency * ramp.frequency,
-    )
-  } else {
+  if not intervals.is_empty() {
     last = intervals.size - 1
     is_never_ahead(ramp, intervals[..last])
     covers_one_more(ramp, last, intervals[..last].sum(), intervals[last])
@@ -56,12 +50,6 @@ proof fn covers_one_more(ramp: Ramp, steps: Int, ticks: Int, interval: Int) {
   require ramp.is_valid(), ticks >= 0, interval >= 0
   require ramp.covers(steps, ticks), ramp.allows_interval(steps, interval)
   claim ramp.covers(steps + 1, ticks + interval)
-
-  mul_monotonic(
-    2 * ramp.frequency * ramp.frequency,
-    interval * interval * ramp.energy(steps),
-    ramp.scale * ramp.scale,
-  )
 
   gains_enough(
     ramp.frequency * ramp.scale * ramp.frequency * ramp.scale,
@@ -77,10 +65,7 @@ proof fn gains_enough(step: Int, squared: Int, rate: Int, speed: Int, time: Int)
   require step * squared <= speed * speed, 2 * step <= time * time * (2 * squared + rate)
   claim step * (squared + 2 * rate) <= (speed + rate * time) * (speed + rate * time)
 
-  mul_monotonic(2 * step, time * time * (2 * squared + rate), step)
-  mul_monotonic(step * squared, speed * speed, time * time)
   goes_far_enough(step, speed * time, rate * time * time)
-  mul_monotonic(2 * step, 2 * speed * time + rate * time * time, rate)
 }
 
 // In an interval, a smooth ramp travels `coasting + gained / 2`.
@@ -109,12 +94,6 @@ pub spec fn Ramp.covers_at_most(self, quarters: Int, thirds: Int) -> Bool {
 pub proof fn starts_in_place(ramp: Ramp) {
   require ramp.is_rounded_down()
   claim ramp.covers_at_most(0, 0)
-
-  mul_monotonic(
-    ramp.start * ramp.start,
-    ramp.scale * ramp.scale * ramp.start_squared,
-    ramp.frequency * ramp.frequency,
-  )
 }
 
 // In `time` more thirds, a smooth ramp covers at most `more` quarters. Of the two conditions, the
@@ -132,7 +111,6 @@ proof fn goes_on(ramp: Ramp, quarters: Int, thirds: Int, more: Int, time: Int) {
 
   (length, energy) =
     (9 * ramp.frequency * ramp.frequency, 2 * ramp.start_squared + ramp.rate * quarters)
-  stays_short(length, energy, ramp.rate, more, time, ramp.scale)
   gains_little(
     length * ramp.scale * ramp.scale,
     energy,
@@ -148,17 +126,6 @@ spec fn is_short(length: Int, energy: Int, rate: Int, more: Int, time: Int) -> B
     or 2 * (energy + rate) * time * time <= (more - 1) * length
 }
 
-proof fn stays_short(length: Int, energy: Int, rate: Int, more: Int, time: Int, scale: Int) {
-  require is_short(length, energy, rate, more, time)
-  claim is_short(length * scale * scale, energy, rate, more, scale * time)
-
-  if (energy + 2 * rate) * time * time <= (more - 2) * length {
-    mul_monotonic((energy + 2 * rate) * time * time, (more - 2) * length, scale * scale)
-  } else {
-    mul_monotonic(2 * (energy + rate) * time * time, (more - 1) * length, scale * scale)
-  }
-}
-
 proof fn gains_little(length: Int, energy: Int, rate: Int, more: Int, time: Int, speed: Int) {
   require length >= 1, rate >= 1, 2 * speed * speed <= length * energy
   require is_short(length, energy, rate, more, time)
@@ -167,9 +134,7 @@ proof fn gains_little(length: Int, energy: Int, rate: Int, more: Int, time: Int,
   mul_monotonic(2 * speed * speed, length * energy, time * time)
   square_is_nonnegative(length - speed * time)
   cancel(4 * speed * time, 2 * length + energy * time * time, length)
-  square_is_nonnegative(length - 2 * speed * time)
   cancel(4 * speed * time, length + 2 * energy * time * time, length)
-  mul_monotonic(4 * speed * time + 2 * rate * time * time, more * length, rate)
 }
 
 // With its time trimmed, a ramp stays a quarter of a step ahead of a smooth one. That margin lets
@@ -181,7 +146,6 @@ pub proof fn keeps_up(ramp: Ramp, intervals: [u32]) {
   decreases intervals.size
 
   last = intervals.size - 1
-  starts_in_place(ramp)
   if last == 0 {
     goes_on(ramp, 0, 0, 3, 2 * (intervals[0] - 1))
   } else if last > 0 {
@@ -224,8 +188,6 @@ pub proof fn level_step_keeps_up(ramp: Ramp, step: Int, thirds: Int, energy: Int
   require energy >= ramp.energy(step) - ramp.rate, ramp.is_level(energy, time)
   claim ramp.covers_at_most(4 * step + 4, thirds + time)
 
-  mul_monotonic(1, step, ramp.rate)
-  mul_monotonic(2 * ramp.energy(step), 3 * energy, time * time)
   goes_on(ramp, 4 * step - 1, thirds, 5, time)
 }
 
@@ -234,7 +196,6 @@ pub proof fn first_corner_keeps_up(ramp: Ramp, thirds: Int) {
   require 2 * thirds * thirds * ramp.energy(0) <= 27 * ramp.frequency * ramp.frequency
   claim ramp.covers_at_most(4, thirds)
 
-  starts_in_place(ramp)
   goes_on(ramp, 0, 0, 4, thirds)
 }
 
@@ -258,7 +219,6 @@ proof fn product_is_below_mean(top: Int, speed: Int, unit: Int, squared: Int) {
   claim 2 * top * speed <= unit * (top * top + squared)
 
   square_is_nonnegative(unit * top - speed)
-  cancel(2 * top * speed, unit * (top * top + squared), unit)
 }
 
 pub proof fn cancel(less: Int, more: Int, factor: Int) {

@@ -144,11 +144,6 @@ pub fn Profile.fill(edit self, edit out: [u32]) -> Size {
     Profile.plain_fill.after(at).self == Profile { ..self, position: u32(@position + at) }
   }
 
-  prove every at in 0..count { @move.has_interval(@position + at, out[at]) }
-  prove every at in 0..count {
-    @move.has_interval(@position + at, Profile.plain_fill.after(at + 1).out[at])
-  }
-
   prove every at in 0..count { Profile.plain_fill.after(at + 1).out[at] == out[at] } by {
     legs.interval_is_unique(
       @move.leg(),

@@ -147,13 +147,6 @@ proof fn no_steps_take_no_time(leg: Leg, ends: Ends) {
   (up, down, unit) = (leg.acceleration, leg.deceleration, leg.timer_frequency * ends.scale)
   speed = leg.timer_frequency * min(ends.start, ends.end)
   speeds = weighted_speeds(leg, ends, 0, leg.timer_frequency)
-  mul_monotonic(
-    ends.scale * ends.scale * leg.start_squared,
-    min(ends.start, ends.end) * min(ends.start, ends.end),
-    leg.timer_frequency * leg.timer_frequency,
-  )
-  mul_monotonic(min(ends.start, ends.end), ends.start, leg.timer_frequency * down)
-  mul_monotonic(min(ends.start, ends.end), ends.end, leg.timer_frequency * up)
   prove weighted_peak(leg) == (up + down) * leg.start_squared
   level_speed_is_enough(unit, up + down, leg.start_squared, leg.cruise_speed, speed, speeds)
 }
@@ -176,10 +169,8 @@ proof fn level_speed_is_enough(
   claim if squared == cruise * cruise { unit * rates * squared <= cruise * speeds }
 
   product_grows(rates * speed, rates * speed, speeds, speeds)
-  mul_monotonic(unit * unit * squared, speed * speed, rates * rates)
   if squared == cruise * cruise {
     losses.roots_keep_order(unit * cruise, speed)
-    mul_monotonic(unit * cruise, speed, rates)
     mul_monotonic(unit * cruise * rates, speeds, cruise)
   }
 }
@@ -195,7 +186,6 @@ proof fn step_keeps_to_ramps(leg: Leg, ends: Ends, step: Int, interval: Int) {
 
   legs.is_bounded(leg, step, interval)
   mul_monotonic(leg.energy(step), leg.rising_energy(step), interval * interval)
-  mul_monotonic(leg.energy(step), leg.falling_energy(step), interval * interval)
 }
 
 proof fn top_is_below_crossing(leg: Leg) {
@@ -300,7 +290,6 @@ proof fn step_is_long_enough(leg: Leg, step: Int, interval: Int, lost: Lost) {
   losses.length_is_enough(down, frequency, lost.down, lost.scale)
   if not leg.is_corner(step) {
     prove lost.up == 0 and lost.down == 0
-    speed_is_low_enough(frequency, top, top, interval, whole, lost.scale)
   } else if leg.keeps_to(leg.slow_end_energy(step), interval) {
     legs.top_is_in_corner(leg, step)
     losses.slow_end_is_enough(up, down, lost.up, lost.down, lost.scale)
@@ -479,7 +468,6 @@ proof fn any_top_is_no_quicker(
   }
 
   ramps.square_is_nonnegative(unit * (rates * top - 2 * peak))
-  ramps.cancel(unit * unit * rates * peak, speeds * speeds, top)
   if top == 2 * cruise * cruise {
     losses.roots_keep_order(unit * (rates * top + 2 * peak), 4 * cruise * speeds)
   }
@@ -709,11 +697,7 @@ proof fn end_keeps_up(ramp: Ramp, near: Stretch, far: Stretch, energy: Int, tick
   length = 64 * frequency + near.length(frequency) + far.length(frequency)
   losses.length_is_at_most_two_steps(near, far, frequency)
   if ticks * ticks * energy < 2 * frequency * frequency {
-    if energy >= ramp.energy(0) {
-      ramps.first_corner_keeps_up(ramp, 2 * ticks)
-    } else {
-      mul_monotonic(near.top, 2 * energy, ticks * ticks)
-    }
+    if energy >= ramp.energy(0) { ramps.first_corner_keeps_up(ramp, 2 * ticks) }
   } else if length > 96 * frequency {
     losses.long_end_is_mostly_ramp(near, far, frequency, length)
     mul_monotonic(2048 * ticks * ticks * near.top, length * length, ramp.energy(0))
@@ -757,8 +741,6 @@ proof fn only_step_keeps_up(leg: Leg, ends: Ends, interval: Int, time: Int) {
       time,
     )
   } else {
-    energy_is_below_top(leg, 0)
-    top_is_below_crossing(leg)
     losses.roots_keep_order(ticks * leg.cruise_speed, 3 * leg.timer_frequency)
     phases_add_up(
       leg,
@@ -797,8 +779,6 @@ proof fn energy_is_below_top(leg: Leg, step: Int) {
 proof fn two_corners_need_room(leg: Leg, step: Int) {
   require leg.is_possible(), leg.is_corner(step - 1), leg.is_corner(step)
   claim reaches_cruise(leg)
-
-  mul_monotonic(leg.cruise_energy(), leg.entry_energy(step), leg.deceleration)
 }
 
 spec fn are_on_time(leg: Leg, ends: Ends, steps: Split, thirds: Split) -> Bool {
@@ -902,8 +882,6 @@ proof fn cruising_needs_room(leg: Leg, step: Int) {
   require leg.is_possible(), leg.cruises_at(step)
   claim reaches_cruise(leg)
 
-  mul_monotonic(leg.cruise_energy(), leg.rising_energy(step), leg.deceleration)
-
   // Both ramps have reached the cruise speed within this step, so they can't overlap.
   mul_monotonic(leg.cruise_energy(), leg.falling_energy(step), leg.acceleration)
 }
@@ -1002,5 +980,4 @@ proof fn one_peak_is_quickest(
   whole = down * up_speed + up * down_speed
   product_grows(speeds + 1, speeds + 1, whole, whole)
   mul_nonnegative(up * down, (up_speed - down_speed) * (up_speed - down_speed))
-  mul_monotonic(down * up_speed * up_speed + up * down_speed * down_speed, reach, up + down)
 }
