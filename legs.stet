@@ -214,16 +214,19 @@ fn energy_at(speed: u32) -> Int {
   2 * Int(speed) * speed
 }
 
+// Nothing wraps in these two. The operators only keep two guards out of every step on a ramp.
 fn Leg.start_energy(self) -> Int {
   proved require @is_possible()
+  claim result == 2 * @start_squared
 
-  2 * Int(@start_squared)
+  2 *% Int.wrap(@start_squared)
 }
 
 fn Leg.end_energy(self) -> Int {
   proved require @is_possible()
+  claim result == 2 * @end_squared
 
-  2 * Int(@end_squared)
+  2 *% Int.wrap(@end_squared)
 }
 
 // The rest of this file defines the terms that the claims use.
