@@ -1,5 +1,5 @@
 # stepper
-Plans a stepper motor's move, and gives the gap before each of its pulses in timer ticks. The motor speeds up, cruises, and brakes to rest on its last step. A move that's too short to reach its cruise speed becomes a triangle with a lower peak.
+Plans a stepper motor's move, and gives the gap before each of its pulses in timer ticks. The motor speeds up, cruises, and brakes to its end speed, which is zero unless you give one. A move that's too short to reach its cruise speed becomes a triangle with a lower peak. A path joins many segments without stopping between them.
 
 Add the package with `stet add DIR motion/stepper`, where DIR is this folder.
 
@@ -11,6 +11,7 @@ fn main() {
     steps: 10_000,
     start_speed: 0,  // Steps per second.
     cruise_speed: 4000,
+    end_speed: 0,
     acceleration: 8000,  // Steps per second squared.
     deceleration: 16_000,
     timer_frequency: 1_000_000,  // Ticks per second.
@@ -35,10 +36,12 @@ fn main() {
 | `profile.phases()` | The number of steps that accelerate, cruise and decelerate. |
 | `profile.longest_interval()` | The move's longest interval. Check it if your timer has fewer than 32 bits. |
 
-Every number is a u32, and the direction pin is yours to set. `plan` refuses a move unless:
+Every number is a u32, and the direction pin is yours to set. If your motor can start and stop dead at a pull-in speed, give that as both the start and the end speed. `plan` refuses a move unless:
 - The cruise speed, the acceleration and the deceleration are above zero.
-- `start_speed <= cruise_speed <= timer_frequency <= 2,147,483,647`. The last limit keeps the arithmetic of `next` and `fill` within 64 bits and every interval within 32.
-- The move is at least as long as the braking distance from its start speed. If it isn't, `:cannot_stop` holds the highest start speed that would do.
+- `cruise_speed <= timer_frequency <= 2,147,483,647`. The last limit keeps the arithmetic of `next` and `fill` within 64 bits and every interval within 32.
+- The start and end speeds are at most the cruise speed.
+- The move is long enough to slow to its end speed. If it isn't, `:cannot_stop` holds the highest start speed that would do.
+- It's long enough to speed up to its end speed. If it isn't, `:cannot_reach` holds the highest end speed that would do.
 
 Each interval is worked out from its step's number, so errors don't build up, and is rounded up to a whole tick. So a coarse timer runs slow: 3,000 steps per second is 334 ticks at 1 MHz, or 2,994 steps per second, and 2 ticks at 4 kHz, or only 2,000. A step in which a ramp ends is given time for that part of the ramp, so even a move of one step speeds up and then brakes.
 
@@ -46,29 +49,77 @@ Each interval is worked out from its step's number, so errors don't build up, an
 
 demo/main.stet drives an axis both ways and draws its speed. Build it with `stet build demo/main.stet -o tmp/demo`.
 
+## Paths
+```stet
+import motion/stepper { Path, Segment }
+
+fn main() {
+  var profile = stepper.plan_path(Path {
+    segments: [
+      Segment { steps: 2000, cruise_speed: 4000 },
+      Segment { steps: 500, cruise_speed: 1000, end_limit: 300 },  // A sharp bend follows.
+      Segment { steps: 2000, cruise_speed: 4000 },
+    ],
+    acceleration: 10_000,
+    deceleration: 10_000,
+    timer_frequency: 1_000_000,
+  })
+
+  if profile.next() is some(ticks) { Console.print("{ticks}") }  // 14143
+  Console.print("{profile.remaining_steps()}")  // 4499
+}
+```
+
+Each joint is passed at the highest speed that's within its limit and both neighbors' cruise speeds, that can be reached from the start, and from which every later joint and the end can still be met. Each segment then runs as a move between its two speeds, which needn't be whole numbers. An `end_limit` of zero is a full stop. A segment of no steps gives no intervals, but its cruise speed and its limit still apply.
+
+| Call | What it does |
+|-|-|
+| `plan_path(path)` | Returns a `PathProfile`, or fails with a `PathError`. |
+| `profile.next()`, `profile.fill(edit out)` | As for a move, straight across joints. A batch is short only when the path ends. |
+| `profile.remaining_steps()` | The steps that are left in the whole path, as an i128. |
+| `profile.current_segment()` | The `index` of the next step's segment, counted from 0, and its `remaining_steps`. It's none once the path is over. |
+| `profile.longest_interval()` | The path's longest interval. |
+
+A `PathProfile` owns about 100 bytes of heap for each segment that has steps, so plan, copy and drop it outside your interrupt handler.
+
+`plan_path` refuses a path with no segments, and others for a move's reasons. `:zero_cruise_speed` and `:timer_too_slow` hold the first segment at fault. A path has a `start_speed` and an `end_speed` too, which are checked against the first and last segments' cruise speeds and are never lowered. So the speeds in `:cannot_stop` and `:cannot_reach` allow for every segment and limit, the last included.
+
 ## What's proved
-`plan` accepts exactly the moves described above, and the reason that it gives for a refusal is true. After `:cannot_stop`, the same move is accepted from every start speed up to the one reported, and from none above it.
+`plan` accepts exactly the moves described above, and the reason that it gives for a refusal is true. After `:cannot_stop`, the same move is accepted from every start speed between its end speed and the one reported, and from none above it. The same goes for `:cannot_reach` and the end speed.
 
 These hold for every move that `plan` accepts.
 - A move gives exactly its step count of intervals.
-- It ends at rest: the last step always decelerates, and takes at least as long as braking to a stop over one step. From rest, the first takes at least as long as accelerating over one.
+- It slows in time: the last step takes at least as long as braking to the end speed over one step, and always decelerates if that speed is zero. The first takes at least as long as accelerating from the start speed over one.
 - No step is faster than the cruise speed.
 - Between any two steps, and between the start speed and any step, the speed changes no faster than the acceleration or deceleration allows, once the slower step is allowed to be one tick shorter. NOTES.md gives the formula. Between neighboring steps, that also holds when the change is measured over time and not distance.
-- Each interval is its step's time on the planned speed curve (`Move.energy` in stepper.stet), rounded up. Only a step in which a ramp ends may be longer.
+- Each interval is its step's time on the planned speed curve (`Leg.energy` in legs.stet), rounded up. Only a step in which a ramp ends may be longer.
 - No move is quicker than the textbook's, which is the quickest that a smoothly moving motor could make within the same limits. It's slower by at most a tick for each step, plus a third of its first and last intervals.
 - `phases()` counts each step by the rule in NOTES.md. Intervals never grow while the move accelerates or shrink while it decelerates, and every cruising one is the cruise speed's, rounded up.
 - A batch gives the same intervals as single calls, and leaves the profile in the same state.
 - `next` and `fill` never allocate or free, and always return. No call panics.
 - `longest_interval()` is the longest interval that the move gives.
 
-The proofs stop at the intervals, so they say nothing of your timer's latency or of whether the motor keeps up. The limits on a change of speed compare whole steps, and the start speed counts as a step before the first (see NOTES.md). The textbook's time is taken from its formula (`takes_at_most` in textbook.stet), and that no smooth motor is quicker is assumed. The compiler checks that nothing allocates or frees in this package's own native builds, and not again in yours or in JavaScript.
+`plan_path` accepts exactly the paths that pass the first checks and whose joints have speeds that keep to every limit. Its reason for a refusal is true. The speed in it is the highest whole one that can slow in time, or that can be reached. These hold for every path that it accepts.
+- No joint could be passed faster within the limits.
+- Each segment gives exactly its step count of intervals, on the speed curve of a move between its joints' speeds. It keeps to its cruise speed and to both bounds on time.
+- The step before each limit, and the last of all, takes at least as long as braking to that speed over one step.
+- The limits on a change of speed hold between any two steps, in any segments, and from the start speed.
+- Cutting a move into segments with its cruise speed and no limits changes none of its intervals.
+- A batch gives the same intervals as single calls, and leaves the profile in the same state.
+- `remaining_steps()`, `current_segment()` and `longest_interval()` are right.
+- `next` and `fill` never allocate or free, and always return. No call panics.
+
+The proofs stop at the intervals, so they say nothing of your timer's latency or of whether the motor keeps up. The limits on a change of speed compare whole steps, and the start speed counts as a step before the first (see NOTES.md). The textbook's time is taken from its formula (`takes_at_most` in textbook.stet), and that no smooth motor is quicker is assumed. Where a joint's speed isn't a whole number, each bound on time is proved for every fraction on one side of that speed, however near. The compiler checks that nothing allocates or frees in this package's own native builds, and not again in yours or in JavaScript.
 
 ## What's only tested
 - That each ramp is within a step of its textbook length.
 - That each single step takes at least the textbook's time for it, and at most 15.5% and two ticks more.
 - That the vector code's estimates are right on ordinary ramps. A wrong one is caught on every call and worked out again, so it only costs time.
-- The optimized machine code, on two moves of 4,294,967,295 steps (test/largest.sh).
+- Which reason is given when a move or a path has several faults, and that a path is accepted once it takes a refusal's advice.
+- The optimized machine code, on two moves of 4,294,967,295 steps, a path of twice as many, and one of 200,001 segments that has to be planned and run within a second (test/largest.sh).
 - The wording of a refusal, and that a `Profile` takes 52 bytes.
+
+The work for one of a path's intervals doesn't grow with the number of segments, since empty ones are dropped in planning. That follows from the code, and has no proof or test of its own.
 
 Nothing has been tried on a real motor.
 
@@ -79,3 +130,5 @@ bench/main.stet gave these times for each step on a Xeon server.
 |-|-|-|
 | `next` | 8 ns | 1.5 ns |
 | `fill`, 64 at a time | 3 ns, or 5 without AVX-512 | 0.3 ns |
+
+A path's steps take about as long, and planning 100,000 segments takes under 10 ms.

@@ -447,3 +447,10 @@ test "a path's batches of any size, mixed with single calls, give the same inter
     if Sim.below(2) == 0 { _ = profile.next() }
   }
 }
+
+test "the path in README.md" {
+  segments: List<Segment> = [segment(2000, 4000), segment(500, 1000, 300), segment(2000, 4000)]
+  var profile = plan_path(path_of(10_000, segments))
+  expect profile.next() == 14_143
+  expect profile.remaining_steps() == 4499
+}
