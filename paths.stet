@@ -257,12 +257,15 @@ pub fn PathProfile.fill(edit self, edit out: [u32]) -> Size {
   claim terminates
 
   var count: Size = 0
-  while count < out.size and @stages.get(@stage_index) is some(stage) {
+  first = @stage_index
+  for index in first..@stages.size {
+    invariant count == out.size or @stage_index == index
     invariant count <= out.size and out[count..] == (old out)[count..]
     invariant @position() == (old self).position() + count and @is_same_plan(old self)
     invariant every at in 0..count { @path.has_interval((old self).position() + at, out[at]) }
-    decreases out.size - count
 
+    if count == out.size { break }
+    stage = @stages[index]
     proof stage_is_in_path(@path, stage)
     steps = u32(min(out.size - count, stage.leg.steps - @stage_position))
     stage.schedule.write_intervals(stage.leg, @stage_position, edit out[count..count + steps])
