@@ -52,7 +52,34 @@ test "a move that can't be run is refused, with the reason" {
   expect plan(Move { ..plotter, timer_frequency: each(0, 3999) }) fails :timer_too_slow
   expect plan(Move { ..plotter, start_speed: 4001 }) fails :start_above_cruise
   expect plan(Move { ..plotter, end_speed: each(4001, u32.max_value()) }) fails :end_above_cruise
-  expect plan(Move { ..plotter, start_speed: 4001, end_speed: 4001 }) fails :start_above_cruise
+}
+
+test "a move with several faults is refused for the first" {
+  var move = Move {
+    steps: 1,
+    start_speed: 4001,
+    cruise_speed: 0,
+    end_speed: 4001,
+    acceleration: 0,
+    deceleration: 0,
+    timer_frequency: max_timer_frequency + 1,
+  }
+
+  expect plan(move) fails :zero_cruise_speed
+  move.cruise_speed = 4000
+  expect plan(move) fails :zero_acceleration
+  move.acceleration = 8000
+  expect plan(move) fails :zero_deceleration
+  move.deceleration = 8000
+  expect plan(move) fails :timer_too_fast
+  move.timer_frequency = 3999
+  expect plan(move) fails :timer_too_slow
+  move.timer_frequency = 4000
+  expect plan(move) fails :start_above_cruise
+  move.start_speed = 0
+  expect plan(move) fails :end_above_cruise
+  move.end_speed = 4000
+  expect plan(move) fails :cannot_reach(126)
 }
 
 test "a move needs its braking distance, and no more" {
