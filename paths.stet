@@ -99,6 +99,8 @@ pub fn plan_path(path: Path) -> PathProfile fails PathError {
   if path.end_speed > segments[segments.size - 1].cruise_speed { fail :end_above_cruise }
 
   joints = path.joint_speeds()
+
+  // The first joint falls short only if it can't slow in time, and the last if it can't be reached.
   proof ends_are_met(path)
   (first, last) = (joints[0], joints[segments.size])
   if first < squared(path.start_speed) { fail :cannot_stop(u32(first.isqrt())) }
@@ -132,9 +134,10 @@ fn Path.joint_speeds(self) -> List<u64> {
   // Forward: how much of that it can reach.
   joints[0] = min(joints[0], squared(@start_speed))
   for at in 0..last {
+    // The joints behind are settled.
     invariant every done in 0..at + 1 { joints[done] == @joint_speed(done) }
 
-    // The joints ahead still hold what the backward pass left.
+    // Those ahead still hold what the backward pass left.
     invariant every ahead in at + 1..last + 1 { joints[ahead] == @stoppable(ahead) }
 
     joints[at + 1] = ramped(joints[at], @acceleration, @segments[at].steps, joints[at + 1])

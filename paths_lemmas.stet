@@ -19,7 +19,6 @@ spec fn are_consecutive(stages: [Stage], steps: Int) -> Bool {
   }
 }
 
-// If the start speed can slow in time, only what can be reached limits the end speed.
 proof fn ends_are_met(path: Path) {
   require path.segments.size >= 1
   claim path.joint_speed(0) == min(path.start_speed * path.start_speed, path.stoppable(0))

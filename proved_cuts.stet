@@ -63,7 +63,6 @@ proof fn cut_keeps_interval(path: Path, move: Move, position: Int, interval: Int
   claim move.has_interval(position, interval)
 
   step = step_at(path, position, interval)
-  step_is_found(path, position, interval)
   stoppable_is_the_moves(path, move, step.segment)
   reachable_is_the_moves(path, move, step.segment)
   piece_follows_whole(path.leg(step.segment), move.leg(), path.steps_before(step.segment), step.at)

@@ -123,7 +123,6 @@ proof fn is_longest(path: Path, intervals: [u32], longest: u32) {
   claim every step, interval in intervals { interval <= longest } by {
     segment = path.segment_of(step, path.segments.size)
     stepper.interval_is_its_segments(path, segment, step, interval)
-    prove path.leg(segment).is_at_most(step - path.steps_before(segment), longest)
   }
 
   claim intervals.has(longest)

@@ -36,6 +36,7 @@ pub fn run_against_rates(path: Path) -> List<u32> {
       follows(path.leg(0), intervals[early], intervals[late], late - early)
     }
   } by {
+    // This has the cases for steps in one segment, and in different ones.
     two_path_steps(path, early, intervals[early], late, intervals[late])
   }
 
@@ -187,7 +188,6 @@ proof fn slows_across(path: Path, early: Step, late: Step, joint: Int) {
   (at, past) = (leg.steps - 1 - late.at, path.steps_before(joint) - 1 - early.position(path))
   runs_backward(path.leg(late.segment), late.at, late.interval)
   stepper.steps_add_up(path, early.segment + 1, joint)
-  joints_follow(path, joint, late.segment)
   joints_follow(path, early.segment + 1, joint)
 
   if leg.end_squared == path.most_at(joint) or only_rises(leg) {

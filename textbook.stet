@@ -169,10 +169,7 @@ proof fn level_speed_is_enough(
   claim if squared == cruise * cruise { unit * rates * squared <= cruise * speeds }
 
   product_grows(rates * speed, rates * speed, speeds, speeds)
-  if squared == cruise * cruise {
-    losses.roots_keep_order(unit * cruise, speed)
-    mul_monotonic(unit * cruise * rates, speeds, cruise)
-  }
+  if squared == cruise * cruise { mul_monotonic(unit * cruise * rates, speeds, cruise) }
 }
 
 spec fn keeps_to_ramps(leg: Leg, ends: Ends, step: Int, interval: Int) -> Bool {
