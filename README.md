@@ -131,4 +131,4 @@ bench/main.stet gave these times for each step on a Xeon server.
 | `next` | 8 ns | 1.5 ns |
 | `fill`, 64 at a time | 3 ns, or 5 without AVX-512 | 0.3 ns |
 
-A path's steps take about as long, and planning 100,000 segments takes under 10 ms.
+A path's steps take about as long, and planning 100,000 segments takes 6 to 15 ms.
