@@ -49,6 +49,23 @@ PlanError is Shown {
   }
 }
 
+pub type ChangeError =
+  | below_position
+  | cannot_plan(PlanError)
+  | too_late_to_shorten   // The motor would have had to start braking already.
+  | too_late_to_lengthen  // The motor has already slowed for the count that it has.
+
+ChangeError is Shown {
+  fn text(self) -> Text {
+    match self {
+      :below_position => "the step count is below the steps already given"
+      :cannot_plan(reason) => "{reason}"
+      :too_late_to_shorten => "it's too late to brake for that step count"
+      :too_late_to_lengthen => "the move has already begun to brake"
+    }
+  }
+}
+
 // How many of a move's steps are in each phase. A triangular move has no cruising steps.
 pub data Phases { accelerating: u32, cruising: u32, decelerating: u32 }
 
@@ -165,6 +182,43 @@ pub fn Profile.fill(edit self, edit out: [u32]) -> Size {
 fn Profile.plain_fill(edit self, edit out: [u32]) -> Size {
   for at in 0..out.size { out[at] = @next() else return at }
   out.size
+}
+
+// Gives the move a new step count, which is counted from its first step. That's refused unless the
+// intervals already given are the new move's too, since the motor's speed would otherwise jump.
+pub fn Profile.change_steps(edit self, steps: u32) fails ChangeError {
+  if steps < @position { fail :below_position }
+  planned = plan(Move { ..@move, steps }) catch reason { fail :cannot_plan(reason) }
+  if steps < @move.steps and not planned.starts_like(self, @position) { fail :too_late_to_shorten }
+  if steps > @move.steps and not @starts_like(planned, @position) { fail :too_late_to_lengthen }
+
+  self = Profile { ..planned, position: @position }
+}
+
+// Whether the first `count` intervals are also those of the same move with more steps. It compares
+// just a few of them, however many there are.
+fn Profile.starts_like(self, longer: Profile, count: u32) -> Bool {
+  // The moves can't differ until the step before this one brakes, which may hold its peak.
+  brake_from = Int(@schedule.brake_from)
+  for step in max(brake_from - 1, 0)..min(brake_from + 1, count) {
+    if @interval_at(step) != longer.interval_at(step) { return false }
+  }
+
+  (first, last) = (brake_from + 1, Int(count) - 1)
+  if first > last { return true }
+
+  // From there on this move only slows, and is never the faster. So they agree just if its slowest
+  // step is as quick as the longer move's quickest, which is next to where that stops accelerating.
+  peak = Int(longer.schedule.cruise_from)
+  before_peak = longer.interval_at((peak - 1).clamp(first, last))
+  after_peak = longer.interval_at(peak.clamp(first, last))
+  @interval_at(last) <= min(before_peak, after_peak)
+}
+
+fn Profile.interval_at(self, step: Int) -> u32 {
+  proved require 0 <= step < @move.steps
+
+  @schedule.interval_at(@move.leg(), u32(step))
 }
 
 // Returns the longest interval in the whole move, or none if it has no steps. Check this before

@@ -488,6 +488,174 @@ test "batches are right around each corner of a move of billions of steps" (_run
   }
 }
 
+// Gives the next `count` intervals, and returns their total.
+fn Profile.advance(edit self, count: Int) -> Int {
+  var total = 0
+  for _ in 0..count {
+    total += @next() else panic("the move has that many steps left")
+  }
+
+  total
+}
+
+fn Profile.rest(self) -> List<u32> { (copy self).list() }
+
+fn Profile.accepts(self, steps: u32) -> Bool {
+  var changed = copy self
+  changed.change_steps(steps) catch _ { return false }
+  true
+}
+
+fn total_of(intervals: [u32]) -> Int { intervals.sum(interval => Int(interval)) }
+
+test "a move is lengthened while it cruises" {
+  var profile = plan(plotter)
+  given = profile.advance(5000)
+  expect given + total_of(profile.rest()) == 2_878_871
+
+  profile.change_steps(10_040)
+  expect (profile.move.steps, profile.position, profile.remaining_steps()) == (10_040, 5000, 5040)
+  expect profile.phases() == Phases { accelerating: 1000, cruising: 8540, decelerating: 500 }
+  expect profile.rest()[5037..] == [3727, 5000, 11_181]
+  expect given + total_of(profile.rest()) == 2_888_871
+}
+
+test "a move that's accelerating is cut down to a triangle" {
+  var profile = plan(plotter)
+  given = profile.advance(100)
+  profile.change_steps(375)
+  expect profile.rest()[..3] == [790, 786, 782]
+  expect profile.phases() == Phases { accelerating: 250, cruising: 0, decelerating: 125 }
+  expect profile.rest().min() == 501
+  expect given + total_of(profile.rest()) == 378_181
+}
+
+test "a triangle that's accelerating is lengthened to cruise" {
+  var profile = plan(Move { ..plotter, steps: 375 })
+  given = profile.advance(100)
+  profile.change_steps(10_000)
+  expect profile.rest()[..3] == [790, 786, 782]
+  expect given + total_of(profile.rest()) == 2_878_871
+}
+
+test "a move is changed before its first step, even to or from no steps" {
+  var profile = plan(Move { ..plotter, steps: 3 })
+  expect profile.longest_interval() == 15_812
+  (steps, intervals) = each<(u32, List<u32>)>((1, [19_365]), (0, []))
+  profile.change_steps(steps)
+  expect profile.rest() == intervals
+  expect profile.longest_interval() == intervals.first()
+
+  var empty = plan(Move { ..plotter, steps: 0 })
+  empty.change_steps(3)
+  expect empty.rest() == [15_812, 7072, 11_181]
+}
+
+test "a move is changed twice between batches" {
+  var profile = plan(plotter), buffer = [u32(0); 64], counts = List<Int>(), total = 0
+  for batch in 0..33 {
+    if batch == 10 { profile.change_steps(3000) }
+    if batch == 20 { profile.change_steps(2000) }
+    count = profile.fill(edit buffer)
+    counts.push(count)
+    total += total_of(buffer[..count])
+  }
+
+  expect counts[..31].all(count => count == 64)
+  expect counts[31..] == [16, 0]
+  expect total == 878_871
+}
+
+test "a count below the steps already given is refused" {
+  var profile = plan(plotter)
+  given = profile.advance(5000)
+  expect profile.change_steps(4999) fails :below_position
+  expect profile.rest().size == 5000
+  expect given + total_of(profile.rest()) == 2_878_871
+}
+
+test "a count that planning would refuse is refused for planning's reason" {
+  var profile = plan(Move { ..plotter, steps: 1000, end_speed: 400, deceleration: 8000 })
+  _ = profile.advance(3)
+  expect profile.change_steps(2) fails :below_position
+  expect profile.change_steps(9) fails :cannot_plan(:cannot_reach(379))
+  profile.change_steps(10)
+  expect profile.rest() == [4386, 3835, 3451, 3163, 2937, 2753, 2600]
+
+  // This one is too late as well.
+  var at_speed = plan(Move { ..plotter, start_speed: 4000 })
+  _ = at_speed.advance(100)
+  expect at_speed.change_steps(499) fails :cannot_plan(:cannot_stop(3995))
+}
+
+test "the count that a move already has is always accepted" {
+  var profile = plan(plotter), total = 0
+  for count in [5000, 4900, 100] {
+    total += profile.advance(count)
+    before = copy profile
+    profile.change_steps(10_000)
+    expect profile == before
+  }
+
+  expect profile.next() is none
+  expect total == 2_878_871
+}
+
+test "a move is lengthened to the most steps that there can be" {
+  var profile = plan(plotter)
+  _ = profile.advance(5000)
+  profile.change_steps(4_294_967_295)
+  expect profile.remaining_steps() == 4_294_962_295
+  expect profile.phases()
+    == Phases { accelerating: 1000, cruising: 4_294_965_795, decelerating: 500 }
+  expect profile.next() == 250
+}
+
+test "a move can't be shortened to less than its braking distance" {
+  var profile = plan(plotter)
+  _ = profile.advance(5000)
+  expect profile.change_steps(each(5000, 5001, 5499)) fails :too_late_to_shorten
+  profile.change_steps(5500)
+  expect profile.rest() == intervals_of(plotter)[9500..]
+}
+
+test "a move can be changed until it brakes, and no later" {
+  var profile = plan(plotter)
+  _ = profile.advance(9500)
+  expect profile.accepts(10_040)
+
+  _ = profile.advance(each(1, 400, 500))
+  expect profile.change_steps(each(10_040, u32.max_value())) fails :too_late_to_lengthen
+}
+
+test "braking that hasn't yet lengthened an interval doesn't stop a change" {
+  // Every speed from 2,000 to 4,000 takes two ticks, so the first 157 braking steps do.
+  var profile = plan(Move { ..plotter, cruise_speed: 3000, timer_frequency: 4000 })
+  expect profile.phases().decelerating == 282
+  _ = profile.advance(9874)
+  expect profile.accepts(9999) and profile.accepts(20_000)
+  expect profile.change_steps(9998) fails :too_late_to_shorten
+
+  expect profile.advance(2) == 2 + 3
+  expect profile.change_steps(20_000) fails :too_late_to_lengthen
+}
+
+test "a finished move that never slowed can be lengthened" {
+  var profile = plan(Move { ..plotter, end_speed: 4000 })
+  _ = profile.advance(10_000)
+  expect profile.next() is none
+  profile.change_steps(10_002)
+  expect profile.rest() == [250, 250]
+}
+
+test "each refused change says what's wrong" {
+  expect "{ChangeError.below_position}" == "the step count is below the steps already given"
+  expect "{ChangeError.cannot_plan(:cannot_reach(379))}"
+    == "the move is too short to end at above 379 steps per second"
+  expect "{ChangeError.too_late_to_shorten}" == "it's too late to brake for that step count"
+  expect "{ChangeError.too_late_to_lengthen}" == "the move has already begun to brake"
+}
+
 // `memory_size` rounds up as the allocator does, so it takes lists of many sizes to tell exactly.
 test "a profile takes the 52 bytes that README.md gives" {
   for size in 1..100 {
