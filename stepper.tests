@@ -341,7 +341,10 @@ test "a ramp that ends a four-billionth of a step early is within a step of its 
 
 test "speed never changes faster per second than the move allows" (_run: u64) {
   move = any_move(200)
-  intervals = intervals_of(move)
+  check_rates(move, intervals_of(move))
+}
+
+fn check_rates(move: Move, intervals: [u32]) {
   for step in 1..intervals.size {
     (earlier, later) = (Int(intervals[step - 1]), Int(intervals[step]))
     expect gains_at_most(move, earlier - 1, later, move.acceleration)
@@ -646,6 +649,102 @@ test "a finished move that never slowed can be lengthened" {
   expect profile.next() is none
   profile.change_steps(10_002)
   expect profile.rest() == [250, 250]
+}
+
+fn model_intervals(move: Move) -> List<u32> {
+  List.filled_by(move.steps, step => u32(model_interval(move.leg(), step)))
+}
+
+// The plain version compares every interval that has been given.
+fn model_refusal(move: Move, given: [u32], steps: u32) -> ChangeError? {
+  if steps < given.size { return :below_position }
+  changed = Move { ..move, steps }
+  _ = plan(changed) catch reason { return :cannot_plan(reason) }
+  for step, interval in given {
+    if interval != model_interval(changed.leg(), step) {
+      return if steps < move.steps { :too_late_to_shorten } else { :too_late_to_lengthen }
+    }
+  }
+
+  none
+}
+
+fn check_change(edit profile: Profile, given: [u32], steps: u32) {
+  before = copy profile
+  if model_refusal(before.move, given, steps) is some(expected) {
+    expect profile.change_steps(steps) fails reason and reason == expected
+    expect profile == before
+  } else {
+    profile.change_steps(steps)
+    expect profile == Profile { ..plan(Move { ..before.move, steps }), position: before.position }
+  }
+}
+
+// Most moves from `any_move` have ramps of under a step, or never reach their cruise speed. These
+// have short ramps, on timers so coarse that many neighboring intervals are equal.
+fn any_coarse_move(max_steps: Int) -> Move {
+  cruise_speed = u32(10 + Sim.below(90))
+  Move {
+    steps: any_up_to(max_steps),
+    cruise_speed,
+    acceleration: cruise_speed * any_up_to(100),
+    deceleration: cruise_speed * any_up_to(100),
+    timer_frequency: cruise_speed + any_up_to(2000) - 1,
+  }
+}
+
+fn any_move_to_change(max_steps: Int) -> Move {
+  if Sim.below(2) == 0 { any_move(max_steps) } else { any_coarse_move(max_steps) }
+}
+
+test "every change to a short move, at every step, goes as in the plain version" (_run: u64) {
+  var profile = plan(any_move_to_change(24)), given = List<u32>()
+  loop {
+    for steps in 0..32 {
+      var changed = copy profile
+      check_change(edit changed, given, u32(steps))
+    }
+
+    given.push(profile.next() else break)
+  }
+}
+
+test "however a move is changed, it gives its last count's intervals, within its limits" (
+  _run: u64,
+) {
+  var profile = plan(any_move_to_change(200)), given = List<u32>()
+  for _ in 0..20 {
+    match Sim.below(4) {
+      0 => if profile.next() is some(interval) { given.push(interval) }
+      1 => {
+        var buffer = List.filled(any_up_to(64), u32(0))
+        count = profile.fill(edit buffer)
+        given.extend(buffer[..count])
+      }
+      2 => check_change(edit profile, given, any_up_to(300) - 1)
+      else =>
+        check_change(edit profile, given, (profile.move.steps + any_up_to(8)).saturating_sub(4))
+    }
+  }
+
+  given.append(profile.rest())
+  expect given == model_intervals(profile.move)
+  check_rates(profile.move, given)
+  if not given.is_empty() { check_total_time(profile.move.leg(), given) }
+}
+
+test "a move of billions of steps can be changed just until the shorter count brakes" (_run: u64) {
+  short = plan(any_move(u32.max_value()))
+  long =
+    plan(Move { ..short.move, steps: short.move.steps.saturating_add(any_up_to(u32.max_value())) })
+  from = short.schedule.brake_from.saturating_sub(10)
+  var one = Profile { ..short, position: from }, other = Profile { ..long, position: from }
+  var are_alike = true
+  for _ in 0..min(short.move.steps - from, 50) {
+    if one.next() != other.next() { are_alike = false }
+    expect one.accepts(long.move.steps) == are_alike
+    expect other.accepts(short.move.steps) == are_alike
+  }
 }
 
 test "each refused change says what's wrong" {
