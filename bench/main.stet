@@ -1,11 +1,12 @@
-// Times single calls and batches, on a move that's all ramps and on one that mostly cruises, and on
-// each of them cut into a path.
+// Times single calls, batches and changes of step count, on a move that's all ramps and on one that
+// mostly cruises, and times each of them cut into a path.
 import stepper { Move, Path, PathProfile, Profile, Segment }
 
 type BatchSize = u16 where it >= 1
 
 const batch_sizes: List<BatchSize> = [4, 8, 16, 64, 1024]
 const path_segments = 100_000
+const timed_changes = 1_000_000
 
 // The sum of the intervals is returned so that the work can't be optimized away.
 fn run_singly(profile: Profile) -> Int {
@@ -79,6 +80,18 @@ fn time_path(move: Move) {
   time("batches of 64", move, () => run_path_in_batches(edit in_batches))
 }
 
+// Each count is the move's own or a little more, and is given before the first step.
+fn time_changes(planned: Profile) {
+  var profile = planned
+  start = Clock.monotonic()
+  for change in 0..timed_changes {
+    profile.change_steps(planned.move.steps.saturating_add(u32(change)))
+  }
+
+  nanoseconds = (Clock.monotonic() - start).float_seconds() * 1e9 / F64(timed_changes)
+  Console.print("  changed to {profile.move.steps} steps, in {nanoseconds.to_fixed(0)} ns a change")
+}
+
 fn requested_steps() -> u32? {
   match Env.args() {
     [] => 50_000_000
@@ -110,6 +123,7 @@ fn main() -> u8 {
       time("batches of {size}", move, () => run_in_batches(profile, size))
     }
 
+    time_changes(profile)
     time_path(move)
   }
 

@@ -99,7 +99,40 @@ fn check_many_segments() {
   if steps != 500_001 or run_path(path) != (steps, ticks) { fail WrongEnd { steps, ticks } }
 }
 
+// Two ticks are the interval at every speed down to half of the cruise speed, so this move can be
+// changed more than a billion steps into its braking. Comparing each of those would take seconds.
+fn check_changes() {
+  move = Move {
+    steps: u32.max_value() - 1000,
+    cruise_speed: 99_999,
+    acceleration: 1_000_000,
+    deceleration: 2,
+    timer_frequency: 100_000,
+  }
+
+  var profile = stepper.plan(move), buffer = [u32(0); 1000], steps = 0
+  for _ in 0..3_000_000 { steps += profile.fill(edit buffer) }
+
+  start = Clock.monotonic()
+  for change in 1..=1000 { profile.change_steps(move.steps + u32(change)) }
+  took = Clock.monotonic() - start
+  if took > 1s { fail TooSlow { took } }
+
+  // The last step brakes to rest, which takes a second.
+  var last = 0
+  while profile.remaining_steps() > 0 {
+    decreases profile.remaining_steps()
+
+    count = profile.fill(edit buffer)
+    steps += count
+    last = buffer[count - 1]
+  }
+
+  if steps != u32.max_value() or last != 100_000 { fail WrongEnd { steps, ticks: last } }
+}
+
 fn main() {
+  check_changes()
   check_many_segments()
   check_longest_segments()
 
