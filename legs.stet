@@ -11,7 +11,7 @@ import ./losses { Stretch }
 import ./stepper { max_timer_frequency }
 import ./ticks
 
-part legs_lemmas
+part legs_lemmas, changes_lemmas
 
 pub data Leg {
   steps: u32,
@@ -246,6 +246,25 @@ pub spec fn Leg.has_interval(self, step: Int, interval: Int) -> Bool {
   } else {
     ticks.is_interval(interval, 2 * @timer_frequency * @timer_frequency, @energy(step))
   }
+}
+
+// Whether the two legs have the same first `count` intervals.
+pub spec fn Leg.starts_like(self, other: Leg, count: Int) -> Bool {
+  every step in 0..count { @agrees_at(other, step) }
+}
+
+pub spec fn Leg.agrees_at(self, other: Leg, step: Int) -> Bool {
+  every interval: u32 {
+    @has_interval(step, interval) == other.has_interval(step, interval)
+  }
+}
+
+// Whether this is the other leg with fewer steps.
+pub spec fn Leg.is_shortened(self, other: Leg) -> Bool {
+  @is_possible()
+    and other.is_possible()
+    and @steps < other.steps
+    and self == Leg { ..other, steps: @steps }
 }
 
 pub spec fn Leg.keeps_within(self, limit: Int) -> Bool {

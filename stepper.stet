@@ -187,6 +187,19 @@ fn Profile.plain_fill(edit self, edit out: [u32]) -> Size {
 // Gives the move a new step count, which is counted from its first step. That's refused unless the
 // intervals already given are the new move's too, since the motor's speed would otherwise jump.
 pub fn Profile.change_steps(edit self, steps: u32) fails ChangeError {
+  claim succeeds == (old self).can_change_to(steps)
+  claim if succeeds {
+    @move == Move { ..old @move, steps } and @position == old @position
+  }
+
+  claim if steps == old @move.steps { succeeds and self == old self }
+  claim if fails { self == old self }
+  claim if fails ChangeError(reason) { (old self).refuses(steps, reason) }
+  claim never allocates
+  claim never frees
+  claim terminates
+
+  if steps == @move.steps { return }
   if steps < @position { fail :below_position }
   planned = plan(Move { ..@move, steps }) catch reason { fail :cannot_plan(reason) }
   if steps < @move.steps and not planned.starts_like(self, @position) { fail :too_late_to_shorten }
@@ -198,10 +211,21 @@ pub fn Profile.change_steps(edit self, steps: u32) fails ChangeError {
 // Whether the first `count` intervals are also those of the same move with more steps. It compares
 // just a few of them, however many there are.
 fn Profile.starts_like(self, longer: Profile, count: u32) -> Bool {
+  proved require @move.leg().is_shortened(longer.move.leg()), count <= @move.steps
+  claim result == @move.leg().starts_like(longer.move.leg(), count)
+
+  spec short = @move.leg()
+  spec long = longer.move.leg()
+
   // The moves can't differ until the step before this one brakes, which may hold its peak.
   brake_from = Int(@schedule.brake_from)
+  proof legs.agree_before_braking(short, long, @schedule.cruise_from, brake_from)
   for step in max(brake_from - 1, 0)..min(brake_from + 1, count) {
-    if @interval_at(step) != longer.interval_at(step) { return false }
+    invariant short.starts_like(long, step)
+
+    (own, other) = (@interval_at(step), longer.interval_at(step))
+    proof legs.agree_if_equal(short, long, step, own, other)
+    if own != other { return false }
   }
 
   (first, last) = (brake_from + 1, Int(count) - 1)
@@ -212,11 +236,25 @@ fn Profile.starts_like(self, longer: Profile, count: u32) -> Bool {
   peak = Int(longer.schedule.cruise_from)
   before_peak = longer.interval_at((peak - 1).clamp(first, last))
   after_peak = longer.interval_at(peak.clamp(first, last))
-  @interval_at(last) <= min(before_peak, after_peak)
+  (slowest, quickest) = (@interval_at(last), min(before_peak, after_peak))
+  proof legs.peak_is_quickest(
+    long, peak, longer.schedule.brake_from, first, last, before_peak, after_peak,
+  )
+  proof legs.agree_while_braking(
+    short,
+    long,
+    first,
+    last,
+    slowest,
+    quickest,
+    if before_peak <= after_peak { (peak - 1).clamp(first, last) } else { peak.clamp(first, last) },
+  )
+  slowest <= quickest
 }
 
 fn Profile.interval_at(self, step: Int) -> u32 {
   proved require 0 <= step < @move.steps
+  claim @move.has_interval(step, result)
 
   @schedule.interval_at(@move.leg(), u32(step))
 }
@@ -280,6 +318,21 @@ pub spec fn Move.has_fault(self, reason: PlanError) -> Bool {
       Move { ..self, end_speed }.is_possible()
         == (end_speed <= highest and @can_stop(@start_speed, end_speed))
     }
+  }
+}
+
+pub spec fn Profile.can_change_to(self, steps: u32) -> Bool {
+  changed = Move { ..@move, steps }
+  steps >= @position and changed.is_possible() and @move.leg().starts_like(changed.leg(), @position)
+}
+
+pub spec fn Profile.refuses(self, steps: u32, reason: ChangeError) -> Bool {
+  changed = Move { ..@move, steps }
+  match reason {
+    :below_position => steps < @position
+    :cannot_plan(fault) => steps >= @position and changed.has_fault(fault)
+    :too_late_to_shorten => @position <= steps < @move.steps and changed.is_possible()
+    :too_late_to_lengthen => steps > @move.steps and changed.is_possible()
   }
 }
 
