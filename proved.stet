@@ -2,11 +2,11 @@
 // the code uses. This file is only here for its proofs, and the package's users can't import it.
 import ./bends
 import ./legs { Leg }
-import ./stepper { Move, Path, Phases }
+import ./stepper { Move, Path, Phases, Profile }
 import ./textbook { Ends }
 import ./ticks
 
-part proved_paths, proved_joints, proved_rates, proved_cuts
+part proved_paths, proved_joints, proved_rates, proved_cuts, proved_changes
 
 // Runs a move as a caller would, until it gives no more intervals.
 pub fn run(move: Move) -> List<u32> {

@@ -1,0 +1,90 @@
+// The promises about a move whose step count is changed while it runs.
+part of proved
+
+pub type Call = next | fill(u16) | change_steps(u32)
+
+// Makes any calls on a move, and then runs it to its end. Returns the last count that was accepted,
+// along with every interval that was given.
+fn run_calls(move: Move, calls: [Call]) -> (u32, List<u32>) {
+  claim succeeds == move.is_possible()
+  claim if succeeds {
+    are_moves_intervals(Move { ..move, steps: result.0 }, result.1)
+  }
+
+  claim if succeeds { result.1.size == result.0 }
+
+  var profile = stepper.plan(move), accepted = move.steps, given = List<u32>()
+  for call in calls {
+    invariant profile.move == Move { ..move, steps: accepted } and given.size == profile.position
+    invariant are_moves_intervals(profile.move, given)
+
+    match call {
+      :next => if profile.next() is some(interval) { given.push(interval) }
+      :fill(size) => {
+        var buffer = List.filled(size, u32(0))
+        count = profile.fill(edit buffer)
+        given.extend(buffer[..count])
+      }
+      :change_steps(steps) => {
+        profile.change_steps(steps) catch _ { continue }
+        accepted = steps
+      }
+    }
+  }
+
+  while profile.next() is some(interval) {
+    invariant profile.move == Move { ..move, steps: accepted } and given.size == profile.position
+    invariant are_moves_intervals(profile.move, given)
+    decreases accepted - profile.position
+
+    given.push(interval)
+  }
+
+  (accepted, given)
+}
+
+spec fn are_moves_intervals(move: Move, given: [u32]) -> Bool {
+  move.is_possible() and every step, interval in given { move.has_interval(step, interval) }
+}
+
+// Returns the intervals that a changed move gives, and those of a move that was planned with its
+// last count. They're the same, so no change can break a promise in proved.stet.
+pub fn run_changed_and_planned(move: Move, calls: [Call]) -> (List<u32>, List<u32>) {
+  claim succeeds == move.is_possible()
+  claim if succeeds { result.0 == result.1 }
+
+  (steps, changed) = run_calls(move, calls)
+  last = Move { ..move, steps }
+  planned = run(last)
+  prove every step in 0..steps { changed[step] == planned[step] } by {
+    legs.interval_is_unique(last.leg(), step, changed[step], planned[step])
+  }
+
+  (changed, planned)
+}
+
+// Returns whether a change is accepted, given that the next step comes before the shorter of the
+// two moves brakes. So a refusal never costs a caller a correction that there was plainly room for.
+pub fn early_change_is_accepted(profile: Profile, steps: u32) -> Bool {
+  claim result
+
+  fewer = min(steps, profile.move.steps)
+  shorter = stepper.plan(Move { ..profile.move, steps: fewer }) catch _ { return true }
+  phases = shorter.phases()
+  brake_from = phases.accelerating + phases.cruising
+  if profile.position >= brake_from { return true }
+
+  spec longer = Move { ..profile.move, steps: max(steps, profile.move.steps) }
+  if steps != profile.move.steps {
+    proof legs.agree_before_braking(
+      shorter.move.leg(),
+      longer.leg(),
+      phases.accelerating,
+      brake_from,
+    )
+  }
+
+  var changed = copy profile
+  changed.change_steps(steps) catch _ { return false }
+  true
+}
