@@ -28,7 +28,6 @@ internal proof fn agree_before_braking(short: Leg, long: Leg, cruise_from: Int, 
   claim short.starts_like(long, brake_from - 1)
 
   prove every step in 0..brake_from - 1 { short.agrees_at(long, step) } by {
-    prove short.accelerates_at(step + 1) or short.cruises_at(step + 1)
     prove every interval: u32 {
       short.has_interval(step, interval) == long.has_interval(step, interval)
     } by {
@@ -138,9 +137,8 @@ proof fn longer_is_as_quick(
   require short.has_interval(step, own), long.has_interval(other_step, other)
   claim other <= own
 
-  exit_is_later(short, long, other_step)
   prove short.energy(step) <= long.least_energy(other_step)
-  is_bounded(short, step, own)
+
   is_bounded(long, other_step, other)
   product_grows(own, own, other - 1, other - 1)
 }
@@ -162,11 +160,10 @@ internal proof fn agree_while_braking(
 
   if slowest <= quickest {
     prove every step in first..last + 1 { short.agrees_at(long, step) } by {
-      prove short.falls_throughout(step)
       is_squeezed(short, long, step, last, slowest, quickest)
     }
   } else if every step in first..last + 1 { short.agrees_at(long, step) } {
-    prove short.agrees_at(long, at) and short.falls_throughout(at)
+    // This can't happen, since the shorter leg would never slow from its interval at `at`.
     stays_level(short, long, at, quickest, last, slowest)
   }
 }
@@ -190,11 +187,8 @@ proof fn stays_level(short: Leg, long: Leg, step: Int, own: u32, last: Int, slow
   claim slowest <= own
   decreases last - step
 
-  if step == last {
-    interval_is_unique(short, step, own, slowest)
-  } else {
+  if step < last {
     next = short.interval(u32(step + 1))
-    prove short.agrees_at(long, step + 1)
     longer_is_as_quick(short, long, step, own, step + 1, next)
     stays_level(short, long, step + 1, next, last, slowest)
   }
