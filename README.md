@@ -1,5 +1,5 @@
 # stepper
-Plans a stepper motor's move, and gives the gap before each of its pulses in timer ticks. The motor speeds up, cruises, and brakes to its end speed, which is zero unless you give one. A move that's too short to reach its cruise speed becomes a triangle with a lower peak. A path joins many segments without stopping between them.
+Plans a stepper motor's move, and gives the gap before each of its pulses in timer ticks. The motor speeds up, cruises, and brakes to its end speed, which is zero unless you give one. A move that's too short to reach its cruise speed becomes a triangle with a lower peak. Its step count can be changed while it runs. A path joins many segments without stopping between them.
 
 Add the package with `stet add DIR motion/stepper`, where DIR is this folder.
 
@@ -35,6 +35,7 @@ fn main() {
 | `profile.position`, `profile.remaining_steps()` | The number of intervals that have been given out, and that are left. |
 | `profile.phases()` | The number of steps that accelerate, cruise and decelerate. |
 | `profile.longest_interval()` | The move's longest interval. Check it if your timer has fewer than 32 bits. |
+| `profile.change_steps(steps)` | Gives the move a new step count, or fails with a `ChangeError`. |
 
 Every number is a u32, and the direction pin is yours to set. If your motor can start and stop dead at a pull-in speed, give that as both the start and the end speed. `plan` refuses a move unless:
 - The cruise speed, the acceleration and the deceleration are above zero.
@@ -45,9 +46,30 @@ Every number is a u32, and the direction pin is yours to set. If your motor can 
 
 Each interval is worked out from its step's number, so errors don't build up, and is rounded up to a whole tick. So a coarse timer runs slow: 3,000 steps per second is 334 ticks at 1 MHz, or 2,994 steps per second, and 2 ticks at 4 kHz, or only 2,000. A step in which a ramp ends is given time for that part of the ramp, so even a move of one step speeds up and then brakes.
 
-`next` uses floating-point registers and `fill` uses vector registers too, so your interrupt entry has to save those.
+`next` and `change_steps` use floating-point registers and `fill` uses vector registers too, so your interrupt entry has to save those.
 
 demo/main.stet drives an axis both ways and draws its speed. Build it with `stet build demo/main.stet -o tmp/demo`.
+
+## Changing the step count
+```stet
+// The camera has seen the part, which is 40 steps further on.
+profile.change_steps(10_040) catch reason {
+  Console.print("finish this move, and then make another: {reason}")
+}
+```
+
+The count is the whole move's, from its first step. You can change it between any two calls, as often as you like, and in your interrupt handler, though showing a refusal as text allocates. The move carries on from its `position` as if it had been planned with the new count, so check `longest_interval()` again if your timer is narrow. Intervals that `fill` has written count as given, even if the timer hasn't sent them yet.
+
+The count that the move already has is always accepted. Any other is refused for the first of these reasons that applies, and the move is then left as it was.
+
+| Refusal | Why |
+|-|-|
+| `:below_position` | More steps than that have been given. |
+| `:cannot_plan(reason)` | `plan` refuses that count, with this `PlanError`. |
+| `:too_late_to_shorten` | The new move would already have begun to brake, and the motor hasn't slowed for it. |
+| `:too_late_to_lengthen` | This move has begun to brake, and is slower than the new one would be. |
+
+A change is too late unless the intervals already given are the new move's too. It's always in time if the next step comes before the shorter of the two moves decelerates. After 5,000 steps, the move above can be cut to 5,500 and no fewer, and it can be lengthened until it has given 9,500.
 
 ## Paths
 ```stet
@@ -99,6 +121,12 @@ These hold for every move that `plan` accepts.
 - `next` and `fill` never allocate or free, and always return. No call panics.
 - `longest_interval()` is the longest interval that the move gives.
 
+`change_steps` accepts exactly the counts that are at least the position, that `plan` accepts, and whose moves begin with the intervals already given. That includes every such count that's always in time, as described above.
+- After any mix of single calls, batches and changes, a move has given exactly the intervals of one that was planned with the last count accepted. So it gives that many, and keeps all of the promises above.
+- An accepted change alters only the step count, and not the position. The phases, the remaining steps and the longest interval are then the new move's.
+- A refused change leaves the move exactly as it was, and so does giving the count that it already has. The reason for a refusal is true, and a speed in it is the one that `plan` has to report.
+- It never allocates, frees or panics, and always returns.
+
 `plan_path` accepts exactly the paths that pass the first checks and whose joints have speeds that keep to every limit. Its reason for a refusal is true. The speed in it is the highest whole one that can slow in time, or that can be reached. These hold for every path that it accepts.
 - No joint could be passed faster within the limits.
 - Each segment gives exactly its step count of intervals, on the speed curve of a move between its joints' speeds. It keeps to its cruise speed and to both bounds on time.
@@ -117,6 +145,7 @@ The proofs stop at the intervals, so they say nothing of your timer's latency or
 - That the vector code's estimates are right on ordinary ramps. A wrong one is caught on every call and worked out again, so it only costs time.
 - Which reason is given when a move or a path has several faults, and that a path is accepted once it takes a refusal's advice.
 - The optimized machine code, on two moves of 4,294,967,295 steps, a path of twice as many, and one of 200,001 segments that has to be planned and run within a second (test/largest.sh).
+- That a change's work doesn't grow with the steps already given. It compares at most seven intervals, and test/largest.sh makes 1,000 changes within a second, 3,000,000,000 steps into a move.
 - The wording of a refusal, and that a `Profile` takes 52 bytes.
 
 The work for one of a path's intervals doesn't grow with the number of segments, since empty ones are dropped in planning. That follows from the code, and has no proof or test of its own.
@@ -131,4 +160,4 @@ bench/main.stet gave these times for each step on a Xeon server.
 | `next` | 8 ns | 1.5 ns |
 | `fill`, 64 at a time | 3 ns, or 5 without AVX-512 | 0.3 ns |
 
-A path's steps take about as long, and planning 100,000 segments takes 6 to 15 ms.
+A path's steps take about as long, and planning 100,000 segments takes 6 to 15 ms. A change of step count takes 0.1 to 0.25 µs.

@@ -217,7 +217,7 @@ fn Profile.starts_like(self, longer: Profile, count: u32) -> Bool {
   spec short = @move.leg()
   spec long = longer.move.leg()
 
-  // The moves can't differ until the step before this one brakes, which may hold its peak.
+  // The first steps that can differ are the two around this move's turn to braking.
   brake_from = Int(@schedule.brake_from)
   proof legs.agree_before_braking(short, long, @schedule.cruise_from, brake_from)
   for step in max(brake_from - 1, 0)..min(brake_from + 1, count) {
@@ -231,7 +231,7 @@ fn Profile.starts_like(self, longer: Profile, count: u32) -> Bool {
   (first, last) = (brake_from + 1, Int(count) - 1)
   if first > last { return true }
 
-  // From there on this move only slows, and is never the faster. So they agree just if its slowest
+  // After those, this move only slows, and is never the faster. So they agree just if its slowest
   // step is as quick as the longer move's quickest, which is next to where that stops accelerating.
   peak = Int(longer.schedule.cruise_from)
   before_peak = longer.interval_at((peak - 1).clamp(first, last))
