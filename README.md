@@ -107,29 +107,31 @@ A `PathProfile` owns about 100 bytes of heap for each segment that has steps, so
 `plan_path` refuses a path with no segments, and others for a move's reasons. `:zero_cruise_speed` and `:timer_too_slow` hold the first segment at fault. A path has a `start_speed` and an `end_speed` too, which are checked against the first and last segments' cruise speeds and are never lowered. So the speeds in `:cannot_stop` and `:cannot_reach` allow for every segment and limit, the last included.
 
 ## What's proved
-`plan` accepts exactly the moves described above, and the reason that it gives for a refusal is true. After `:cannot_stop`, the same move is accepted from every start speed between its end speed and the one reported, and from none above it. The same goes for `:cannot_reach` and the end speed.
+`plan` accepts exactly the moves described above, and the reason that it gives for a refusal is true. After `:cannot_stop`, the same move is accepted from every start speed between its end speed and the one reported, and from none above it. After `:cannot_reach`, it's accepted with every end speed between its start speed and the one reported, and with none above it.
 
 These hold for every move that `plan` accepts.
 - A move gives exactly its step count of intervals.
 - It slows in time: the last step takes at least as long as braking to the end speed over one step, and always decelerates if that speed is zero. The first takes at least as long as accelerating from the start speed over one.
 - No step is faster than the cruise speed.
 - Between any two steps, and between the start speed and any step, the speed changes no faster than the acceleration or deceleration allows, once the slower step is allowed to be one tick shorter. NOTES.md gives the formula. Between neighboring steps, that also holds when the change is measured over time and not distance.
-- Each interval is its step's time on the planned speed curve (`Leg.energy` in legs.stet), rounded up. Only a step in which a ramp ends may be longer.
-- No move is quicker than the textbook's, which is the quickest that a smoothly moving motor could make within the same limits. It's slower by at most a tick for each step, plus a third of its first and last intervals.
+- A move takes at least the *textbook's time*, which is the least that a smoothly moving motor needs within the same limits. It takes longer by at most a tick for each step, plus a third of its first and last intervals.
+- Each interval is its step's time by this package's own formula (`Leg.energy` in legs.stet), rounded up. Only a step in which a ramp ends may be longer. How near a single step is to the textbook's time is only tested.
 - `phases()` counts each step by the rule in NOTES.md. Intervals never grow while the move accelerates or shrink while it decelerates, and every cruising one is the cruise speed's, rounded up.
 - A batch gives the same intervals as single calls, and leaves the profile in the same state.
 - `next` and `fill` never allocate or free, and always return. No call panics.
 - `longest_interval()` is the longest interval that the move gives.
 
-`change_steps` accepts exactly the counts that are at least the position, that `plan` accepts, and whose moves begin with the intervals already given. That includes every such count that's always in time, as described above.
+`change_steps` accepts a count exactly when it's at least the position, `plan` accepts it, and the new move begins with the intervals already given. A change is never too late if the next step comes before the shorter of the two moves decelerates.
 - After any mix of single calls, batches and changes, a move has given exactly the intervals of one that was planned with the last count accepted. So it gives that many, and keeps all of the promises above.
 - An accepted change alters only the step count, and not the position. The phases, the remaining steps and the longest interval are then the new move's.
-- A refused change leaves the move exactly as it was, and so does giving the count that it already has. The reason for a refusal is true, and a speed in it is the one that `plan` has to report.
+- A refused change leaves the move exactly as it was, and so does giving the count that it already has. A refusal gives the first reason that applies, and any speed in it is the one that `plan` reports.
 - It never allocates, frees or panics, and always returns.
 
-`plan_path` accepts exactly the paths that pass the first checks and whose joints have speeds that keep to every limit. Its reason for a refusal is true. The speed in it is the highest whole one that can slow in time, or that can be reached. These hold for every path that it accepts.
+`plan_path` accepts a path exactly when it has a segment, its cruise speeds, rates and timer would do for a move, and the motor can get from its start speed to its end speed within every limit. The reason for a refusal is true. `:cannot_stop` holds the highest start speed that can slow in time, and `:cannot_reach` the highest end speed that can be reached. A path can have both faults, so one that's retried at the reported start speed may then be refused for its end speed.
+
+These hold for every path that `plan_path` accepts.
 - No joint could be passed faster within the limits.
-- Each segment gives exactly its step count of intervals, on the speed curve of a move between its joints' speeds. It keeps to its cruise speed and to both bounds on time.
+- Each segment gives exactly its step count of intervals, as a move between its joints' speeds would. It keeps to its cruise speed, and is as near to the textbook's time as a move is.
 - The step before each limit, and the last of all, takes at least as long as braking to that speed over one step.
 - The limits on a change of speed hold between any two steps, in any segments, and from the start speed.
 - Cutting a move into segments with its cruise speed and no limits changes none of its intervals.
@@ -137,13 +139,18 @@ These hold for every move that `plan` accepts.
 - `remaining_steps()`, `current_segment()` and `longest_interval()` are right.
 - `next` and `fill` never allocate or free, and always return. No call panics.
 
-The proofs stop at the intervals, so they say nothing of your timer's latency or of whether the motor keeps up. The limits on a change of speed compare whole steps, and the start speed counts as a step before the first (see NOTES.md). The textbook's time is taken from its formula (`takes_at_most` in textbook.stet), and that no smooth motor is quicker is assumed. Where a joint's speed isn't a whole number, each bound on time is proved for every fraction on one side of that speed, however near. The compiler checks that nothing allocates or frees in this package's own native builds, and not again in yours or in JavaScript.
+The proofs leave these gaps.
+- They stop at the intervals, so they say nothing of your timer's latency or of whether the motor keeps up.
+- The limits on a change of speed allow a tick of rounding, which is a lot when intervals are short. At 1 MHz, going from 21 ticks to 20 is a leap of 2,381 steps per second, however low the acceleration is.
+- Those limits compare whole steps, and the start speed counts as a step before the first (see NOTES.md).
+- The textbook's time comes from a formula (`takes_at_most` in textbook.stet). It's assumed that no smooth motor is quicker.
+- The compiler checks that the calls above never allocate or free in this package's own native builds, and not again in yours or in JavaScript.
 
 ## What's only tested
 - That each ramp is within a step of its textbook length.
 - That each single step takes at least the textbook's time for it, and at most 15.5% and two ticks more.
 - That the vector code's estimates are right on ordinary ramps. A wrong one is caught on every call and worked out again, so it only costs time.
-- Which reason is given when a move or a path has several faults, and that a path is accepted once it takes a refusal's advice.
+- Which reason is given when a move or a path has several faults, and that a path is accepted once it takes the speed from `:cannot_stop`, and then the one from any `:cannot_reach`.
 - The optimized machine code, on two moves of 4,294,967,295 steps, a path of twice as many, and one of 200,001 segments that has to be planned and run within a second (test/largest.sh).
 - That a change's work doesn't grow with the steps already given. It compares at most seven intervals, and test/largest.sh makes 1,000 changes within a second, 3,000,000,000 steps into a move.
 - The wording of a refusal, and that a `Profile` takes 52 bytes.
