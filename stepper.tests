@@ -629,6 +629,8 @@ test "a move can be changed until it brakes, and no later" {
 
   _ = profile.advance(each(1, 400, 500))
   expect profile.change_steps(each(10_040, u32.max_value())) fails :too_late_to_lengthen
+  expect profile.change_steps(10_040) fails reason
+    and "{reason}" == "the move is already braking or has ended"
 }
 
 test "braking that hasn't yet lengthened an interval doesn't stop a change" {
@@ -643,12 +645,51 @@ test "braking that hasn't yet lengthened an interval doesn't stop a change" {
   expect profile.change_steps(20_000) fails :too_late_to_lengthen
 }
 
-test "a finished move that never slowed can be lengthened" {
-  var profile = plan(Move { ..plotter, end_speed: 4000 })
-  _ = profile.advance(10_000)
+// This motor can stop dead, so its last interval is still the cruise speed's.
+const dead_stop = Move { ..plotter, cruise_speed: 3000, deceleration: u32.max_value() }
+
+test "a move that has stopped dead can't be lengthened" {
+  var profile = plan(dead_stop)
+  expect profile.advance(10_000) == 3_529_226
+  if each(false, true) { expect profile.next() is none }
+  expect profile.change_steps(each(10_001, 10_040, u32.max_value())) fails :too_late_to_lengthen
+  expect profile.remaining_steps() == 0
   expect profile.next() is none
-  profile.change_steps(10_002)
-  expect profile.rest() == [250, 250]
+}
+
+test "a move with one step left can still be lengthened" {
+  var profile = plan(dead_stop)
+  given = profile.advance(9999)
+  profile.change_steps(10_040)
+  expect profile.rest() == List.filled(41, u32(334))
+  expect given + total_of(profile.rest()) == 3_542_586
+}
+
+test "the last batch ends a move, even at its cruise speed" {
+  var profile = plan(Move { ..plotter, end_speed: 4000 }), buffer = [u32(0); 64]
+  for _ in 0..156 { expect profile.fill(edit buffer) == 64 }
+  expect profile.fill(edit buffer) == 16
+  expect profile.change_steps(10_002) fails :too_late_to_lengthen
+  profile.change_steps(10_000)
+  expect profile.change_steps(9999) fails :below_position
+  expect profile.fill(edit buffer) == 0
+}
+
+test "a move that's cut to the steps already given has ended" {
+  var profile = plan(Move { ..plotter, end_speed: 4000 })
+  _ = profile.advance(5000)
+  profile.change_steps(5000)
+  expect profile.change_steps(5040) fails :too_late_to_lengthen
+  expect profile.change_steps(10_000) fails :too_late_to_lengthen
+  expect profile.next() is none
+}
+
+test "a move that has given no intervals hasn't ended" {
+  var profile = plan(Move { ..plotter, steps: each(0, 3) })
+  profile.change_steps(0)
+  if each(false, true) { expect profile.next() is none }
+  profile.change_steps(3)
+  expect profile.rest() == [15_812, 7072, 11_181]
 }
 
 fn model_intervals(move: Move) -> List<u32> {
@@ -752,7 +793,7 @@ test "each refused change says what's wrong" {
   expect "{ChangeError.cannot_plan(:cannot_reach(379))}"
     == "the move is too short to end at above 379 steps per second"
   expect "{ChangeError.too_late_to_shorten}" == "it's too late to brake for that step count"
-  expect "{ChangeError.too_late_to_lengthen}" == "the move has already begun to brake"
+  expect "{ChangeError.too_late_to_lengthen}" == "the move is already braking or has ended"
 }
 
 // `memory_size` rounds up as the allocator does, so it takes lists of many sizes to tell exactly.
