@@ -63,6 +63,30 @@ pub fn run_changed_and_planned(move: Move, calls: [Call]) -> (List<u32>, List<u3
   (changed, planned)
 }
 
+// Makes any calls on a move that has given an interval and has none left, and returns whether one
+// of them gives another. The motor may have stopped by then, and would stall if it went on at
+// speed.
+pub fn starts_again(ended: Profile, calls: [Call]) -> Bool {
+  require ended.position >= 1, ended.remaining_steps() == 0
+  claim not result
+
+  var profile = ended
+  for call in calls {
+    invariant profile == ended
+
+    match call {
+      :next => if profile.next() is not none { return true }
+      :fill(size) => {
+        var buffer = List.filled(size, u32(0))
+        if profile.fill(edit buffer) > 0 { return true }
+      }
+      :change_steps(steps) => profile.change_steps(steps) catch _ {}
+    }
+  }
+
+  false
+}
+
 // Returns whether a change is accepted, given that the next step comes before the shorter of the
 // two moves brakes. So a refusal never costs a caller a correction that there was plainly room for.
 pub fn early_change_is_accepted(profile: Profile, steps: u32) -> Bool {

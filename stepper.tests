@@ -701,6 +701,8 @@ fn model_refusal(move: Move, given: [u32], steps: u32) -> ChangeError? {
   if steps < given.size { return :below_position }
   changed = Move { ..move, steps }
   _ = plan(changed) catch reason { return :cannot_plan(reason) }
+  has_ended = not given.is_empty() and given.size == move.steps
+  if has_ended and steps > move.steps { return :too_late_to_lengthen }
   for step, interval in given {
     if interval != model_interval(changed.leg(), step) {
       return if steps < move.steps { :too_late_to_shorten } else { :too_late_to_lengthen }
@@ -783,7 +785,8 @@ test "a move of billions of steps can be changed just until the shorter count br
   var are_alike = true
   for _ in 0..min(short.move.steps - from, 50) {
     if one.next() != other.next() { are_alike = false }
-    expect one.accepts(long.move.steps) == are_alike
+    is_too_late = one.remaining_steps() == 0 and long.move.steps > short.move.steps
+    expect one.accepts(long.move.steps) == (are_alike and not is_too_late)
     expect other.accepts(short.move.steps) == are_alike
   }
 }
