@@ -13,7 +13,8 @@
 6. Asking for an interval, a batch or a change of step count never allocates, frees, panics or hangs. The work for one interval doesn't grow with the number of segments, even empty ones.
 7. A move, or a segment between its two speeds, never takes less than the least time that its limits allow a smooth motor, so even one step has time to speed up and to stop. It never exceeds that time by more than a tick for each step, plus a third of its first and last intervals.
 8. Cutting a move into segments with its cruise speed and no limits changes none of its intervals.
-9. A refused change of step count leaves the move exactly as it was.
+9. A change of step count is refused only for a reason that README.md gives, and the refusal leaves the move exactly as it was.
+10. A move that has ended never gives another interval, whatever calls are made on it. It has ended once it has given at least one interval and has none left.
 
 ## Other rules
 - A step's speed is the timer frequency divided by its interval. Over n steps, the square of the speed may rise by 2 × acceleration × n, or fall by 2 × deceleration × n, once the slower step is allowed to be one tick shorter. The start speed counts as the speed of the step before the first.
@@ -23,4 +24,4 @@
 - A move or a path of no steps is accepted only if its start and end speeds are the same, and gives no intervals.
 - A step counts as cruising only if a smooth motor would take all of it at the cruise speed. Any other counts as accelerating if that motor would leave it faster than it entered, and otherwise as decelerating. So the last step of a move that ends at rest always decelerates.
 - A new step count is refused for the first of these: it's below the steps already given, planning would refuse it, or it's too late. The count that a move already has is always accepted.
-- Whether a change is too late goes by the intervals in whole ticks, and not by the phases. So a move whose braking hasn't yet lengthened an interval can still be changed, and so can a finished one that never slowed.
+- Until a move has ended, whether a change is too late goes by the intervals in whole ticks, and not by the phases. So one whose braking hasn't yet lengthened an interval can still be changed.

@@ -67,9 +67,11 @@ The count that the move already has is always accepted. Any other is refused for
 | `:below_position` | More steps than that have been given. |
 | `:cannot_plan(reason)` | `plan` refuses that count, with this `PlanError`. |
 | `:too_late_to_shorten` | The new move would already have begun to brake, and the motor hasn't slowed for it. |
-| `:too_late_to_lengthen` | This move has begun to brake, and is slower than the new one would be. |
+| `:too_late_to_lengthen` | This move has begun to brake, and is slower than the new one would be. Or it has ended. |
 
 A change is too late unless the intervals already given are the new move's too. It's always in time if the next step comes before the shorter of the two moves decelerates. After 5,000 steps, the move above can be cut to 5,500 and no fewer, and it can be lengthened until it has given 9,500.
+
+A move has *ended* once it has given at least one interval and has none left, whether by single calls, by a batch, or by being cut to the steps already given. Its motor may have stopped by then, so every higher count is refused as `:too_late_to_lengthen`, whatever its speeds. The last batch ends a move even if the timer hasn't sent it yet. A move that has given no intervals hasn't ended, even if it has no steps.
 
 ## Paths
 ```stet
@@ -121,8 +123,9 @@ These hold for every move that `plan` accepts.
 - `next` and `fill` never allocate or free, and always return. No call panics.
 - `longest_interval()` is the longest interval that the move gives.
 
-`change_steps` accepts a count exactly when it's at least the position, `plan` accepts it, and the new move begins with the intervals already given. A change is never too late if the next step comes before the shorter of the two moves decelerates.
+`change_steps` accepts a count exactly when it's at least the position, `plan` accepts it, the new move begins with the intervals already given, and it doesn't lengthen a move that has ended. A change is never too late if the next step comes before the shorter of the two moves decelerates.
 - After any mix of single calls, batches and changes, a move has given exactly the intervals of one that was planned with the last count accepted. So it gives that many, and keeps all of the promises above.
+- A move that has ended never gives another interval, whatever single calls, batches and changes follow.
 - An accepted change alters only the step count, and not the position. The phases, the remaining steps and the longest interval are then the new move's.
 - A refused change leaves the move exactly as it was, and so does giving the count that it already has. A refusal gives the first reason that applies, and any speed in it is the one that `plan` reports.
 - It never allocates, frees or panics, and always returns.

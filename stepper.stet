@@ -53,7 +53,7 @@ pub type ChangeError =
   | below_position
   | cannot_plan(PlanError)
   | too_late_to_shorten   // The motor would have had to start braking already.
-  | too_late_to_lengthen  // The motor has already slowed for the count that it has.
+  | too_late_to_lengthen  // The motor has already slowed for its count, or the move has ended.
 
 ChangeError is Shown {
   fn text(self) -> Text {
@@ -61,7 +61,7 @@ ChangeError is Shown {
       :below_position => "the step count is below the steps already given"
       :cannot_plan(reason) => "{reason}"
       :too_late_to_shorten => "it's too late to brake for that step count"
-      :too_late_to_lengthen => "the move has already begun to brake"
+      :too_late_to_lengthen => "the move is already braking or has ended"
     }
   }
 }
@@ -186,6 +186,7 @@ fn Profile.plain_fill(edit self, edit out: [u32]) -> Size {
 
 // Gives the move a new step count, which is counted from its first step. That's refused unless the
 // intervals already given are the new move's too, since the motor's speed would otherwise jump.
+// A move that has ended can't be lengthened at all, since its motor may have stopped.
 pub fn Profile.change_steps(edit self, steps: u32) fails ChangeError {
   claim succeeds == (old self).can_change_to(steps)
   claim if succeeds {
@@ -203,7 +204,10 @@ pub fn Profile.change_steps(edit self, steps: u32) fails ChangeError {
   if steps < @position { fail :below_position }
   planned = plan(Move { ..@move, steps }) catch reason { fail :cannot_plan(reason) }
   if steps < @move.steps and not planned.starts_like(self, @position) { fail :too_late_to_shorten }
-  if steps > @move.steps and not @starts_like(planned, @position) { fail :too_late_to_lengthen }
+  has_ended = @position > 0 and @position == @move.steps
+  if steps > @move.steps and (has_ended or not @starts_like(planned, @position)) {
+    fail :too_late_to_lengthen
+  }
 
   self = Profile { ..planned, position: @position }
 }
@@ -323,7 +327,10 @@ pub spec fn Move.has_fault(self, reason: PlanError) -> Bool {
 
 pub spec fn Profile.can_change_to(self, steps: u32) -> Bool {
   changed = Move { ..@move, steps }
-  steps >= @position and changed.is_possible() and @move.leg().starts_like(changed.leg(), @position)
+  steps >= @position
+    and changed.is_possible()
+    and @move.leg().starts_like(changed.leg(), @position)
+    and (steps <= @move.steps or @position == 0 or @position < @move.steps)
 }
 
 pub spec fn Profile.refuses(self, steps: u32, reason: ChangeError) -> Bool {
