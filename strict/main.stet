@@ -1,4 +1,5 @@
-// A user's program that forbids panics, which test/strict.sh releases in a project of its own.
+// A user's program that forbids panics, which test/strict.sh releases in a project of its own. It
+// makes every public call, since a release only proves the code that it reaches.
 
 must not panic
 
@@ -18,6 +19,9 @@ fn run_move() {
   count = profile.fill(edit buffer)
   Console.print("{buffer[..count]}")
   profile.change_steps(10_040)
+  Console.print("{profile.remaining_steps()} left of {profile.phases()}")
+  if profile.longest_interval() is some(ticks) { Console.print("at most {ticks}") }
+  profile.change_steps(4) catch reason { Console.print("{reason}") }
 }
 
 fn run_path() {
@@ -36,6 +40,11 @@ fn run_path() {
   if profile.next() is some(ticks) { Console.print("{ticks}") }
   count = profile.fill(edit buffer)
   Console.print("{buffer[..count]}")
+  if profile.current_segment() is some(segment) {
+    Console.print("{profile.remaining_steps()} left, in {segment}")
+  }
+
+  if profile.longest_interval() is some(ticks) { Console.print("at most {ticks}") }
 }
 
 fn main() {
