@@ -15,6 +15,7 @@
 8. Cutting a move into segments with its cruise speed and no limits changes none of its intervals.
 9. A change of step count is refused only for a reason that README.md gives, and the refusal leaves the move exactly as it was.
 10. A move that has ended never gives another interval, whatever calls are made on it. It has ended once it has given at least one interval and has none left.
+11. A program that says `must not panic` can be released with the package, whichever calls it makes.
 
 ## Other rules
 - A step's speed is the timer frequency divided by its interval. Over n steps, the square of the speed may rise by 2 × acceleration × n, or fall by 2 × deceleration × n, once the slower step is allowed to be one tick shorter. The start speed counts as the speed of the step before the first.

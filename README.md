@@ -1,7 +1,7 @@
 # stepper
 Plans a stepper motor's move, and gives the gap before each of its pulses in timer ticks. The motor speeds up, cruises, and brakes to its end speed, which is zero unless you give one. A move that's too short to reach its cruise speed becomes a triangle with a lower peak. Its step count can be changed while it runs. A path joins many segments without stopping between them.
 
-Add the package with `stet add DIR motion/stepper`, where DIR is this folder.
+Add the package with `stet add DIR motion/stepper`, where DIR is this folder. Your program can say `must not panic`, and its release then proves that of the package's code too.
 
 ```stet
 import motion/stepper { Move }
@@ -156,6 +156,7 @@ The proofs leave these gaps.
 - Which reason is given when a move or a path has several faults, and that a path is accepted once it takes the speed from `:cannot_stop`, and then the one from any `:cannot_reach`.
 - The optimized machine code, on two moves of 4,294,967,295 steps, a path of twice as many, and one of 200,001 segments that has to be planned and run within a second (test/largest.sh).
 - That a change's work doesn't grow with the steps already given. It compares at most seven intervals, and test/largest.sh makes 1,000 changes within a second, 3,000,000,000 steps into a move.
+- That a program which says `must not panic` can add the package and be released. test/strict.sh releases one that makes every call.
 - The wording of a refusal, and that a `Profile` takes 52 bytes.
 
 The work for one of a path's intervals doesn't grow with the number of segments, since empty ones are dropped in planning. That follows from the code, and has no proof or test of its own.

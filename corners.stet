@@ -6,6 +6,9 @@ must not panic
 
 import ./stepper { max_timer_frequency }
 
+// The longest length whose interval always fits in a u32.
+const max_length = 64 * Int(u32.max_value())
+
 // In getting from speed u to the top speed p, a motor falls (p - u)² / 2rate steps behind one that
 // was at p all along. This has (p² - u²)² / (p² + 3u²) for (p - u)², to do without square roots.
 // That's never less, and is exact from rest and at the top speed.
@@ -45,7 +48,7 @@ pub spec fn is_interval(ticks: Int, top_energy: Int, length: Int) -> Bool {
 }
 
 pub fn interval(top_energy: Int, length: Int) -> u32 {
-  proved require top_energy >= 2, 1 <= length <= 64 * u32.max_value()
+  proved require top_energy >= 2, 1 <= length <= max_length
   claim is_interval(result, top_energy, length)
 
   u32(u64((i128(length) * length - 1) / (2048 * i128(top_energy))).isqrt() + 1)

@@ -38,7 +38,11 @@ pub type Schedule {
 pub spec fn Schedule.fits(self, leg: Leg) -> Bool {
   leg.is_possible()
     and leg.has_phases(@cruise_from, @brake_from)
-    and ticks.is_interval(@cruise_interval, leg.tick_energy(), leg.cruise_energy())
+    and ticks.is_interval(
+      @cruise_interval,
+      2 * leg.timer_frequency * leg.timer_frequency,
+      leg.cruise_energy(),
+    )
     and (@cruise_from == 0 or leg.has_interval(@cruise_from - 1, @last_accelerating_interval))
     and (@brake_from == leg.steps or leg.has_interval(@brake_from, @first_braking_interval))
 }

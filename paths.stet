@@ -4,6 +4,8 @@
 // joint is held as its square, which is always a whole number.
 part of stepper
 
+const no_limit = u32.max_value()
+
 pub data Segment {
   steps: u32,
   cruise_speed: u32,
@@ -152,8 +154,10 @@ fn ramped(from: u64, rate: u32, steps: u32, most: u64) -> u64 {
 }
 
 // Returns the lowest of a joint's limit and its neighbors' cruise speeds.
-internal fn Path.speed_limit(self, joint: Size) -> u32 {
-  var limit = u32.max_value()
+fn Path.speed_limit(self, joint: Size) -> u32 {
+  claim if joint <= @segments.size { result == @limit_at(joint) }
+
+  var limit = no_limit
   if @segments.get(joint) is some(after) { limit = after.cruise_speed }
   if @segments.get(joint - 1) is some(before) {
     limit = min(limit, before.cruise_speed)
@@ -376,7 +380,15 @@ pub spec fn Path.reachable(self, joint: Int) -> Int {
 pub spec fn Path.most_at(self, joint: Int) -> Int {
   claim 0 <= result <= u64.max_value()
 
-  if 0 <= joint <= @segments.size { squared(@speed_limit(joint)) } else { 0 }
+  if 0 <= joint <= @segments.size { @limit_at(joint) * @limit_at(joint) } else { 0 }
+}
+
+// The highest speed that the segments on each side of a joint allow there.
+internal spec fn Path.limit_at(self, joint: Int) -> Int {
+  after = if 0 <= joint < @segments.size { @segments[joint].cruise_speed } else { no_limit }
+  if not (0 < joint <= @segments.size) { return after }
+  before = @segments[joint - 1]
+  min(min(before.cruise_speed, before.end_limit else no_limit), after)
 }
 
 // The square of the speed at which a joint is passed.

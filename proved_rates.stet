@@ -154,7 +154,7 @@ proof fn speeds_up_across(path: Path, early: Step, late: Step, joint: Int) {
 
   if leg.end_squared == path.most_at(joint) or only_rises(leg) {
     rounding_keeps_bounds(other, late.at, late.interval, 0, energy_past(leg, 4 * past + 1))
-    leaves_leg(leg, early.at, early.interval, late.interval, past, path.speed_limit(joint))
+    leaves_leg(leg, early.at, early.interval, late.interval, past, path.limit_at(joint))
   } else if path.segments[joint].steps == 0 {
     speeds_up_across(path, early, late, joint + 1)
   } else {
@@ -192,7 +192,7 @@ proof fn slows_across(path: Path, early: Step, late: Step, joint: Int) {
 
   if leg.end_squared == path.most_at(joint) or only_rises(leg) {
     rounding_keeps_bounds(other, early.at, early.interval, 0, energy_past(leg, 4 * past + 1))
-    leaves_leg(leg, at, late.interval, early.interval, past, path.speed_limit(joint))
+    leaves_leg(leg, at, late.interval, early.interval, past, path.limit_at(joint))
   } else if path.segments[joint - 1].steps == 0 {
     slows_across(path, early, late, joint - 1)
   } else {

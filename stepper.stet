@@ -2,6 +2,9 @@
 
 pub module
 
+// A `proved require` in this package mustn't call an ordinary function, even through a spec
+// function and even `u32.max_value()`. If one does, the proofs still pass here, but a program that
+// says this line too is told that every call may panic. test/strict.sh checks for that.
 must not panic
 
 import ./legs { Leg, Schedule }
@@ -215,7 +218,8 @@ pub fn Profile.change_steps(edit self, steps: u32) fails ChangeError {
 // Whether the first `count` intervals are also those of the same move with more steps. It compares
 // just a few of them, however many there are.
 fn Profile.starts_like(self, longer: Profile, count: u32) -> Bool {
-  proved require @move.leg().is_shortened(longer.move.leg()), count <= @move.steps
+  proved require @move == Move { ..longer.move, steps: @move.steps }
+  proved require count <= @move.steps < longer.move.steps
   claim result == @move.leg().starts_like(longer.move.leg(), count)
 
   spec short = @move.leg()

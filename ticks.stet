@@ -12,6 +12,9 @@ const block_size = 64
 // Below this size, setting up the vector code costs more than it saves.
 const min_block_size = 16
 
+// The most that an energy times the square of an interval can be, for `is_wrong` not to overflow.
+const max_product = Int.max_value()
+
 // Whether `ticks` is the step's exact time, rounded up. Rounding up never makes the motor faster.
 pub spec fn is_interval(ticks: Int, tick_energy: Int, energy: Int) -> Bool {
   ticks >= 1 and (ticks - 1) * (ticks - 1) * energy < tick_energy <= ticks * ticks * energy
@@ -58,7 +61,7 @@ simd fn estimate(tick_energy: Int, first_energy: Int, slope: Int, edit out: [u32
 
   // The check would overflow on a longer interval. An estimate that's cut down to this fails it.
   highest_energy = max(first_energy, first_energy + slope * (out.size - 1))
-  longest = u32((Int.max_value() / highest_energy).isqrt())
+  longest = u32((max_product / highest_energy).isqrt())
 
   // Nothing here wraps. The operators only keep overflow guards from stopping the vectorizer.
   var mistakes = 0
@@ -67,7 +70,7 @@ simd fn estimate(tick_energy: Int, first_energy: Int, slope: Int, edit out: [u32
     time = (F64(tick_energy) / F64(energy)).sqrt().ceil()
     ticks = min(u32(time.to_int_clamped(1, i32.max_value())), longest)
     prove energy == first_energy + slope * at and 1 <= energy <= highest_energy
-    prove ticks >= 1 and ticks * ticks * energy <= Int.max_value()
+    prove ticks >= 1 and ticks * ticks * energy <= max_product
     mistakes |= Int(is_wrong(ticks, tick_energy, energy))
     out[at] = ticks
   }
@@ -76,7 +79,7 @@ simd fn estimate(tick_energy: Int, first_energy: Int, slope: Int, edit out: [u32
 }
 
 inline fn is_wrong(ticks: u32, tick_energy: Int, energy: Int) -> Bool {
-  proved require ticks >= 1, energy >= 1, ticks * ticks * energy <= Int.max_value()
+  proved require ticks >= 1, energy >= 1, ticks * ticks * energy <= max_product
   claim result == not is_interval(ticks, tick_energy, energy)
 
   product = Int(ticks) *% energy
