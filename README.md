@@ -1,6 +1,8 @@
 # stepper
 Plans a stepper motor's move, and gives the gap before each of its pulses in timer ticks. The motor speeds up, cruises, and brakes to its end speed, which is zero unless you give one. A move that's too short to reach its cruise speed becomes a triangle with a lower peak. Its step count can be changed while it runs. A path joins many segments without stopping between them.
 
+**It can't be built for a microcontroller,** such as a Cortex-M, since Stet has no target yet for one, or for any 32-bit processor. Today it builds for Linux on x86-64 and Arm64, for Wasm and JavaScript, and for Stet's unsupported Linux target on 64-bit RISC-V. On x86-64 and Arm64, a library of yours that runs moves can also be built as freestanding C, for firmware. It builds into libraries for iOS and Android too. Stet can also target Windows on x86-64 and Arm Macs, which haven't been tried. The package's own tests have only been run on x86-64 Linux.
+
 Add the package with `stet add DIR motion/stepper`, where DIR is this folder. Your program can say `must not panic`, and its release then proves that of the package's code too.
 
 ```stet
