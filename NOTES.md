@@ -1,8 +1,7 @@
 # Notes
 
 ## Open questions
-- **Is it right to refuse a new step count that comes too late?** The ticket gives no such refusal, but rules 2, 4 and 7 outrank it. Its move of 10,000 steps, changed to 5,000 after 5,000, would stop dead from 4,000 steps per second. Changed to 20,000 after 9,999, it would leap from 200 to 4,000. So a change is accepted only if the intervals already given are the new move's too.
-- **Should a move that's already braking take a small change?** That test also refuses a few changes that would happen to keep the rules, such as one more step while braking. Repeating that one would hold the motor at a crawl and break rule 7, and telling exactly which are safe means going over the whole run, which is too slow for an interrupt handler. To take a correction of any size that late, the motor would have to speed up again, on intervals other than those that the ticket asks for.
+None.
 
 ## Rules that must always hold
 1. A move or a path gives exactly as many intervals as it has steps, so the motor stops where it was sent. A move's steps are the last count that was accepted.
@@ -25,4 +24,4 @@
 - A move or a path of no steps is accepted only if its start and end speeds are the same, and gives no intervals.
 - A step counts as cruising only if a smooth motor would take all of it at the cruise speed. Any other counts as accelerating if that motor would leave it faster than it entered, and otherwise as decelerating. So the last step of a move that ends at rest always decelerates.
 - A new step count is refused for the first of these: it's below the steps already given, planning would refuse it, or it's too late. The count that a move already has is always accepted.
-- Until a move has ended, whether a change is too late goes by the intervals in whole ticks, and not by the phases. So one whose braking hasn't yet lengthened an interval can still be changed.
+- Until a move has ended, whether a change is too late goes by the intervals in whole ticks, and not by the phases. So one whose braking hasn't yet lengthened an interval can still be changed. Once it has lengthened one, the move needn't take even a small change.

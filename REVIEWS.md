@@ -32,3 +32,6 @@ The four above still stand.
 1. **A program that says `must not panic` can't be released with this package.** Add the package with `stet add`, put that line above a `main` that calls `plan` and `next`, and run `stet release`. It fails with "`plan` may panic", and the same for `next`. A caller of `fill`, `change_steps` or `plan_path` is refused too. No panic was seen, and the package's own proof that there's none passes. The same program is released from inside this folder, and so is a caller of a small trial package with the same kinds of claim, so the fault may be the toolchain's. `must only panic explicitly` works, and so does `claim never panics` on a handler that calls `next`. README.md says "No call panics", and doesn't warn of this.
 2. **A move that has finished can start again at full speed.** Take 10,000 steps from rest to rest at 1 MHz, with a cruise speed of 3,000, an acceleration of 8,000, and a deceleration of 4,294,967,295 for a motor that can stop dead. Run it until `next` gives none. A change to 10,040 is then accepted, and the next interval is 334, where a start from rest needs 15,812. With a cruise and end speed of 4,000 and an ordinary deceleration, it's 250. NOTES.md allows this, and it's right if the change comes at once. But if the camera answers after the motor has stopped, it may stall and lose those steps.
 3. **It can't be built for a microcontroller.** `--target thumbv7em-none-eabihf` is refused, since Stet has no target yet for one, or for any 32-bit processor. README.md speaks of interrupt handlers, DMA and narrow timers, and doesn't say so.
+
+## Since these reviews
+The owner has decided all seven points. The first review's four stay as the program has them. The second's three are mended: a program that says `must not panic` is released, a move that has ended can't be lengthened, and README.md says what the package can be built for.
