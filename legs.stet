@@ -133,6 +133,8 @@ fn Schedule.braking_energy(self, leg: Leg, step: u32) -> Int {
   proved require @fits(leg), @brake_from < step < leg.steps
   claim result == leg.energy(step) and leg.falls_throughout(step)
 
+  // The energy is below the cruise speed's, so it fits. Without this step, that's slow to prove.
+  prove 0 <= leg.exit_energy(step) < leg.cruise_energy() <= Int.max_value()
   leg.end_energy() + leg.deceleration * (4 * Int(leg.steps - step) - 3)
 }
 
