@@ -176,7 +176,7 @@ fn Path.profile(self, joints: [u64]) -> PathProfile {
   var stages = List<Stage>(), steps: i128 = 0, longest: u32? = none
   for at, segment in @segments {
     invariant steps == @steps_before(at) and first_step_of(stages, steps, 0) == 0
-    invariant every stage in stages { stage.is_part_of(self) }
+    invariant every stage in stages { stage.is_part_of(self) }  // Each has its segment's leg.
     invariant are_consecutive(stages, steps)
 
     if segment.steps == 0 { continue }

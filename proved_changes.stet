@@ -34,7 +34,7 @@ fn run_calls(move: Move, calls: [Call]) -> (u32, List<u32>) {
 
   while profile.next() is some(interval) {
     invariant profile.move == Move { ..move, steps: accepted } and given.size == profile.position
-    invariant are_moves_intervals(profile.move, given)
+    invariant are_moves_intervals(profile.move, given)  // As in the loop above.
     decreases accepted - profile.position
 
     given.push(interval)

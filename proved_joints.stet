@@ -74,7 +74,6 @@ pub proof fn reachable_is_highest(path: Path, other: [Int], joint: Int) {
   claim if can_be_reached(path, other) { other[joint] <= path.reachable(joint) }
   decreases joint
 
-  are_within_limits(path, joints_of(path).map(at => path.reachable(at)))
   if joint > 0 { reachable_is_highest(path, other, joint - 1) }
 }
 
@@ -124,7 +123,6 @@ proof fn slows_in_time(path: Path, intervals: [u32], joint: Int, speed: Int) {
   decreases joint
 
   if joint > 0 {
-    stepper.leg_is_possible(path, joint - 1)
     if path.segments[joint - 1].steps == 0 {
       slows_in_time(path, intervals, joint - 1, speed)
     } else {
