@@ -4,6 +4,10 @@ fn path_of(rate: u32, take segments: List<Segment>) -> Path {
   Path { segments, acceleration: rate, deceleration: rate, timer_frequency: 1_000_000 }
 }
 
+fn plotter_path(take segments: List<Segment>) -> Path {
+  Path { ..path_of(8000, segments), deceleration: 16_000 }
+}
+
 fn segment(steps: u32, cruise_speed: u32, end_limit: u32? = none) -> Segment {
   Segment { steps, cruise_speed, end_limit }
 }
@@ -66,8 +70,7 @@ test "a limit of zero is a full stop, even on an empty segment" {
     [segment(3, 4000), segment(0, 4000, 0), segment(1, 4000)],
   )
 
-  path = Path { ..path_of(8000, segments), deceleration: 16_000 }
-  expect run(path) == [15_812, 7072, 11_181, 19_365]
+  expect run(plotter_path(segments)) == [15_812, 7072, 11_181, 19_365]
 }
 
 test "an empty segment's cruise speed applies where it stands" {
@@ -84,6 +87,25 @@ test "an empty segment's cruise speed applies where it stands" {
   expect plan_path(Path { ..path, start_speed: 300, end_speed: 200 }) succeeds
   expect plan_path(Path { ..path, start_speed: 301 }) fails :cannot_stop(300)
   expect plan_path(Path { ..path, end_speed: 201 }) fails :cannot_reach(200)
+}
+
+test "a path of no steps can't change its speed" {
+  path = Path {
+    ..plotter_path([segment(0, 4000), segment(0, 500)]),
+    start_speed: 300,
+    end_speed: 300,
+  }
+
+  expect run(path).is_empty()
+  expect plan_path(Path { ..path, start_speed: 301 }) fails :cannot_stop(300)
+  expect plan_path(Path { ..path, end_speed: 301 }) fails :cannot_reach(300)
+}
+
+test "a path keeps to its start speed, a limit before an empty segment, and its end speed" {
+  segments: List<Segment> = [segment(3, 4000, 150), segment(0, 4000), segment(3, 250)]
+  path = Path { ..plotter_path(segments), start_speed: 200, end_speed: 100 }
+  expect run(path) == [4768, 4083, 5726, 6143, 4851, 7454]
+  expect plan_path(path).longest_interval() == 7454
 }
 
 test "a limit above the cruise speeds changes nothing" {
@@ -191,6 +213,15 @@ test "no step belongs to an empty segment" {
   profile = plan_path(path_of(8000, [segment(0, 4000), segment(1, 4000), segment(0, 4000)]))
   expect profile.current_segment() == SegmentProgress { index: 1, remaining_steps: 1 }
   skip(edit profile, 1)
+  expect profile.current_segment() is none
+}
+
+test "one step passes over 100,000 empty segments" {
+  empty = List.filled(100_000, segment(0, 4000))
+  var profile = plan_path(plotter_path([segment(1, 4000)] + empty + [segment(1, 4000)]))
+  expect profile.next() == 15_812
+  expect profile.current_segment() == SegmentProgress { index: 100_001, remaining_steps: 1 }
+  expect profile.next() == 11_587
   expect profile.current_segment() is none
 }
 
@@ -448,9 +479,21 @@ test "a path's batches of any size, mixed with single calls, give the same inter
   }
 }
 
+const sharp_bend =
+  path_of(10_000, [segment(2000, 4000), segment(500, 1000, 300), segment(2000, 4000)])
+
 test "the path in README.md" {
-  segments: List<Segment> = [segment(2000, 4000), segment(500, 1000, 300), segment(2000, 4000)]
-  var profile = plan_path(path_of(10_000, segments))
+  var profile = plan_path(sharp_bend)
   expect profile.next() == 14_143
   expect profile.remaining_steps() == 4499
+}
+
+test "a copy of a path's profile runs ahead, and the original stays where it was" {
+  var profile = plan_path(sharp_bend)
+  skip(edit profile, 2499)
+  ahead = (copy profile).list()
+  expect (ahead.size, total(ahead)) == (2001, 877_569)
+  expect profile.remaining_steps() == 2001
+  expect profile.current_segment() == SegmentProgress { index: 1, remaining_steps: 1 }
+  expect (take profile).list()[..3] == [3245, 3245, 2949]
 }

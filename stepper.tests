@@ -145,6 +145,16 @@ test "a move between pull-in speeds brakes on the mirror image of its first ramp
   expect phases_of(Move { ..move, cruise_speed: 400 }) == (0, 4, 0)
 }
 
+test "swapping a move's speeds and rates reverses its intervals" {
+  move = Move { ..plotter, steps: 6, start_speed: 100, end_speed: 200 }
+  expect intervals_of(move) == [8452, 5774, 4663, 4017, 3581, 4565]
+  expect phases_of(move) == (4, 0, 2)
+
+  back = Move { ..move, start_speed: 200, end_speed: 100, acceleration: 16_000, deceleration: 8000 }
+  expect intervals_of(back) == intervals_of(move).reversed()
+  expect phases_of(back) == (2, 0, 4)
+}
+
 test "a move needs the distance to reach its end speed, and no more" {
   move = Move { ..plotter, steps: 10, end_speed: 400, deceleration: 8000 }
   expect phases_of(move) == (10, 0, 0)
@@ -169,6 +179,26 @@ test "a move of no steps can't change its speed" {
 
 test "a cruise interval that isn't a whole number of ticks is rounded up" {
   expect intervals_of(Move { ..plotter, cruise_speed: 3000 }).min() == 334
+}
+
+test "a timer that's just faster than the cruise speed halves the speed" {
+  move = Move { ..plotter, steps: 5, start_speed: 4000, end_speed: 4000 }
+  expect intervals_of(Move { ..move, timer_frequency: 4000 }) == [1, 1, 1, 1, 1]
+  expect intervals_of(Move { ..move, timer_frequency: 4001 }) == [2, 2, 2, 2, 2]
+}
+
+test "a fast move gains a whole tick as it begins to cruise" {
+  intervals = intervals_of(Move {
+    ..plotter,
+    steps: 400_000,
+    cruise_speed: 50_000,
+    acceleration: 10_000,
+    deceleration: 10_000,
+  })
+
+  expect intervals[124_999] == 21
+  expect intervals[125_000..275_000].all(interval => interval == 20)
+  expect total_of(intervals) == 13_130_468
 }
 
 test "a finished move stays finished" {
@@ -620,6 +650,20 @@ test "a move can't be shortened to less than its braking distance" {
   expect profile.change_steps(each(5000, 5001, 5499)) fails :too_late_to_shorten
   profile.change_steps(5500)
   expect profile.rest() == intervals_of(plotter)[9500..]
+}
+
+test "a cut can be undone until the move has slowed for it" {
+  var profile = plan(plotter)
+  _ = profile.advance(5000)
+  profile.change_steps(5500)
+
+  var undone = copy profile
+  undone.change_steps(10_000)
+  expect (undone.rest().size, total_of(undone.rest())) == (5000, 1_376_530)
+
+  expect profile.next() == 251
+  expect profile.change_steps(10_000) fails :too_late_to_lengthen
+  expect (profile.rest().size, total_of(profile.rest())) == (499, 251_279)
 }
 
 test "a move can be changed until it brakes, and no later" {
