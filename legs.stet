@@ -7,11 +7,11 @@
 must not panic
 
 import ./corners
-import ./losses { Stretch }
+import ./lemmas/losses { Stretch }
 import ./stepper { max_timer_frequency }
 import ./ticks
 
-part legs_lemmas, changes_lemmas
+part lemmas/legs, lemmas/changes
 
 pub data Leg {
   steps: u32,

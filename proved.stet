@@ -1,12 +1,12 @@
 // The package's promises about a whole move, stated in ticks and speeds and not in the terms that
 // the code uses. This file is only here for its proofs, and the package's users can't import it.
-import ./bends
+import ./lemmas/bends
 import ./legs { Leg }
 import ./stepper { Move, Path, Phases, Profile }
-import ./textbook { Ends }
+import ./promises/textbook { Ends }
 import ./ticks
 
-part proved_paths, proved_joints, proved_rates, proved_cuts, proved_changes
+part promises/paths, promises/joints, promises/rates, promises/cuts, promises/changes
 
 // Runs a move as a caller would, until it gives no more intervals.
 pub fn run(move: Move) -> List<u32> {

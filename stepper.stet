@@ -9,7 +9,7 @@ must not panic
 
 import ./legs { Leg, Schedule }
 
-part paths, paths_lemmas
+part paths, lemmas/paths
 
 // The highest frequency whose energy (see legs.stet), at one step for each tick, fits in an Int. At
 // this frequency the longest possible interval still fits in a u32.

@@ -1,11 +1,11 @@
 // Compares a whole move's time with the textbook's. The textbook's motor moves smoothly, and is
 // always at one of its limits, so no motor that keeps to them can be quicker. This file is only
 // here for the proofs in proved.stet.
-import ./corners
-import ./legs { Leg }
-import ./losses { Stretch }
-import ./ramps { Ramp }
-import ./stepper { Move }
+import ../corners
+import ../legs { Leg }
+import ../lemmas/losses { Stretch }
+import ../lemmas/ramps { Ramp }
+import ../stepper { Move }
 
 // A leg's start and end speeds, as fractions over `scale`. The real ones are square roots, so the
 // textbook's time is compared with from one side, by fractions that are as near to them as you

@@ -1,5 +1,5 @@
 // Bounds a corner's time from both sides. This file is only here for proofs.
-import ./corners
+import ../corners
 
 // Whether `time` at the top speed covers `distance`. The speed is a square root, so both sides are
 // squared. Multiplying both by the same number changes nothing, which does for fractions.

@@ -4,7 +4,7 @@
 // The corner speeds up on its `near` stretch, and ends at the joint's speed, which is a whole
 // number. `ticks` is its interval less the tick of slack. Slowing into a corner is the same, run
 // backward.
-import ./corners
+import ../corners
 import ./losses { Stretch }
 import ./ramps
 
