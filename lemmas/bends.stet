@@ -1,12 +1,12 @@
 // Shows that the motor can speed up again after a corner. That never happens within a move, but it
-// does at a joint whose limit or cruise speed ended the ramp. This file is only here for proofs.
+// does at a joint whose limit or cruise speed ended the ramp.
 //
 // The corner speeds up on its `near` stretch, and ends at the joint's speed, which is a whole
 // number. `ticks` is its interval less the tick of slack. Slowing into a corner is the same, run
 // backward.
 import ../corners
+import ./arithmetic
 import ./losses { Stretch }
-import ./ramps
 
 // The step after the joint has `near.rate` more energy than the joint. So the corner is fast enough
 // if it has `3 * near.rate` less, and this says that it hasn't more.
@@ -47,7 +47,7 @@ pub proof fn can_speed_up_after(
 
   mul_monotonic(4 * (joint - 3 * near.rate), joint + 3 * entry, ticks * ticks)
   mul_monotonic(joint, top, ticks * ticks)
-  losses.roots_keep_order(64 * ticks * speed, length)
+  arithmetic.roots_keep_order(64 * ticks * speed, length)
   mul_nonnegative(near.rate, ticks * ticks)
   prove ticks * speed > frequency
   prove 64 * ticks * speed < length
@@ -101,7 +101,7 @@ proof fn starts_near_rest(top: Int, entry: Int, frequency: Int, time: Int, lengt
   mul_monotonic(2048 * time * top + 1, length * length, weight)
   mul_monotonic((length - 2) * weight, 128 * frequency * (top + entry), frequency)
   prove 192 * frequency * (length - 2) <= 8192 * frequency * frequency + length * length by {
-    ramps.cancel(
+    arithmetic.cancel(
       192 * frequency * (length - 2),
       8192 * frequency * frequency + length * length,
       weight,

@@ -1,5 +1,6 @@
-// Bounds a corner's time from both sides. This file is only here for proofs.
+// Bounds a corner's time from both sides.
 import ../corners
+import ./arithmetic
 
 // Whether `time` at the top speed covers `distance`. The speed is a square root, so both sides are
 // squared. Multiplying both by the same number changes nothing, which does for fractions.
@@ -18,7 +19,7 @@ pub proof fn travels_add(top: Int, time: Int, distance: Int, more_time: Int, mor
     top * more_time * more_time,
   )
 
-  roots_keep_order(2 * distance * more_distance, top * time * more_time)
+  arithmetic.roots_keep_order(2 * distance * more_distance, top * time * more_time)
 }
 
 pub proof fn travels_scale(top: Int, time: Int, distance: Int, factor: Int) {
@@ -29,11 +30,6 @@ pub proof fn travels_scale(top: Int, time: Int, distance: Int, factor: Int) {
 pub proof fn travels_cancel(top: Int, time: Int, distance: Int, factor: Int) {
   require travels(top, factor * time, factor * distance), factor >= 1
   claim travels(top, time, distance)
-}
-
-pub proof fn roots_keep_order(less: Int, more: Int) {
-  require more >= 0, less * less <= more * more
-  claim less <= more
 }
 
 // The part of a ramp that's inside a corner, from `energy` up to `top`.

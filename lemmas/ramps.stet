@@ -1,4 +1,5 @@
-// Adds up the intervals of a ramp, for the proofs in textbook.stet.
+// Adds up the intervals of a ramp, for the two bounds on a move's time.
+import ./arithmetic
 
 // A ramp's steps are counted from its slow end, so braking is a ramp that's run backward. The speed
 // at that end is a square root, so a smooth ramp starts from the fraction `start / scale` instead.
@@ -132,9 +133,9 @@ proof fn gains_little(length: Int, energy: Int, rate: Int, more: Int, time: Int,
   claim 2 * (speed + rate * time) * (speed + rate * time) <= length * (energy + rate * more)
 
   mul_monotonic(2 * speed * speed, length * energy, time * time)
-  square_is_nonnegative(length - speed * time)
-  cancel(4 * speed * time, 2 * length + energy * time * time, length)
-  cancel(4 * speed * time, length + 2 * energy * time * time, length)
+  arithmetic.square_is_nonnegative(length - speed * time)
+  arithmetic.cancel(4 * speed * time, 2 * length + energy * time * time, length)
+  arithmetic.cancel(4 * speed * time, length + 2 * energy * time * time, length)
 }
 
 // With its time trimmed, a ramp stays a quarter of a step ahead of a smooth one. That margin lets
@@ -206,24 +207,10 @@ pub proof fn loses_at_most(ramp: Ramp, steps: Int, thirds: Int, top: Int) {
   claim 2 * top * ramp.speed_after(thirds, 3 * ramp.frequency)
     <= 3 * ramp.frequency * ramp.scale * (top * top + ramp.start_squared + 2 * ramp.rate * steps)
 
-  product_is_below_mean(
+  arithmetic.product_is_below_mean(
     top,
     ramp.speed_after(thirds, 3 * ramp.frequency),
     3 * ramp.frequency * ramp.scale,
     ramp.start_squared + 2 * ramp.rate * steps,
   )
 }
-
-proof fn product_is_below_mean(top: Int, speed: Int, unit: Int, squared: Int) {
-  require unit >= 1, speed * speed <= unit * unit * squared
-  claim 2 * top * speed <= unit * (top * top + squared)
-
-  square_is_nonnegative(unit * top - speed)
-}
-
-pub proof fn cancel(less: Int, more: Int, factor: Int) {
-  require factor >= 1, less * factor <= more * factor
-  claim less <= more
-}
-
-pub proof fn square_is_nonnegative(number: Int) { claim number * number >= 0 }

@@ -3,6 +3,7 @@
 // here for the proofs in proved.stet.
 import ../corners
 import ../legs { Leg }
+import ../lemmas/arithmetic
 import ../lemmas/losses { Stretch }
 import ../lemmas/ramps { Ramp }
 import ../stepper { Move }
@@ -464,9 +465,9 @@ proof fn any_top_is_no_quicker(
     unit * (peak + rates * cruise * cruise) <= 2 * cruise * speeds
   }
 
-  ramps.square_is_nonnegative(unit * (rates * top - 2 * peak))
+  arithmetic.square_is_nonnegative(unit * (rates * top - 2 * peak))
   if top == 2 * cruise * cruise {
-    losses.roots_keep_order(unit * (rates * top + 2 * peak), 4 * cruise * speeds)
+    arithmetic.roots_keep_order(unit * (rates * top + 2 * peak), 4 * cruise * speeds)
   }
 }
 
@@ -698,7 +699,7 @@ proof fn end_keeps_up(ramp: Ramp, near: Stretch, far: Stretch, energy: Int, tick
   } else if length > 96 * frequency {
     losses.long_end_is_mostly_ramp(near, far, frequency, length)
     mul_monotonic(2048 * ticks * ticks * near.top, length * length, ramp.energy(0))
-    ramps.cancel(8 * ticks * ticks * ramp.energy(0), 27 * frequency * frequency, near.top)
+    arithmetic.cancel(8 * ticks * ticks * ramp.energy(0), 27 * frequency * frequency, near.top)
 
     // A shorter corner is within the allowance at the top speed, and this one is within the ramp's.
     ramps.first_corner_keeps_up(ramp, 2 * ticks)
@@ -738,7 +739,7 @@ proof fn only_step_keeps_up(leg: Leg, ends: Ends, interval: Int, time: Int) {
       time,
     )
   } else {
-    losses.roots_keep_order(ticks * leg.cruise_speed, 3 * leg.timer_frequency)
+    arithmetic.roots_keep_order(ticks * leg.cruise_speed, 3 * leg.timer_frequency)
     phases_add_up(
       leg,
       ends,
@@ -809,11 +810,11 @@ proof fn trapezoid_keeps_up(leg: Leg, ends: Ends, steps: Split, thirds: Split, t
   is_up = ramp_up(leg, ends).covers_at_most(4 * steps.up, thirds.up)
   is_down = ramp_down(leg, ends).covers_at_most(4 * steps.down, thirds.down)
   if not is_up {
-    losses.roots_keep_order(thirds.up * leg.cruise_speed, 3 * leg.timer_frequency)
+    arithmetic.roots_keep_order(thirds.up * leg.cruise_speed, 3 * leg.timer_frequency)
   }
 
   if not is_down {
-    losses.roots_keep_order(thirds.down * leg.cruise_speed, 3 * leg.timer_frequency)
+    arithmetic.roots_keep_order(thirds.down * leg.cruise_speed, 3 * leg.timer_frequency)
   }
 
   trapezoid_adds_up(leg, ends, steps.moved(is_up, is_down), thirds.moved(is_up, is_down), time)
