@@ -1,6 +1,7 @@
 // The package's promises about a whole move, stated in ticks and speeds and not in the terms that
 // the code uses. This file is only here for its proofs, and the package's users can't import it.
 import ./lemmas/bends
+import ./lemmas/total_time
 import ./legs { Leg }
 import ./stepper { Move, Path, Phases, Profile }
 import ./promises/textbook { Ends }
@@ -172,10 +173,10 @@ pub fn run_against_textbook(move: Move) -> List<u32> {
   }
 
   (phases, intervals) = (stepper.plan(move).phases(), run(move))
-  proof textbook.is_no_quicker(move.leg(), textbook.exact_ends(move), intervals)
+  proof total_time.is_no_quicker(move.leg(), textbook.exact_ends(move), intervals)
   if not intervals.is_empty() {
     spec brake_from = phases.accelerating + phases.cruising
-    proof textbook.is_not_much_slower(
+    proof total_time.is_not_much_slower(
       move.leg(),
       textbook.exact_ends(move),
       intervals,

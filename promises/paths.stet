@@ -74,7 +74,7 @@ pub fn run_segment(path: Path, segment: Size) -> List<u32> {
 }
 
 proof fn keeps_to_rules(leg: Leg, intervals: [u32]) {
-  require leg.is_possible(), textbook.are_intervals(leg, intervals)
+  require leg.is_possible(), total_time.are_intervals(leg, intervals)
   claim every step, interval in intervals {
     interval * leg.cruise_speed >= leg.timer_frequency
   } by {
@@ -86,7 +86,7 @@ proof fn keeps_to_rules(leg: Leg, intervals: [u32]) {
       textbook.takes_at_most(leg, ends, intervals.sum(), leg.timer_frequency)
     }
   } by {
-    textbook.is_no_quicker(leg, ends, intervals)
+    total_time.is_no_quicker(leg, ends, intervals)
   }
 
   claim every ends: Ends {
@@ -100,7 +100,7 @@ proof fn keeps_to_rules(leg: Leg, intervals: [u32]) {
     }
   } by {
     schedule = leg.schedule()
-    textbook.is_not_much_slower(leg, ends, intervals, schedule.cruise_from, schedule.brake_from)
+    total_time.is_not_much_slower(leg, ends, intervals, schedule.cruise_from, schedule.brake_from)
   }
 }
 
