@@ -48,7 +48,7 @@ spec fn are_moves_intervals(move: Move, given: [u32]) -> Bool {
 }
 
 // Returns the intervals that a changed move gives, and those of a move that was planned with its
-// last count. They're the same, so no change can break a promise in proved.stet.
+// last count. They're the same, so no change can break a promise in moves.stet.
 pub fn run_changed_and_planned(move: Move, calls: [Call]) -> (List<u32>, List<u32>) {
   claim succeeds == move.is_possible()
   claim if succeeds { result.0 == result.1 }

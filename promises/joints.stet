@@ -1,4 +1,4 @@
-// The package's promises about a path's joints. `speeds` has the square of a speed for each joint.
+// The promises about a path's joints. `speeds` has the square of a speed for each joint.
 part of proved
 
 spec fn keep_to_limits(path: Path, speeds: [Int]) -> Bool {
@@ -113,7 +113,7 @@ spec fn brakes_for(path: Path, intervals: [u32], joint: Int, speed: Int) -> Bool
   step = path.steps_before(joint) - 1
   step < 0
     or (step < intervals.size
-      and has_time_for_ramp(path.timer_frequency, intervals[step], speed, path.deceleration))
+      and limits.has_time_for_ramp(path.timer_frequency, intervals[step], speed, path.deceleration))
 }
 
 proof fn slows_in_time(path: Path, intervals: [u32], joint: Int, speed: Int) {
@@ -128,7 +128,7 @@ proof fn slows_in_time(path: Path, intervals: [u32], joint: Int, speed: Int) {
     } else {
       step = path.steps_before(joint) - 1
       stepper.interval_is_its_segments(path, joint - 1, step, intervals[step])
-      last_has_time(path.leg(joint - 1), intervals[step], speed)
+      leg_limits.last_has_time(path.leg(joint - 1), intervals[step], speed)
     }
   }
 }

@@ -1,4 +1,4 @@
-// The package's promises about a whole path.
+// The promises about a whole path.
 part of proved
 
 // Runs a path as a caller would, until it gives no more intervals.
@@ -78,7 +78,7 @@ proof fn keeps_to_rules(leg: Leg, intervals: [u32]) {
   claim every step, interval in intervals {
     interval * leg.cruise_speed >= leg.timer_frequency
   } by {
-    one_step(leg, step, interval)
+    leg_limits.one_step(leg, step, interval)
   }
 
   claim every ends: Ends {

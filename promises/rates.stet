@@ -10,30 +10,34 @@ pub fn run_against_rates(path: Path) -> List<u32> {
   }
 
   claim if succeeds {
-    every step, interval in result { follows_start(path.leg(0), interval, step + 1) }
+    every step, interval in result { limits.follows_start(path.leg(0), interval, step + 1) }
   }
 
   claim if succeeds {
     every late in 0..result.size {
       every early in 0..late {
-        follows(path.leg(0), result[early], result[late], late - early)
+        limits.follows(path.leg(0), result[early], result[late], late - early)
       }
     }
   }
 
   claim if succeeds {
-    every step in 1..result.size { follows_in_time(path.leg(0), result[step - 1], result[step]) }
+    every step in 1..result.size {
+      limits.follows_in_time(path.leg(0), result[step - 1], result[step])
+    }
   }
 
   intervals = run_path(path)
-  prove every step, interval in intervals { follows_start(path.leg(0), interval, step + 1) } by {
+  prove every step, interval in intervals {
+    limits.follows_start(path.leg(0), interval, step + 1)
+  } by {
     one_path_step(path, step, interval)
   }
 
   // Any two steps are compared directly, so the tick of slack can't add up from joint to joint.
   prove every late in 0..intervals.size {
     every early in 0..late {
-      follows(path.leg(0), intervals[early], intervals[late], late - early)
+      limits.follows(path.leg(0), intervals[early], intervals[late], late - early)
     }
   } by {
     // This has the cases for steps in one segment, and in different ones.
@@ -41,10 +45,10 @@ pub fn run_against_rates(path: Path) -> List<u32> {
   }
 
   prove every step in 1..intervals.size {
-    follows_in_time(path.leg(0), intervals[step - 1], intervals[step])
+    limits.follows_in_time(path.leg(0), intervals[step - 1], intervals[step])
   } by {
     two_path_steps(path, step - 1, intervals[step - 1], step, intervals[step])
-    distance_is_stricter(
+    leg_limits.distance_is_stricter(
       path.timer_frequency,
       intervals[step - 1] - 1,
       intervals[step],
@@ -93,12 +97,12 @@ proof fn joints_follow(path: Path, early: Int, late: Int) {
 
 proof fn one_path_step(path: Path, position: Int, interval: Int) {
   require path.is_possible(), 0 <= position < path.steps(), path.has_interval(position, interval)
-  claim follows_start(path.leg(0), interval, position + 1)
+  claim limits.follows_start(path.leg(0), interval, position + 1)
 
   step = step_at(path, position, interval)
   step_is_found(path, position, interval)
   joints_follow(path, 0, step.segment)
-  one_step(path.leg(step.segment), step.at, interval)
+  leg_limits.one_step(path.leg(step.segment), step.at, interval)
 
   (start, own) = (path.leg(0).start_squared, path.leg(step.segment).start_squared)
   mul_monotonic(
@@ -116,13 +120,13 @@ proof fn one_path_step(path: Path, position: Int, interval: Int) {
 proof fn two_path_steps(path: Path, first: Int, earlier: Int, second: Int, later: Int) {
   require path.is_possible(), 0 <= first < second < path.steps()
   require path.has_interval(first, earlier), path.has_interval(second, later)
-  claim follows(path.leg(0), earlier, later, second - first)
+  claim limits.follows(path.leg(0), earlier, later, second - first)
 
   (early, late) = (step_at(path, first, earlier), step_at(path, second, later))
   step_is_found(path, first, earlier)
   step_is_found(path, second, later)
   if early.segment == late.segment {
-    two_steps(path.leg(early.segment), early.at, earlier, late.at, later)
+    leg_limits.two_steps(path.leg(early.segment), early.at, earlier, late.at, later)
   } else {
     if late.segment < early.segment { stepper.steps_add_up(path, late.segment + 1, early.segment) }
     speeds_up_across(path, early, late, early.segment + 1)
@@ -139,7 +143,7 @@ proof fn speeds_up_across(path: Path, early: Step, late: Step, joint: Int) {
     early.segment < joint <= late.segment
   require path.steps_before(joint) == path.steps_before(early.segment + 1)
   require joint == early.segment + 1 or path.stoppable(joint) == path.joint_speed(early.segment + 1)
-  claim gains_at_most(
+  claim limits.gains_at_most(
     path.timer_frequency,
     early.interval - 1,
     late.interval,
@@ -153,7 +157,13 @@ proof fn speeds_up_across(path: Path, early: Step, late: Step, joint: Int) {
   joints_follow(path, joint, late.segment)
 
   if leg.end_squared == path.most_at(joint) or only_rises(leg) {
-    rounding_keeps_bounds(other, late.at, late.interval, 0, energy_past(leg, 4 * past + 1))
+    leg_limits.rounding_keeps_bounds(
+      other,
+      late.at,
+      late.interval,
+      0,
+      energy_past(leg, 4 * past + 1),
+    )
     leaves_leg(leg, early.at, early.interval, late.interval, past, path.limit_at(joint))
   } else if path.segments[joint].steps == 0 {
     speeds_up_across(path, early, late, joint + 1)
@@ -163,7 +173,7 @@ proof fn speeds_up_across(path: Path, early: Step, late: Step, joint: Int) {
       <= leg.end_squared
     if joint < late.segment { joints_follow(path, joint + 1, late.segment) }
 
-    rounding_keeps_bounds(other, late.at, late.interval, 0, energy_past(leg, 4 * past))
+    leg_limits.rounding_keeps_bounds(other, late.at, late.interval, 0, energy_past(leg, 4 * past))
     leaves_leg(leg, early.at, early.interval, late.interval, past, 0)
   }
 }
@@ -176,7 +186,7 @@ proof fn slows_across(path: Path, early: Step, late: Step, joint: Int) {
     early.segment < joint <= late.segment
   require path.steps_before(joint) == path.steps_before(late.segment)
   require joint == late.segment or path.reachable(joint) == path.joint_speed(late.segment)
-  claim gains_at_most(
+  claim limits.gains_at_most(
     path.timer_frequency,
     late.interval - 1,
     early.interval,
@@ -191,7 +201,13 @@ proof fn slows_across(path: Path, early: Step, late: Step, joint: Int) {
   joints_follow(path, early.segment + 1, joint)
 
   if leg.end_squared == path.most_at(joint) or only_rises(leg) {
-    rounding_keeps_bounds(other, early.at, early.interval, 0, energy_past(leg, 4 * past + 1))
+    leg_limits.rounding_keeps_bounds(
+      other,
+      early.at,
+      early.interval,
+      0,
+      energy_past(leg, 4 * past + 1),
+    )
     leaves_leg(leg, at, late.interval, early.interval, past, path.limit_at(joint))
   } else if path.segments[joint - 1].steps == 0 {
     slows_across(path, early, late, joint - 1)
@@ -200,7 +216,7 @@ proof fn slows_across(path: Path, early: Step, late: Step, joint: Int) {
       <= leg.end_squared
     if early.segment < joint - 1 { joints_follow(path, early.segment + 1, joint - 1) }
 
-    rounding_keeps_bounds(other, early.at, early.interval, 0, energy_past(leg, 4 * past))
+    leg_limits.rounding_keeps_bounds(other, early.at, early.interval, 0, energy_past(leg, 4 * past))
     leaves_leg(leg, at, late.interval, early.interval, past, 0)
   }
 }
@@ -247,7 +263,7 @@ proof fn leaves_leg(leg: Leg, step: Int, interval: Int, fast: Int, past: Int, sp
   require leg.keeps_to(energy_past(leg, 4 * past), fast)
     or (leg.keeps_to(energy_past(leg, 4 * past + 1), fast)
       and (leg.end_squared == speed * speed or only_rises(leg)))
-  claim gains_at_most(
+  claim limits.gains_at_most(
     leg.timer_frequency,
     interval - 1,
     fast,
@@ -257,10 +273,22 @@ proof fn leaves_leg(leg: Leg, step: Int, interval: Int, fast: Int, past: Int, sp
   (frequency, left) = (leg.timer_frequency, leg.steps - step)
   gain = 2 * leg.acceleration * (left + past)
   if leg.keeps_to(energy_past(leg, 4 * past), fast) {
-    rounding_keeps_bounds(leg, step, interval, energy_past(leg, -4 * left), leg.energy(step))
-    energies_bound_gain(frequency, interval - 1, energy_past(leg, -4 * left), fast, gain)
+    leg_limits.rounding_keeps_bounds(
+      leg,
+      step,
+      interval,
+      energy_past(leg, -4 * left),
+      leg.energy(step),
+    )
+    leg_limits.energies_bound_gain(frequency, interval - 1, energy_past(leg, -4 * left), fast, gain)
   } else if not leg.keeps_to(energy_past(leg, 1 - 4 * left), interval - 1) {
-    energies_bound_gain(frequency, interval - 1, energy_past(leg, 1 - 4 * left), fast, gain)
+    leg_limits.energies_bound_gain(
+      frequency,
+      interval - 1,
+      energy_past(leg, 1 - 4 * left),
+      fast,
+      gain,
+    )
   } else {
     is_slow_corner(leg, step, interval)
     bends.can_speed_up_after(

@@ -1,0 +1,47 @@
+// Defines what it is for intervals to keep to a motor's limits, in ticks and speeds. The promises
+// are stated in these terms, so a reader has to trust this file.
+import ../legs { Leg }
+
+// Whether this is the shortest interval that keeps to the cruise speed.
+pub spec fn is_cruise_interval(leg: Leg, interval: Int) -> Bool {
+  (interval - 1) * leg.cruise_speed < leg.timer_frequency <= interval * leg.cruise_speed
+}
+
+// Whether the motor can get from one interval to another in `distance` steps, given that the slower
+// of the two may have been rounded up by a tick.
+pub spec fn follows(leg: Leg, earlier: Int, later: Int, distance: Int) -> Bool {
+  gains_at_most(leg.timer_frequency, earlier - 1, later, 2 * leg.acceleration * distance)
+    and gains_at_most(leg.timer_frequency, later - 1, earlier, 2 * leg.deceleration * distance)
+}
+
+// (frequency / fast)² - (frequency / slow)² <= gain, multiplied out.
+pub spec fn gains_at_most(frequency: Int, slow: Int, fast: Int, gain: Int) -> Bool {
+  frequency * frequency * (slow * slow - fast * fast) <= gain * slow * slow * fast * fast
+}
+
+// Whether the motor can get from one interval to the next, in the time between their middles.
+pub spec fn follows_in_time(leg: Leg, earlier: Int, later: Int) -> Bool {
+  gains_in_time(leg.timer_frequency, earlier - 1, later, leg.acceleration)
+    and gains_in_time(leg.timer_frequency, later - 1, earlier, leg.deceleration)
+}
+
+// frequency / fast - frequency / slow <= rate * (slow + fast) / (2 * frequency), multiplied out.
+pub spec fn gains_in_time(frequency: Int, slow: Int, fast: Int, rate: Int) -> Bool {
+  2 * frequency * frequency * (slow - fast) <= rate * slow * fast * (slow + fast)
+}
+
+// Whether the motor can get from the start speed to an interval in `distance` steps.
+pub spec fn follows_start(leg: Leg, interval: Int, distance: Int) -> Bool {
+  highest_speed_squared = leg.start_squared + 2 * leg.acceleration * distance
+  lowest_speed_squared = leg.start_squared - 2 * leg.deceleration * distance
+  frequency_squared = leg.timer_frequency * leg.timer_frequency
+
+  frequency_squared <= interval * interval * highest_speed_squared
+    and frequency_squared >= (interval - 1) * (interval - 1) * lowest_speed_squared
+}
+
+// Whether a smooth ramp from `speed` covers a step in this interval, by x = ut + at² / 2. Braking
+// to that speed is the same, run backward.
+pub spec fn has_time_for_ramp(frequency: Int, interval: Int, speed: Int, rate: Int) -> Bool {
+  2 * speed * interval * frequency + rate * interval * interval >= 2 * frequency * frequency
+}
