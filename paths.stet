@@ -462,3 +462,21 @@ pub spec fn PathProfile.is_same_plan(self, other: PathProfile) -> Bool {
     and @steps == other.steps
     and @longest == other.longest
 }
+
+spec fn Stage.is_part_of(self, path: Path) -> Bool {
+  @segment < path.segments.size
+    and @leg == path.leg(@segment)
+    and 0 <= @first_step == path.steps_before(@segment)
+    and @first_step + @leg.steps == path.steps_before(@segment + 1)
+}
+
+// Past the last stage, this is where the path ends.
+spec fn first_step_of(stages: [Stage], steps: Int, index: Int) -> Int {
+  if 0 <= index < stages.size { stages[index].first_step } else { steps }
+}
+
+spec fn are_consecutive(stages: [Stage], steps: Int) -> Bool {
+  every at, stage in stages {
+    stage.first_step + stage.leg.steps == first_step_of(stages, steps, at + 1) <= steps
+  }
+}

@@ -10,3 +10,6 @@ import ./stepper { Move, Path, Phases, Profile }
 
 part promises/moves, promises/changes, promises/paths, promises/joints, promises/rates
 part promises/cuts
+
+// The lemmas that only those promises need.
+part lemmas/path_steps, lemmas/segments, lemmas/joints, lemmas/rates, lemmas/cuts

@@ -1,24 +1,6 @@
 // The lemmas that planning and running a path need.
 part of stepper
 
-spec fn Stage.is_part_of(self, path: Path) -> Bool {
-  @segment < path.segments.size
-    and @leg == path.leg(@segment)
-    and 0 <= @first_step == path.steps_before(@segment)
-    and @first_step + @leg.steps == path.steps_before(@segment + 1)
-}
-
-// Past the last stage, this is where the path ends.
-spec fn first_step_of(stages: [Stage], steps: Int, index: Int) -> Int {
-  if 0 <= index < stages.size { stages[index].first_step } else { steps }
-}
-
-spec fn are_consecutive(stages: [Stage], steps: Int) -> Bool {
-  every at, stage in stages {
-    stage.first_step + stage.leg.steps == first_step_of(stages, steps, at + 1) <= steps
-  }
-}
-
 proof fn ends_are_met(path: Path) {
   require path.segments.size >= 1
   claim path.joint_speed(0) == min(path.start_speed * path.start_speed, path.stoppable(0))

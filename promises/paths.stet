@@ -73,37 +73,6 @@ pub fn run_segment(path: Path, segment: Size) -> List<u32> {
   intervals
 }
 
-proof fn keeps_to_rules(leg: Leg, intervals: [u32]) {
-  require leg.is_possible(), total_time.are_intervals(leg, intervals)
-  claim every step, interval in intervals {
-    interval * leg.cruise_speed >= leg.timer_frequency
-  } by {
-    leg_limits.one_step(leg, step, interval)
-  }
-
-  claim every ends: Ends {
-    if ends.are_rounded_up(leg) {
-      textbook.takes_at_most(leg, ends, intervals.sum(), leg.timer_frequency)
-    }
-  } by {
-    total_time.is_no_quicker(leg, ends, intervals)
-  }
-
-  claim every ends: Ends {
-    if intervals.size >= 1 and ends.are_rounded_down(leg) {
-      not textbook.takes_at_most(
-        leg,
-        ends,
-        3 * (intervals.sum() - leg.steps) - intervals[0] - intervals[leg.steps - 1],
-        3 * leg.timer_frequency,
-      )
-    }
-  } by {
-    schedule = leg.schedule()
-    total_time.is_not_much_slower(leg, ends, intervals, schedule.cruise_from, schedule.brake_from)
-  }
-}
-
 // Returns the longest interval that a path announces, along with the intervals that it gives.
 pub fn run_path_with_longest(path: Path) -> (u32?, List<u32>) {
   claim succeeds == path.is_possible()
@@ -115,26 +84,4 @@ pub fn run_path_with_longest(path: Path) -> (u32?, List<u32>) {
   }
 
   (announced, intervals)
-}
-
-proof fn is_longest(path: Path, intervals: [u32], longest: u32) {
-  require path.is_possible(), are_intervals(path, intervals)
-  require path.has_longest(path.segments.size, longest)
-  claim every step, interval in intervals { interval <= longest } by {
-    segment = path.segment_of(step, path.segments.size)
-    stepper.interval_is_its_segments(path, segment, step, interval)
-  }
-
-  claim intervals.has(longest)
-
-  prove every segment in 0..path.segments.size {
-    if path.leg(segment).has_at_an_end(longest) { intervals.has(longest) }
-  } by {
-    leg = path.leg(segment)
-    at = if leg.has_interval(0, longest) { 0 } else { leg.steps - 1 }
-    step = path.steps_before(segment) + at
-    stepper.steps_add_up(path, segment + 1, path.segments.size)
-    stepper.leg_is_possible(path, segment)
-    legs.interval_is_unique(leg, at, intervals[step], longest)
-  }
 }
