@@ -1,4 +1,7 @@
 import sim
+import ./test/drawn { any_accepted_path, any_move, any_path, any_up_to }
+import ./test/model { model_interval, model_legs, model_path_refusal, steps_of }
+import ./test/physics
 
 fn path_of(rate: u32, take segments: List<Segment>) -> Path {
   Path { segments, acceleration: rate, deceleration: rate, timer_frequency: 1_000_000 }
@@ -263,110 +266,6 @@ test "a batch can be longer than many segments" {
   expect profile.current_segment() is none
 }
 
-// Returns a path that passes the first checks, though it may not meet its start or end speed. Ramps
-// are often only a few steps long, so that many of them end beside a joint.
-fn any_path(max_steps: Int) -> Path {
-  timer_frequency = any_up_to(max_timer_frequency)
-  top = Int(any_up_to(timer_frequency))
-  segments = List.filled_by(1 + Sim.below(8), _ => Segment {
-    steps: if Sim.below(4) == 0 { 0 } else { any_up_to(max_steps) },
-    cruise_speed: u32(1 + Sim.below(top)),
-    end_limit: if Sim.below(3) == 0 { any_speed(2 * top) } else { none },
-  })
-
-  Path {
-    start_speed: any_speed(segments[0].cruise_speed),
-    end_speed: any_speed(segments[segments.size - 1].cruise_speed),
-    acceleration: any_rate(top),
-    deceleration: any_rate(top),
-    timer_frequency,
-    segments,
-  }
-}
-
-fn any_speed(limit: Int) -> u32 {
-  if Sim.below(3) == 0 { 0 } else { u32(1 + Sim.below(limit)) }
-}
-
-fn any_rate(speed: Int) -> u32 {
-  if Sim.below(4) == 0 { return any_up_to(u32.max_value()) }
-  u32(1 + Sim.below(min(1 + speed * speed / any_up_to(32), u32.max_value())))
-}
-
-// Takes a refusal's advice, as a caller would.
-fn any_accepted_path(max_steps: Int) -> Path {
-  var path = any_path(max_steps)
-  _ = plan_path(path) catch reason {
-    if reason is :cannot_stop(highest) { path.start_speed = highest }
-  }
-
-  _ = plan_path(path) catch reason {
-    if reason is :cannot_reach(highest) { path.end_speed = highest }
-  }
-
-  path
-}
-
-// A speed that the motor can't be above, so many steps into a path.
-data Bound { step: Int, speed: u32 }
-
-fn bounds_of(path: Path) -> List<Bound> {
-  var bounds = List<Bound>(), step = 0
-  for each_segment in path.segments {
-    bounds.push(Bound { step, speed: each_segment.cruise_speed })
-    step += each_segment.steps
-    bounds.push(Bound { step, speed: each_segment.cruise_speed })
-    if each_segment.end_limit is some(speed) { bounds.push(Bound { step, speed }) }
-  }
-
-  bounds
-}
-
-fn steps_of(path: Path) -> Int { path.segments.sum(each_segment => Int(each_segment.steps)) }
-
-// The plain version makes no passes. It tries a ramp to or from every bound in the path, and
-// returns the lowest squared speed that they allow at `step`.
-fn model_speed(path: Path, bounds: [Bound], step: Int) -> u64 {
-  allowed = bounds.map(bound => {
-    rate = if bound.step < step { path.acceleration } else { path.deceleration }
-    i128(bound.speed) * bound.speed + 2 * i128(rate) * (bound.step - step).abs()
-  })
-
-  u64(allowed.min() else panic("a path has a cruise speed"))
-}
-
-fn model_refusal(path: Path) -> PathError? {
-  start = Bound { step: 0, speed: path.start_speed }
-  end = Bound { step: steps_of(path), speed: path.end_speed }
-  highest_start = model_speed(path, bounds_of(path) + [end], start.step).isqrt()
-  highest_end = model_speed(path, bounds_of(path) + [start], end.step).isqrt()
-  if start.speed > highest_start { return :cannot_stop(u32(highest_start)) }
-  if end.speed > highest_end { return :cannot_reach(u32(highest_end)) }
-  none
-}
-
-fn model_legs(path: Path) -> List<Leg> {
-  start = Bound { step: 0, speed: path.start_speed }
-  end = Bound { step: steps_of(path), speed: path.end_speed }
-  bounds = bounds_of(path) + [start, end]
-  var planned = List<Leg>(), step = 0
-  for each_segment in path.segments {
-    planned.push(Leg {
-      steps: each_segment.steps,
-      start_squared: model_speed(path, bounds, step),
-      cruise_speed: each_segment.cruise_speed,
-      end_squared: model_speed(path, bounds, step + each_segment.steps),
-      acceleration: path.acceleration,
-      deceleration: path.deceleration,
-      timer_frequency: path.timer_frequency,
-    })
-
-    step += each_segment.steps
-  }
-
-  planned
-}
-
 fn refusal_of(path: Path) -> PathError? {
   _ = plan_path(path) catch reason { return reason }
   none
@@ -374,7 +273,7 @@ fn refusal_of(path: Path) -> PathError? {
 
 test "a path is refused when the plain version refuses it, with the same speed" (_run: u64) {
   path = any_path(each(3, 50, u32.max_value()))
-  expect refusal_of(path) == model_refusal(path)
+  expect refusal_of(path) == model_path_refusal(path)
 }
 
 test "every interval of a path, and every answer between them, is the plain version's" (_run: u64) {
@@ -408,19 +307,14 @@ test "each segment keeps to its cruise speed, its limit and the bounds on time" 
     if leg.steps == 0 { continue }
     intervals = List.filled_by(leg.steps, _ => profile.next() else panic("the path has this step"))
     expect intervals.all(interval => Int(interval) * leg.cruise_speed >= path.timer_frequency)
-    check_total_time(leg, intervals)
-    check_step_times(leg, intervals)
+    physics.check_total_time(leg, intervals)
+    physics.check_step_times(leg, intervals)
     if path.segments[index].end_limit is some(limit) {
-      expect has_time_to_brake(path, intervals[intervals.size - 1], limit)
+      expect physics.has_time_to_brake(path, intervals[intervals.size - 1], limit)
     }
   }
 
-  if run(path).last() is some(last) { expect has_time_to_brake(path, last, path.end_speed) }
-}
-
-fn has_time_to_brake(path: Path, interval: u32, speed: u32) -> Bool {
-  seconds = ramp_seconds(F64(speed), F64(path.deceleration), 1.0)
-  seconds * F64(path.timer_frequency) * (1.0 - float_error) <= F64(interval)
+  if run(path).last() is some(last) { expect physics.has_time_to_brake(path, last, path.end_speed) }
 }
 
 test "between any two steps of a path, speed changes no faster than it's allowed to" (_run: u64) {
@@ -428,19 +322,10 @@ test "between any two steps of a path, speed changes no faster than it's allowed
   intervals = run(path)
   for late, later in intervals {
     for early, earlier in intervals[..late] {
-      expect ramp_can_join(path, earlier - 1, later, path.acceleration, late - early)
-      expect ramp_can_join(path, later - 1, earlier, path.deceleration, late - early)
+      expect physics.ramp_can_join(path, earlier - 1, later, path.acceleration, late - early)
+      expect physics.ramp_can_join(path, later - 1, earlier, path.deceleration, late - early)
     }
   }
-}
-
-// Whether (f / fast)² - (f / slow)² <= 2 * rate * steps. The right side may be too large to hold.
-fn ramp_can_join(path: Path, slow: u32, fast: u32, rate: u32, steps: Int) -> Bool {
-  if slow <= fast { return true }
-  (frequency, slow_squared, fast_squared) =
-    (i128(path.timer_frequency), i128(slow) * slow, i128(fast) * fast)
-  gain = frequency * frequency * (slow_squared - fast_squared)
-  (gain - 1) / slow_squared / fast_squared < 2 * i128(rate) * steps
 }
 
 test "cutting any move into segments changes none of its intervals" (_run: u64) {

@@ -1,5 +1,8 @@
 import bytes
 import sim
+import ./test/drawn { any_move, any_move_to_change, any_up_to }
+import ./test/model { model_change_refusal, model_interval, model_intervals }
+import ./test/physics
 
 const plotter = Move {
   steps: 10_000,
@@ -217,83 +220,6 @@ test "the slowest move on the fastest timer fits in 32 bits" {
   expect intervals_of(Move { ..move, steps: 3, deceleration: 2 })[0] == 3_037_000_499
 }
 
-// Returns a number from 1 to `limit`, with every order of magnitude about as likely.
-fn any_up_to(limit: Int) -> u32 {
-  if Sim.below(16) == 0 { return u32(limit) }
-  u32(1 + Sim.below(min(limit, 1 << Sim.below(limit.bit_width() + 1))))
-}
-
-fn any_move(max_steps: Int) -> Move {
-  steps = any_up_to(max_steps)
-  timer_frequency = any_up_to(max_timer_frequency)
-  cruise_speed = any_up_to(timer_frequency)
-  acceleration = any_up_to(u32.max_value())
-  deceleration = any_up_to(u32.max_value())
-  move = Move { steps, cruise_speed, acceleration, deceleration, timer_frequency }
-
-  // The slower end is drawn first. The other is within a ramp's reach of it.
-  slower = if Sim.below(2) == 0 { 0 } else { any_up_to(cruise_speed) }
-  is_slowing = Sim.below(2) == 0
-  rate = if is_slowing { deceleration } else { acceleration }
-  highest = Int(min(i128(slower) * slower + 2 * i128(rate) * steps, Int.max_value())).isqrt()
-  room = min(highest, cruise_speed) - slower
-  faster = if room == 0 or Sim.below(4) == 0 { slower } else { slower + any_up_to(room) }
-  if is_slowing {
-    Move { ..move, start_speed: faster, end_speed: slower }
-  } else {
-    Move { ..move, start_speed: slower, end_speed: faster }
-  }
-}
-
-// Returns the squares of the start, cruise and end speeds.
-fn squares_of(leg: Leg) -> (i128, i128, i128) {
-  (leg.start_squared, i128(leg.cruise_speed) * leg.cruise_speed, leg.end_squared)
-}
-
-// The plain version has no phases or square roots. It searches for the shortest interval that keeps
-// to every speed limit, where v² = u² + 2ax.
-fn model_interval(leg: Leg, step: Int) -> Int {
-  (start, cruise, end) = squares_of(leg)
-  quarter_steps_done = i128(4 * step + 1)
-  quarter_steps_left = i128(4 * (leg.steps - step) - 3)
-  doubled_limits = [
-    2 * cruise,
-    2 * start + leg.acceleration * quarter_steps_done,
-    2 * end + leg.deceleration * quarter_steps_left,
-  ]
-
-  limit = doubled_limits.min() else panic("there are three")
-  frequency = i128(leg.timer_frequency)
-  plain = (1 << 32).partition_point(time => limit * time * time < 2 * frequency * frequency)
-  max(plain, model_corner_interval(leg, step))
-}
-
-// Returns the time that a step needs if a ramp ends inside it, and otherwise zero.
-fn model_corner_interval(leg: Leg, step: Int) -> Int {
-  (start, cruise, end) = squares_of(leg)
-  (up, down) = (i128(leg.acceleration), i128(leg.deceleration))
-  frequency = i128(leg.timer_frequency)
-
-  // Like the limits above, these are twice the squares of speeds.
-  peak = 2 * (down * start + up * end + 2 * up * down * leg.steps) / (up + down)
-  top = min(2 * cruise, peak)
-  entry = min(2 * start + 4 * up * step, 2 * cruise)
-  exit = min(2 * end + 4 * down * (leg.steps - 1 - step), 2 * cruise)
-  slow_end = min(entry, exit)
-  if slow_end == 2 * cruise or entry + 4 * up <= top or exit + 4 * down <= top { return 0 }
-
-  var length = 64 * frequency
-  for (energy, rate) in [(entry, up), (exit, down)] {
-    gap = max(top - energy, 0)
-    length += (16 * frequency * gap * gap).div_round(rate * (top + 3 * energy), :ceiling) else never
-  }
-
-  (1 << 32).partition_point(time => {
-    slow_end * time * time < 2 * frequency * frequency
-      and top * time * time < (length * length + 2047) / 2048
-  })
-}
-
 test "every interval is the plain version's" (_run: u64) {
   move = any_move(200)
   intervals = intervals_of(move)
@@ -312,54 +238,12 @@ test "a move of billions of steps is right around each of its corners" (_run: u6
   }
 }
 
-data Fraction { over: i128, under: i128 }
-
-// The steps that the textbook's motor takes to speed up, and to brake. Each ramp ends at the cruise
-// speed or where it meets the other one, whichever is less.
-fn ramp_limits(leg: Leg) -> ([Fraction; 2], [Fraction; 2]) {
-  (start, cruise, end) = squares_of(leg)
-  (up, down) = (2 * i128(leg.acceleration), 2 * i128(leg.deceleration))
-  rising = [
-    Fraction { over: cruise - start, under: up },
-    Fraction { over: down * leg.steps + end - start, under: up + down },
-  ]
-
-  falling = [
-    Fraction { over: cruise - end, under: down },
-    Fraction { over: up * leg.steps + start - end, under: up + down },
-  ]
-
-  (rising, falling)
-}
-
-fn least(limits: [Fraction; 2]) -> F64 {
-  min(F64(limits[0].over) / F64(limits[0].under), F64(limits[1].over) / F64(limits[1].under))
-}
-
-fn textbook_ramps(leg: Leg) -> (F64, F64) {
-  (rising, falling) = ramp_limits(leg)
-  (least(rising), least(falling))
-}
-
-// A count can be nearer to a whole step off than a float could tell, so this is exact.
-fn is_near_least(count: Int, limits: [Fraction; 2]) -> Bool {
-  limits.all(limit => (count - 1) * limit.under < limit.over)
-    and limits.any(limit => limit.over < (count + 1) * limit.under)
-}
-
-fn check_ramp_lengths(move: Move) {
-  (accelerating, _, decelerating) = phases_of(move)
-  (rising, falling) = ramp_limits(move.leg())
-  expect is_near_least(accelerating, rising)
-  expect is_near_least(decelerating, falling)
-}
-
 test "any move's ramps are within a step of their textbook lengths" (_run: u64) {
-  check_ramp_lengths(any_move(each(20, u32.max_value())))
+  physics.check_ramp_lengths(any_move(each(20, u32.max_value())))
 }
 
 test "a ramp that ends a four-billionth of a step early is within a step of its length" {
-  check_ramp_lengths(Move {
+  physics.check_ramp_lengths(Move {
     steps: u32.max_value(),
     start_speed: 2,
     cruise_speed: 92_682,
@@ -371,24 +255,7 @@ test "a ramp that ends a four-billionth of a step early is within a step of its 
 
 test "speed never changes faster per second than the move allows" (_run: u64) {
   move = any_move(200)
-  check_rates(move, intervals_of(move))
-}
-
-fn check_rates(move: Move, intervals: [u32]) {
-  for step in 1..intervals.size {
-    (earlier, later) = (Int(intervals[step - 1]), Int(intervals[step]))
-    expect gains_at_most(move, earlier - 1, later, move.acceleration)
-    expect gains_at_most(move, later - 1, earlier, move.deceleration)
-  }
-}
-
-// Whether f / fast - f / slow <= rate * (slow + fast) / 2f, which is the time between the middles
-// of the two steps.
-fn gains_at_most(move: Move, slow: Int, fast: Int, rate: u32) -> Bool {
-  if slow <= fast { return true }
-  frequency = i128(move.timer_frequency)
-  speed_gain = 2 * frequency * frequency * (slow - fast)
-  speed_gain <= i128(rate) * slow * fast * (slow + fast)
+  physics.check_rates(move, intervals_of(move))
 }
 
 test "a move takes the time that the textbook gives, or at most 0.5% longer" {
@@ -399,67 +266,14 @@ test "a move takes the time that the textbook gives, or at most 0.5% longer" {
   expect seconds <= F64(total) / 1e8 <= seconds * 1.005
 }
 
-// Adds up the textbook's three phases, with none of the algebra that the claims use.
-fn textbook_ticks(leg: Leg) -> F64 {
-  (rising, falling) = textbook_ramps(leg)
-  (start, end) = (F64(leg.start_squared).sqrt(), F64(leg.end_squared).sqrt())
-  peak = (F64(leg.end_squared) + 2.0 * F64(leg.deceleration) * falling).sqrt()
-  cruising = F64(leg.steps) - rising - falling
-  seconds = 2.0 * rising / (start + peak) + cruising / peak + 2.0 * falling / (end + peak)
-  seconds * F64(leg.timer_frequency)
-}
-
-// This leaves room for the floats' own rounding, since the lower limit can be met exactly.
-const float_error = 1e-9
-
-fn check_total_time(leg: Leg, intervals: [u32]) {
-  total = F64(intervals.sum(interval => Int(interval)))
-  expect textbook_ticks(leg) * (1.0 - float_error) <= total
-
-  ends = F64(intervals[0]) + F64(intervals[intervals.size - 1])
-  expect total < textbook_ticks(leg) + F64(leg.steps) + ends / 3.0
-}
-
 test "any move takes the textbook's time, or a little longer" (_run: u64) {
   move = any_move(each(4, 300))
-  check_total_time(move.leg(), intervals_of(move))
-}
-
-// The time that the textbook's motor takes over one step: on each ramp, and level between them.
-fn textbook_step_ticks(leg: Leg, step: Int) -> F64 {
-  (rising, falling) = textbook_ramps(leg)
-  (up, down) = (F64(leg.acceleration), F64(leg.deceleration))
-  (before, after) = (F64(step), F64(leg.steps - 1 - step))
-  (up_part, down_part) = ((rising - before).clamp(0.0, 1.0), (falling - after).clamp(0.0, 1.0))
-  entry = (F64(leg.start_squared) + 2.0 * up * before).sqrt()
-  exit = (F64(leg.end_squared) + 2.0 * down * after).sqrt()
-  peak = (F64(leg.end_squared) + 2.0 * down * falling).sqrt()
-  seconds = ramp_seconds(entry, up, up_part)
-    + (1.0 - up_part - down_part) / peak
-    + ramp_seconds(exit, down, down_part)
-
-  seconds * F64(leg.timer_frequency)
-}
-
-fn ramp_seconds(speed: F64, rate: F64, steps: F64) -> F64 {
-  if steps == 0.0 {
-    0.0
-  } else {
-    2.0 * steps / (speed + (speed * speed + 2.0 * rate * steps).sqrt())
-  }
-}
-
-// The slowest, at 2 / sqrt(3) times the textbook's, is a first step that triples its start speed.
-fn check_step_times(leg: Leg, intervals: [u32]) {
-  for step, interval in intervals {
-    needed = textbook_step_ticks(leg, step)
-    expect needed * (1.0 - float_error) <= F64(interval) <= needed * 1.155 + 2.0
-  }
+  physics.check_total_time(move.leg(), intervals_of(move))
 }
 
 test "each step takes the textbook's time for it, or a little longer" (_run: u64) {
   move = any_move(each(4, 300))
-  check_step_times(move.leg(), intervals_of(move))
+  physics.check_step_times(move.leg(), intervals_of(move))
 }
 
 test "a move of one step has time both to speed up and to stop" {
@@ -481,7 +295,7 @@ test "a ramp that's shorter than a step still takes its time" {
   }
 
   expect intervals_of(crawl) == [12_500, 10_000, 12_500]
-  expect textbook_ticks(crawl.leg()).round() == 35_000.0
+  expect physics.textbook_ticks(crawl.leg()).round() == 35_000.0
 }
 
 test "a batch that passes the end of the move leaves the rest of the array alone" {
@@ -736,52 +550,15 @@ test "a move that has given no intervals hasn't ended" {
   expect profile.rest() == [15_812, 7072, 11_181]
 }
 
-fn model_intervals(move: Move) -> List<u32> {
-  List.filled_by(move.steps, step => u32(model_interval(move.leg(), step)))
-}
-
-// The plain version compares every interval that has been given.
-fn model_refusal(move: Move, given: [u32], steps: u32) -> ChangeError? {
-  if steps < given.size { return :below_position }
-  changed = Move { ..move, steps }
-  _ = plan(changed) catch reason { return :cannot_plan(reason) }
-  has_ended = not given.is_empty() and given.size == move.steps
-  if has_ended and steps > move.steps { return :too_late_to_lengthen }
-  for step, interval in given {
-    if interval != model_interval(changed.leg(), step) {
-      return if steps < move.steps { :too_late_to_shorten } else { :too_late_to_lengthen }
-    }
-  }
-
-  none
-}
-
 fn check_change(edit profile: Profile, given: [u32], steps: u32) {
   before = copy profile
-  if model_refusal(before.move, given, steps) is some(expected) {
+  if model_change_refusal(before.move, given, steps) is some(expected) {
     expect profile.change_steps(steps) fails reason and reason == expected
     expect profile == before
   } else {
     profile.change_steps(steps)
     expect profile == Profile { ..plan(Move { ..before.move, steps }), position: before.position }
   }
-}
-
-// Most moves from `any_move` have ramps of under a step, or never reach their cruise speed. These
-// have short ramps, on timers so coarse that many neighboring intervals are equal.
-fn any_coarse_move(max_steps: Int) -> Move {
-  cruise_speed = u32(10 + Sim.below(90))
-  Move {
-    steps: any_up_to(max_steps),
-    cruise_speed,
-    acceleration: cruise_speed * any_up_to(100),
-    deceleration: cruise_speed * any_up_to(100),
-    timer_frequency: cruise_speed + any_up_to(2000) - 1,
-  }
-}
-
-fn any_move_to_change(max_steps: Int) -> Move {
-  if Sim.below(2) == 0 { any_move(max_steps) } else { any_coarse_move(max_steps) }
 }
 
 test "every change to a short move, at every step, goes as in the plain version" (_run: u64) {
@@ -816,8 +593,8 @@ test "however a move is changed, it gives its last count's intervals, within its
 
   given.append(profile.rest())
   expect given == model_intervals(profile.move)
-  check_rates(profile.move, given)
-  if not given.is_empty() { check_total_time(profile.move.leg(), given) }
+  physics.check_rates(profile.move, given)
+  if not given.is_empty() { physics.check_total_time(profile.move.leg(), given) }
 }
 
 test "a move of billions of steps can be changed just until the shorter count brakes" (_run: u64) {
