@@ -1,5 +1,6 @@
 import sim
 import ./test/drawn { any_accepted_path, any_move, any_path, any_up_to }
+import ./test/helpers { intervals_of, skip, total }
 import ./test/model { model_interval, model_legs, model_path_refusal, steps_of }
 import ./test/physics
 
@@ -16,8 +17,6 @@ fn segment(steps: u32, cruise_speed: u32, end_limit: u32? = none) -> Segment {
 }
 
 fn run(path: Path) -> List<u32> { plan_path(path).list() }
-
-fn total(intervals: [u32]) -> Int { intervals.sum(interval => Int(interval)) }
 
 // The move that a path was cut from.
 fn uncut(path: Path) -> Move {
@@ -183,19 +182,15 @@ test "each of a path's refusals says what's wrong" {
   expect "{PathError.cannot_reach(40)}" == "the path can't end at above 40 steps per second"
 }
 
-fn skip(edit profile: PathProfile, steps: Int) {
-  for _ in 0..steps { expect profile.next() is not none }
-}
-
 test "a path tells its longest interval, and where its next step is" {
   var profile = plan_path(slow_middle)
   expect profile.longest_interval() == 14_143
-  skip(edit profile, 1999)
+  _ = skip(edit profile, 1999)
   expect profile.current_segment() == SegmentProgress { index: 0, remaining_steps: 1 }
-  skip(edit profile, 1)
+  _ = skip(edit profile, 1)
   expect profile.current_segment() == SegmentProgress { index: 1, remaining_steps: 500 }
   expect profile.remaining_steps() == 2500
-  skip(edit profile, 2500)
+  _ = skip(edit profile, 2500)
   expect profile.next() is none
   expect profile.next() is none
   expect profile.current_segment() is none
@@ -210,12 +205,12 @@ test "a path's longest interval can be in its middle" {
 
 test "no step belongs to an empty segment" {
   var profile = plan_path(path_of(8000, [segment(3, 4000), segment(0, 4000, 0), segment(1, 4000)]))
-  skip(edit profile, 3)
+  _ = skip(edit profile, 3)
   expect profile.current_segment() == SegmentProgress { index: 2, remaining_steps: 1 }
 
   profile = plan_path(path_of(8000, [segment(0, 4000), segment(1, 4000), segment(0, 4000)]))
   expect profile.current_segment() == SegmentProgress { index: 1, remaining_steps: 1 }
-  skip(edit profile, 1)
+  _ = skip(edit profile, 1)
   expect profile.current_segment() is none
 }
 
@@ -322,8 +317,8 @@ test "between any two steps of a path, speed changes no faster than it's allowed
   intervals = run(path)
   for late, later in intervals {
     for early, earlier in intervals[..late] {
-      expect physics.ramp_can_join(path, earlier - 1, later, path.acceleration, late - early)
-      expect physics.ramp_can_join(path, later - 1, earlier, path.deceleration, late - early)
+      expect physics.gains_at_most(path, earlier - 1, later, path.acceleration, late - early)
+      expect physics.gains_at_most(path, later - 1, earlier, path.deceleration, late - early)
     }
   }
 }
@@ -375,7 +370,7 @@ test "the path in README.md" {
 
 test "a copy of a path's profile runs ahead, and the original stays where it was" {
   var profile = plan_path(sharp_bend)
-  skip(edit profile, 2499)
+  _ = skip(edit profile, 2499)
   ahead = (copy profile).list()
   expect (ahead.size, total(ahead)) == (2001, 877_569)
   expect profile.remaining_steps() == 2001

@@ -1,16 +1,9 @@
 import bytes
 import sim
 import ./test/drawn { any_move, any_move_to_change, any_up_to }
+import ./test/helpers { intervals_of, plotter, skip, total }
 import ./test/model { model_change_refusal, model_interval, model_intervals }
 import ./test/physics
-
-const plotter = Move {
-  steps: 10_000,
-  cruise_speed: 4000,
-  acceleration: 8000,
-  deceleration: 16_000,
-  timer_frequency: 1_000_000,
-}
 
 fn phases_of(move: Move) -> (u32, u32, u32) {
   phases = plan(move).phases()
@@ -123,8 +116,6 @@ test "each refusal says what's wrong" {
     == "the move is too short to end at above 40 steps per second"
 }
 
-fn intervals_of(move: Move) -> List<u32> { plan(move).list() }
-
 test "a move from rest to rest starts and ends with the times that physics gives" {
   intervals = intervals_of(plotter)
   expect intervals.size == 10_000
@@ -201,7 +192,7 @@ test "a fast move gains a whole tick as it begins to cruise" {
 
   expect intervals[124_999] == 21
   expect intervals[125_000..275_000].all(interval => interval == 20)
-  expect total_of(intervals) == 13_130_468
+  expect total(intervals) == 13_130_468
 }
 
 test "a finished move stays finished" {
@@ -261,9 +252,7 @@ test "speed never changes faster per second than the move allows" (_run: u64) {
 test "a move takes the time that the textbook gives, or at most 0.5% longer" {
   (steps, seconds) = each((10_000, 2.875), (1500, 0.75), (3000, 1.125))
   move = Move { ..plotter, steps: u32(steps), timer_frequency: 100_000_000 }
-  var total = 0
-  for interval in plan(move) { total += interval }
-  expect seconds <= F64(total) / 1e8 <= seconds * 1.005
+  expect seconds <= F64(total(intervals_of(move))) / 1e8 <= seconds * 1.005
 }
 
 test "any move takes the textbook's time, or a little longer" (_run: u64) {
@@ -335,16 +324,6 @@ test "batches are right around each corner of a move of billions of steps" (_run
   }
 }
 
-// Gives the next `count` intervals, and returns their total.
-fn Profile.advance(edit self, count: Int) -> Int {
-  var total = 0
-  for _ in 0..count {
-    total += @next() else panic("the move has that many steps left")
-  }
-
-  total
-}
-
 fn Profile.rest(self) -> List<u32> { (copy self).list() }
 
 fn Profile.accepts(self, steps: u32) -> Bool {
@@ -353,36 +332,34 @@ fn Profile.accepts(self, steps: u32) -> Bool {
   true
 }
 
-fn total_of(intervals: [u32]) -> Int { intervals.sum(interval => Int(interval)) }
-
 test "a move is lengthened while it cruises" {
   var profile = plan(plotter)
-  given = profile.advance(5000)
-  expect given + total_of(profile.rest()) == 2_878_871
+  given = skip(edit profile, 5000)
+  expect given + total(profile.rest()) == 2_878_871
 
   profile.change_steps(10_040)
   expect (profile.move.steps, profile.position, profile.remaining_steps()) == (10_040, 5000, 5040)
   expect profile.phases() == Phases { accelerating: 1000, cruising: 8540, decelerating: 500 }
   expect profile.rest()[5037..] == [3727, 5000, 11_181]
-  expect given + total_of(profile.rest()) == 2_888_871
+  expect given + total(profile.rest()) == 2_888_871
 }
 
 test "a move that's accelerating is cut down to a triangle" {
   var profile = plan(plotter)
-  given = profile.advance(100)
+  given = skip(edit profile, 100)
   profile.change_steps(375)
   expect profile.rest()[..3] == [790, 786, 782]
   expect profile.phases() == Phases { accelerating: 250, cruising: 0, decelerating: 125 }
   expect profile.rest().min() == 501
-  expect given + total_of(profile.rest()) == 378_181
+  expect given + total(profile.rest()) == 378_181
 }
 
 test "a triangle that's accelerating is lengthened to cruise" {
   var profile = plan(Move { ..plotter, steps: 375 })
-  given = profile.advance(100)
+  given = skip(edit profile, 100)
   profile.change_steps(10_000)
   expect profile.rest()[..3] == [790, 786, 782]
-  expect given + total_of(profile.rest()) == 2_878_871
+  expect given + total(profile.rest()) == 2_878_871
 }
 
 test "a move is changed before its first step, even to or from no steps" {
@@ -399,31 +376,31 @@ test "a move is changed before its first step, even to or from no steps" {
 }
 
 test "a move is changed twice between batches" {
-  var profile = plan(plotter), buffer = [u32(0); 64], counts = List<Int>(), total = 0
+  var profile = plan(plotter), buffer = [u32(0); 64], counts = List<Int>(), ticks = 0
   for batch in 0..33 {
     if batch == 10 { profile.change_steps(3000) }
     if batch == 20 { profile.change_steps(2000) }
     count = profile.fill(edit buffer)
     counts.push(count)
-    total += total_of(buffer[..count])
+    ticks += total(buffer[..count])
   }
 
   expect counts[..31].all(count => count == 64)
   expect counts[31..] == [16, 0]
-  expect total == 878_871
+  expect ticks == 878_871
 }
 
 test "a count below the steps already given is refused" {
   var profile = plan(plotter)
-  given = profile.advance(5000)
+  given = skip(edit profile, 5000)
   expect profile.change_steps(4999) fails :below_position
   expect profile.rest().size == 5000
-  expect given + total_of(profile.rest()) == 2_878_871
+  expect given + total(profile.rest()) == 2_878_871
 }
 
 test "a count that planning would refuse is refused for planning's reason" {
   var profile = plan(Move { ..plotter, steps: 1000, end_speed: 400, deceleration: 8000 })
-  _ = profile.advance(3)
+  _ = skip(edit profile, 3)
   expect profile.change_steps(2) fails :below_position
   expect profile.change_steps(9) fails :cannot_plan(:cannot_reach(379))
   profile.change_steps(10)
@@ -431,26 +408,26 @@ test "a count that planning would refuse is refused for planning's reason" {
 
   // This one is too late as well.
   var at_speed = plan(Move { ..plotter, start_speed: 4000 })
-  _ = at_speed.advance(100)
+  _ = skip(edit at_speed, 100)
   expect at_speed.change_steps(499) fails :cannot_plan(:cannot_stop(3995))
 }
 
 test "the count that a move already has is always accepted" {
-  var profile = plan(plotter), total = 0
+  var profile = plan(plotter), ticks = 0
   for count in [5000, 4900, 100] {
-    total += profile.advance(count)
+    ticks += skip(edit profile, count)
     before = copy profile
     profile.change_steps(10_000)
     expect profile == before
   }
 
   expect profile.next() is none
-  expect total == 2_878_871
+  expect ticks == 2_878_871
 }
 
 test "a move is lengthened to the most steps that there can be" {
   var profile = plan(plotter)
-  _ = profile.advance(5000)
+  _ = skip(edit profile, 5000)
   profile.change_steps(4_294_967_295)
   expect profile.remaining_steps() == 4_294_962_295
   expect profile.phases()
@@ -460,7 +437,7 @@ test "a move is lengthened to the most steps that there can be" {
 
 test "a move can't be shortened to less than its braking distance" {
   var profile = plan(plotter)
-  _ = profile.advance(5000)
+  _ = skip(edit profile, 5000)
   expect profile.change_steps(each(5000, 5001, 5499)) fails :too_late_to_shorten
   profile.change_steps(5500)
   expect profile.rest() == intervals_of(plotter)[9500..]
@@ -468,24 +445,24 @@ test "a move can't be shortened to less than its braking distance" {
 
 test "a cut can be undone until the move has slowed for it" {
   var profile = plan(plotter)
-  _ = profile.advance(5000)
+  _ = skip(edit profile, 5000)
   profile.change_steps(5500)
 
   var undone = copy profile
   undone.change_steps(10_000)
-  expect (undone.rest().size, total_of(undone.rest())) == (5000, 1_376_530)
+  expect (undone.rest().size, total(undone.rest())) == (5000, 1_376_530)
 
   expect profile.next() == 251
   expect profile.change_steps(10_000) fails :too_late_to_lengthen
-  expect (profile.rest().size, total_of(profile.rest())) == (499, 251_279)
+  expect (profile.rest().size, total(profile.rest())) == (499, 251_279)
 }
 
-test "a move can be changed until it brakes, and no later" {
+test "a move can't be lengthened once braking has lengthened an interval" {
   var profile = plan(plotter)
-  _ = profile.advance(9500)
+  _ = skip(edit profile, 9500)
   expect profile.accepts(10_040)
 
-  _ = profile.advance(each(1, 400, 500))
+  _ = skip(edit profile, each(1, 400, 500))
   expect profile.change_steps(each(10_040, u32.max_value())) fails :too_late_to_lengthen
   expect profile.change_steps(10_040) fails reason
     and "{reason}" == "the move is already braking or has ended"
@@ -495,11 +472,11 @@ test "braking that hasn't yet lengthened an interval doesn't stop a change" {
   // Every speed from 2,000 to 4,000 takes two ticks, so the first 157 braking steps do.
   var profile = plan(Move { ..plotter, cruise_speed: 3000, timer_frequency: 4000 })
   expect profile.phases().decelerating == 282
-  _ = profile.advance(9874)
+  _ = skip(edit profile, 9874)
   expect profile.accepts(9999) and profile.accepts(20_000)
   expect profile.change_steps(9998) fails :too_late_to_shorten
 
-  expect profile.advance(2) == 2 + 3
+  expect skip(edit profile, 2) == 2 + 3
   expect profile.change_steps(20_000) fails :too_late_to_lengthen
 }
 
@@ -508,7 +485,7 @@ const dead_stop = Move { ..plotter, cruise_speed: 3000, deceleration: u32.max_va
 
 test "a move that has stopped dead can't be lengthened" {
   var profile = plan(dead_stop)
-  expect profile.advance(10_000) == 3_529_226
+  expect skip(edit profile, 10_000) == 3_529_226
   if each(false, true) { expect profile.next() is none }
   expect profile.change_steps(each(10_001, 10_040, u32.max_value())) fails :too_late_to_lengthen
   expect profile.remaining_steps() == 0
@@ -517,10 +494,10 @@ test "a move that has stopped dead can't be lengthened" {
 
 test "a move with one step left can still be lengthened" {
   var profile = plan(dead_stop)
-  given = profile.advance(9999)
+  given = skip(edit profile, 9999)
   profile.change_steps(10_040)
   expect profile.rest() == List.filled(41, u32(334))
-  expect given + total_of(profile.rest()) == 3_542_586
+  expect given + total(profile.rest()) == 3_542_586
 }
 
 test "the last batch ends a move, even at its cruise speed" {
@@ -535,7 +512,7 @@ test "the last batch ends a move, even at its cruise speed" {
 
 test "a move that's cut to the steps already given has ended" {
   var profile = plan(Move { ..plotter, end_speed: 4000 })
-  _ = profile.advance(5000)
+  _ = skip(edit profile, 5000)
   profile.change_steps(5000)
   expect profile.change_steps(5040) fails :too_late_to_lengthen
   expect profile.change_steps(10_000) fails :too_late_to_lengthen
@@ -597,7 +574,9 @@ test "however a move is changed, it gives its last count's intervals, within its
   if not given.is_empty() { physics.check_total_time(profile.move.leg(), given) }
 }
 
-test "a move of billions of steps can be changed just until the shorter count brakes" (_run: u64) {
+test "a move of billions of steps can be changed just while both counts' intervals agree" (
+  _run: u64,
+) {
   short = plan(any_move(u32.max_value()))
   long =
     plan(Move { ..short.move, steps: short.move.steps.saturating_add(any_up_to(u32.max_value())) })

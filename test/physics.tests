@@ -2,6 +2,7 @@
 // the terms in promises/, so that one slip can't change both.
 import ../legs { Leg }
 import ../stepper { Move, Path, plan }
+import ./helpers { total }
 import ./model { squares_of }
 
 data Fraction { over: i128, under: i128 }
@@ -60,11 +61,11 @@ pub fn textbook_ticks(leg: Leg) -> F64 {
 const float_error = 1e-9
 
 pub fn check_total_time(leg: Leg, intervals: [u32]) {
-  total = F64(intervals.sum(interval => Int(interval)))
-  expect textbook_ticks(leg) * (1.0 - float_error) <= total
+  ticks = F64(total(intervals))
+  expect textbook_ticks(leg) * (1.0 - float_error) <= ticks
 
   ends = F64(intervals[0]) + F64(intervals[intervals.size - 1])
-  expect total < textbook_ticks(leg) + F64(leg.steps) + ends / 3.0
+  expect ticks < textbook_ticks(leg) + F64(leg.steps) + ends / 3.0
 }
 
 // The time that the textbook's motor takes over one step: on each ramp, and level between them.
@@ -102,14 +103,14 @@ pub fn check_step_times(leg: Leg, intervals: [u32]) {
 pub fn check_rates(move: Move, intervals: [u32]) {
   for step in 1..intervals.size {
     (earlier, later) = (Int(intervals[step - 1]), Int(intervals[step]))
-    expect gains_at_most(move, earlier - 1, later, move.acceleration)
-    expect gains_at_most(move, later - 1, earlier, move.deceleration)
+    expect gains_in_time(move, earlier - 1, later, move.acceleration)
+    expect gains_in_time(move, later - 1, earlier, move.deceleration)
   }
 }
 
 // Whether f / fast - f / slow <= rate * (slow + fast) / 2f, which is the time between the middles
 // of the two steps.
-fn gains_at_most(move: Move, slow: Int, fast: Int, rate: u32) -> Bool {
+fn gains_in_time(move: Move, slow: Int, fast: Int, rate: u32) -> Bool {
   if slow <= fast { return true }
   frequency = i128(move.timer_frequency)
   speed_gain = 2 * frequency * frequency * (slow - fast)
@@ -117,7 +118,7 @@ fn gains_at_most(move: Move, slow: Int, fast: Int, rate: u32) -> Bool {
 }
 
 // Whether (f / fast)² - (f / slow)² <= 2 * rate * steps. The right side may be too large to hold.
-pub fn ramp_can_join(path: Path, slow: u32, fast: u32, rate: u32, steps: Int) -> Bool {
+pub fn gains_at_most(path: Path, slow: u32, fast: u32, rate: u32, steps: Int) -> Bool {
   if slow <= fast { return true }
   (frequency, slow_squared, fast_squared) =
     (i128(path.timer_frequency), i128(slow) * slow, i128(fast) * fast)
