@@ -9,7 +9,7 @@ must not panic
 
 import ./legs { Leg, Schedule }
 
-part paths, lemmas/paths
+part changes, paths, lemmas/paths
 
 // The highest frequency whose energy (see legs.stet), at one step for each tick, fits in an Int. At
 // this frequency the longest possible interval still fits in a u32.
@@ -48,23 +48,6 @@ PlanError is Shown {
       :end_above_cruise => "the end speed is above the cruise speed"
       :cannot_stop(speed) => "the move is too short to stop from above {speed} steps per second"
       :cannot_reach(speed) => "the move is too short to end at above {speed} steps per second"
-    }
-  }
-}
-
-pub type ChangeError =
-  | below_position
-  | cannot_plan(PlanError)
-  | too_late_to_shorten   // The motor would have had to start braking already.
-  | too_late_to_lengthen  // The motor has already slowed for its count, or the move has ended.
-
-ChangeError is Shown {
-  fn text(self) -> Text {
-    match self {
-      :below_position => "the step count is below the steps already given"
-      :cannot_plan(reason) => "{reason}"
-      :too_late_to_shorten => "it's too late to brake for that step count"
-      :too_late_to_lengthen => "the move is already braking or has ended"
     }
   }
 }
@@ -187,86 +170,6 @@ fn Profile.plain_fill(edit self, edit out: [u32]) -> Size {
   out.size
 }
 
-// Gives the move a new step count, which is counted from its first step. That's refused unless the
-// intervals already given are the new move's too, since the motor's speed would otherwise jump.
-// A move that has ended can't be lengthened at all, since its motor may have stopped.
-pub fn Profile.change_steps(edit self, steps: u32) fails ChangeError {
-  claim succeeds == (old self).can_change_to(steps)
-  claim if succeeds {
-    @move == Move { ..old @move, steps } and @position == old @position
-  }
-
-  claim if steps == old @move.steps { succeeds and self == old self }
-  claim if fails { self == old self }
-  claim if fails ChangeError(reason) { (old self).refuses(steps, reason) }
-  claim never allocates
-  claim never frees
-  claim terminates
-
-  if steps == @move.steps { return }
-  if steps < @position { fail :below_position }
-  planned = plan(Move { ..@move, steps }) catch reason { fail :cannot_plan(reason) }
-  if steps < @move.steps and not planned.starts_like(self, @position) { fail :too_late_to_shorten }
-  has_ended = @position > 0 and @position == @move.steps
-  if steps > @move.steps and (has_ended or not @starts_like(planned, @position)) {
-    fail :too_late_to_lengthen
-  }
-
-  self = Profile { ..planned, position: @position }
-}
-
-// Whether the first `count` intervals are also those of the same move with more steps. It compares
-// just a few of them, however many there are.
-fn Profile.starts_like(self, longer: Profile, count: u32) -> Bool {
-  proved require @move == Move { ..longer.move, steps: @move.steps }
-  proved require count <= @move.steps < longer.move.steps
-  claim result == @move.leg().starts_like(longer.move.leg(), count)
-
-  spec short = @move.leg()
-  spec long = longer.move.leg()
-
-  // The first steps that can differ are the two around this move's turn to braking.
-  brake_from = Int(@schedule.brake_from)
-  proof legs.agree_before_braking(short, long, @schedule.cruise_from, brake_from)
-  for step in max(brake_from - 1, 0)..min(brake_from + 1, count) {
-    invariant short.starts_like(long, step)
-
-    (own, other) = (@interval_at(step), longer.interval_at(step))
-    proof legs.agree_if_equal(short, long, step, own, other)
-    if own != other { return false }
-  }
-
-  (first, last) = (brake_from + 1, Int(count) - 1)
-  if first > last { return true }
-
-  // After those, this move only slows, and is never the faster. So they agree just if its slowest
-  // step is as quick as the longer move's quickest, which is next to where that stops accelerating.
-  peak = Int(longer.schedule.cruise_from)
-  before_peak = longer.interval_at((peak - 1).clamp(first, last))
-  after_peak = longer.interval_at(peak.clamp(first, last))
-  (slowest, quickest) = (@interval_at(last), min(before_peak, after_peak))
-  proof legs.peak_is_quickest(
-    long, peak, longer.schedule.brake_from, first, last, before_peak, after_peak,
-  )
-  proof legs.agree_while_braking(
-    short,
-    long,
-    first,
-    last,
-    slowest,
-    quickest,
-    if before_peak <= after_peak { (peak - 1).clamp(first, last) } else { peak.clamp(first, last) },
-  )
-  slowest <= quickest
-}
-
-fn Profile.interval_at(self, step: Int) -> u32 {
-  proved require 0 <= step < @move.steps
-  claim @move.has_interval(step, result)
-
-  @schedule.interval_at(@move.leg(), u32(step))
-}
-
 // Returns the longest interval in the whole move, or none if it has no steps. Check this before
 // driving a timer that's narrower than 32 bits.
 pub fn Profile.longest_interval(self) -> u32? {
@@ -326,24 +229,6 @@ pub spec fn Move.has_fault(self, reason: PlanError) -> Bool {
       Move { ..self, end_speed }.is_possible()
         == (end_speed <= highest and @can_stop(@start_speed, end_speed))
     }
-  }
-}
-
-pub spec fn Profile.can_change_to(self, steps: u32) -> Bool {
-  changed = Move { ..@move, steps }
-  steps >= @position
-    and changed.is_possible()
-    and @move.leg().starts_like(changed.leg(), @position)
-    and (steps <= @move.steps or @position == 0 or @position < @move.steps)
-}
-
-pub spec fn Profile.refuses(self, steps: u32, reason: ChangeError) -> Bool {
-  changed = Move { ..@move, steps }
-  match reason {
-    :below_position => steps < @position
-    :cannot_plan(fault) => steps >= @position and changed.has_fault(fault)
-    :too_late_to_shorten => @position <= steps < @move.steps and changed.is_possible()
-    :too_late_to_lengthen => steps > @move.steps and changed.is_possible()
   }
 }
 

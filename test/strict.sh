@@ -2,7 +2,7 @@
 # Adds the package to a new project, as README.md says, and releases strict/main.stet there. That
 # project proves the package's guards again, and can fail to where this one doesn't.
 set -e
-for name in $(sed -n 's/^pub fn \([A-Za-z]*\.\)\{0,1\}\([a-z_]*\).*/\2/p' stepper.stet paths.stet); do
+for name in $(sed -n 's/^pub fn \([A-Za-z]*\.\)\{0,1\}\([a-z_]*\).*/\2/p' stepper.stet changes.stet paths.stet); do
   grep -q "\.$name(" strict/main.stet || { echo "strict/main.stet doesn't call $name"; exit 1; }
 done
 
