@@ -12,6 +12,8 @@ fn Profile.accepts(self, steps: u32) -> Bool {
   true
 }
 
+// Changes that are accepted.
+
 test "a move is lengthened while it cruises" {
   var profile = plan(plotter)
   given = skip(edit profile, 5000)
@@ -70,28 +72,6 @@ test "a move is changed twice between batches" {
   expect ticks == 878_871
 }
 
-test "a count below the steps already given is refused" {
-  var profile = plan(plotter)
-  given = skip(edit profile, 5000)
-  expect profile.change_steps(4999) fails :below_position
-  expect profile.rest().size == 5000
-  expect given + total(profile.rest()) == 2_878_871
-}
-
-test "a count that planning would refuse is refused for planning's reason" {
-  var profile = plan(Move { ..plotter, steps: 1000, end_speed: 400, deceleration: 8000 })
-  _ = skip(edit profile, 3)
-  expect profile.change_steps(2) fails :below_position
-  expect profile.change_steps(9) fails :cannot_plan(:cannot_reach(379))
-  profile.change_steps(10)
-  expect profile.rest() == [4386, 3835, 3451, 3163, 2937, 2753, 2600]
-
-  // This one is too late as well.
-  var at_speed = plan(Move { ..plotter, start_speed: 4000 })
-  _ = skip(edit at_speed, 100)
-  expect at_speed.change_steps(499) fails :cannot_plan(:cannot_stop(3995))
-}
-
 test "the count that a move already has is always accepted" {
   var profile = plan(plotter), ticks = 0
   for count in [5000, 4900, 100] {
@@ -113,6 +93,30 @@ test "a move is lengthened to the most steps that there can be" {
   expect profile.phases()
     == Phases { accelerating: 1000, cruising: 4_294_965_795, decelerating: 500 }
   expect profile.next() == 250
+}
+
+// Changes that are refused, and when one becomes too late.
+
+test "a count below the steps already given is refused" {
+  var profile = plan(plotter)
+  given = skip(edit profile, 5000)
+  expect profile.change_steps(4999) fails :below_position
+  expect profile.rest().size == 5000
+  expect given + total(profile.rest()) == 2_878_871
+}
+
+test "a count that planning would refuse is refused for planning's reason" {
+  var profile = plan(Move { ..plotter, steps: 1000, end_speed: 400, deceleration: 8000 })
+  _ = skip(edit profile, 3)
+  expect profile.change_steps(2) fails :below_position
+  expect profile.change_steps(9) fails :cannot_plan(:cannot_reach(379))
+  profile.change_steps(10)
+  expect profile.rest() == [4386, 3835, 3451, 3163, 2937, 2753, 2600]
+
+  // This one is too late as well.
+  var at_speed = plan(Move { ..plotter, start_speed: 4000 })
+  _ = skip(edit at_speed, 100)
+  expect at_speed.change_steps(499) fails :cannot_plan(:cannot_stop(3995))
 }
 
 test "a move can't be shortened to less than its braking distance" {
@@ -160,6 +164,16 @@ test "braking that hasn't yet lengthened an interval doesn't stop a change" {
   expect profile.change_steps(20_000) fails :too_late_to_lengthen
 }
 
+test "each refused change says what's wrong" {
+  expect "{ChangeError.below_position}" == "the step count is below the steps already given"
+  expect "{ChangeError.cannot_plan(:cannot_reach(379))}"
+    == "the move is too short to end at above 379 steps per second"
+  expect "{ChangeError.too_late_to_shorten}" == "it's too late to brake for that step count"
+  expect "{ChangeError.too_late_to_lengthen}" == "the move is already braking or has ended"
+}
+
+// When a move has ended.
+
 // This motor can stop dead, so its last interval is still the cruise speed's.
 const dead_stop = Move { ..plotter, cruise_speed: 3000, deceleration: u32.max_value() }
 
@@ -206,6 +220,8 @@ test "a move that has given no intervals hasn't ended" {
   profile.change_steps(3)
   expect profile.rest() == [15_812, 7072, 11_181]
 }
+
+// Drawn changes.
 
 fn check_change(edit profile: Profile, given: [u32], steps: u32) {
   before = copy profile
@@ -269,12 +285,4 @@ test "a move of billions of steps can be changed just while both counts' interva
     expect one.accepts(long.move.steps) == (are_alike and not is_too_late)
     expect other.accepts(short.move.steps) == are_alike
   }
-}
-
-test "each refused change says what's wrong" {
-  expect "{ChangeError.below_position}" == "the step count is below the steps already given"
-  expect "{ChangeError.cannot_plan(:cannot_reach(379))}"
-    == "the move is too short to end at above 379 steps per second"
-  expect "{ChangeError.too_late_to_shorten}" == "it's too late to brake for that step count"
-  expect "{ChangeError.too_late_to_lengthen}" == "the move is already braking or has ended"
 }

@@ -31,6 +31,13 @@ fn uncut(path: Path) -> Move {
   }
 }
 
+const slow_middle = path_of(10_000, [segment(2000, 4000), segment(500, 1000), segment(2000, 4000)])
+
+const sharp_bend =
+  path_of(10_000, [segment(2000, 4000), segment(500, 1000, 300), segment(2000, 4000)])
+
+// The intervals that a path gives.
+
 test "a curve of 100 segments takes as long as one move" {
   path = path_of(40_000, List.filled(100, segment(80, 8000)))
   expect run(path) == plan(uncut(path)).list()
@@ -43,8 +50,6 @@ test "segments of one step build up speed, though their joints' speeds aren't wh
   expect total(run(path)) == 4_178_754
   expect run(path).min() == 667
 }
-
-const slow_middle = path_of(10_000, [segment(2000, 4000), segment(500, 1000), segment(2000, 4000)])
 
 test "the motor is at a slow segment's cruise speed from end to end" {
   intervals = run(slow_middle)
@@ -91,18 +96,6 @@ test "an empty segment's cruise speed applies where it stands" {
   expect plan_path(Path { ..path, end_speed: 201 }) fails :cannot_reach(200)
 }
 
-test "a path of no steps can't change its speed" {
-  path = Path {
-    ..plotter_path([segment(0, 4000), segment(0, 500)]),
-    start_speed: 300,
-    end_speed: 300,
-  }
-
-  expect run(path).is_empty()
-  expect plan_path(Path { ..path, start_speed: 301 }) fails :cannot_stop(300)
-  expect plan_path(Path { ..path, end_speed: 301 }) fails :cannot_reach(300)
-}
-
 test "a path keeps to its start speed, a limit before an empty segment, and its end speed" {
   segments: List<Segment> = [segment(3, 4000, 150), segment(0, 4000), segment(3, 250)]
   path = Path { ..plotter_path(segments), start_speed: 200, end_speed: 100 }
@@ -113,6 +106,20 @@ test "a path keeps to its start speed, a limit before an empty segment, and its 
 test "a limit above the cruise speeds changes nothing" {
   limited = path_of(8000, [segment(50, 400, u32.max_value()), segment(50, 400, u32.max_value())])
   expect run(limited) == plan(uncut(limited)).list()
+}
+
+// Which paths are refused, and why.
+
+test "a path of no steps can't change its speed" {
+  path = Path {
+    ..plotter_path([segment(0, 4000), segment(0, 500)]),
+    start_speed: 300,
+    end_speed: 300,
+  }
+
+  expect run(path).is_empty()
+  expect plan_path(Path { ..path, start_speed: 301 }) fails :cannot_stop(300)
+  expect plan_path(Path { ..path, end_speed: 301 }) fails :cannot_reach(300)
 }
 
 test "the start speed in a refusal allows for a limit ahead" {
@@ -180,6 +187,24 @@ test "each of a path's refusals says what's wrong" {
   expect "{PathError.cannot_stop(40)}"
     == "the path can't slow in time from above 40 steps per second"
   expect "{PathError.cannot_reach(40)}" == "the path can't end at above 40 steps per second"
+}
+
+// Running a profile, by single calls and by batches.
+
+test "the path in README.md" {
+  var profile = plan_path(sharp_bend)
+  expect profile.next() == 14_143
+  expect profile.remaining_steps() == 4499
+}
+
+test "a copy of a path's profile runs ahead, and the original stays where it was" {
+  var profile = plan_path(sharp_bend)
+  _ = skip(edit profile, 2499)
+  ahead = (copy profile).list()
+  expect (ahead.size, total(ahead)) == (2001, 877_569)
+  expect profile.remaining_steps() == 2001
+  expect profile.current_segment() == SegmentProgress { index: 1, remaining_steps: 1 }
+  expect (take profile).list()[..3] == [3245, 3245, 2949]
 }
 
 test "a path tells its longest interval, and where its next step is" {
@@ -260,6 +285,8 @@ test "a batch can be longer than many segments" {
   expect buffer[..] == plan(uncut(path)).list()
   expect profile.current_segment() is none
 }
+
+// Drawn paths.
 
 fn refusal_of(path: Path) -> PathError? {
   _ = plan_path(path) catch reason { return reason }
@@ -357,23 +384,4 @@ test "a path's batches of any size, mixed with single calls, give the same inter
     expect profile.stage_position == single.stage_position
     if Sim.below(2) == 0 { _ = profile.next() }
   }
-}
-
-const sharp_bend =
-  path_of(10_000, [segment(2000, 4000), segment(500, 1000, 300), segment(2000, 4000)])
-
-test "the path in README.md" {
-  var profile = plan_path(sharp_bend)
-  expect profile.next() == 14_143
-  expect profile.remaining_steps() == 4499
-}
-
-test "a copy of a path's profile runs ahead, and the original stays where it was" {
-  var profile = plan_path(sharp_bend)
-  _ = skip(edit profile, 2499)
-  ahead = (copy profile).list()
-  expect (ahead.size, total(ahead)) == (2001, 877_569)
-  expect profile.remaining_steps() == 2001
-  expect profile.current_segment() == SegmentProgress { index: 1, remaining_steps: 1 }
-  expect (take profile).list()[..3] == [3245, 3245, 2949]
 }

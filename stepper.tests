@@ -10,6 +10,8 @@ fn phases_of(move: Move) -> (u32, u32, u32) {
   (phases.accelerating, phases.cruising, phases.decelerating)
 }
 
+// How a move is divided into phases.
+
 test "a long move's ramps have their textbook lengths" {
   expect phases_of(plotter) == (1000, 8500, 500)
   expect phases_of(Move { ..plotter, start_speed: 2000 }) == (750, 8750, 500)
@@ -39,6 +41,23 @@ test "a step that holds any part of a ramp doesn't cruise" {
   even = Move { ..plotter, steps: 3, cruise_speed: 100, acceleration: 4000, deceleration: 4000 }
   expect phases_of(even) == (1, 0, 2)
 }
+
+test "any move's ramps are within a step of their textbook lengths" (_run: u64) {
+  physics.check_ramp_lengths(any_move(each(20, u32.max_value())))
+}
+
+test "a ramp that ends a four-billionth of a step early is within a step of its length" {
+  physics.check_ramp_lengths(Move {
+    steps: u32.max_value(),
+    start_speed: 2,
+    cruise_speed: 92_682,
+    acceleration: 1,
+    deceleration: u32.max_value(),
+    timer_frequency: 92_682,
+  })
+}
+
+// Which moves are refused, and why.
 
 test "a move that can't be run is refused, with the reason" {
   expect plan(Move { ..plotter, cruise_speed: 0 }) fails :zero_cruise_speed
@@ -87,6 +106,28 @@ test "a move needs its braking distance, and no more" {
   expect plan(Move { ..stop, steps: 0 }) fails :cannot_stop(0)
 }
 
+test "a move needs the distance to reach its end speed, and no more" {
+  move = Move { ..plotter, steps: 10, end_speed: 400, deceleration: 8000 }
+  expect phases_of(move) == (10, 0, 0)
+  expect (intervals_of(move)[0], intervals_of(move)[9]) == (15_812, 2600)
+  expect plan(Move { ..move, end_speed: 401 }) fails :cannot_reach(400)
+  expect plan(Move { ..move, end_speed: 4001 }) fails :end_above_cruise
+}
+
+test "a move needs the distance to slow to its end speed, and no more" {
+  move = Move { ..plotter, steps: 10, start_speed: 500, end_speed: 300, deceleration: 8000 }
+  expect phases_of(move) == (0, 0, 10)
+  expect (intervals_of(move)[0], intervals_of(move)[9]) == (2050, 3262)
+  expect plan(Move { ..move, start_speed: 501 }) fails :cannot_stop(500)
+}
+
+test "a move of no steps can't change its speed" {
+  move = Move { ..plotter, steps: 0, start_speed: 300, end_speed: 300 }
+  expect intervals_of(move).is_empty()
+  expect plan(Move { ..move, start_speed: 301 }) fails :cannot_stop(300)
+  expect plan(Move { ..move, end_speed: 301 }) fails :cannot_reach(300)
+}
+
 test "the speed in a refusal is exact where a float's square root wouldn't be" {
   // Twice the deceleration times the steps is 2,147,483,647² - 1.
   stop = Move {
@@ -115,6 +156,8 @@ test "each refusal says what's wrong" {
   expect "{PlanError.cannot_reach(40)}"
     == "the move is too short to end at above 40 steps per second"
 }
+
+// The intervals that a move gives.
 
 test "a move from rest to rest starts and ends with the times that physics gives" {
   intervals = intervals_of(plotter)
@@ -149,28 +192,6 @@ test "swapping a move's speeds and rates reverses its intervals" {
   expect phases_of(back) == (2, 0, 4)
 }
 
-test "a move needs the distance to reach its end speed, and no more" {
-  move = Move { ..plotter, steps: 10, end_speed: 400, deceleration: 8000 }
-  expect phases_of(move) == (10, 0, 0)
-  expect (intervals_of(move)[0], intervals_of(move)[9]) == (15_812, 2600)
-  expect plan(Move { ..move, end_speed: 401 }) fails :cannot_reach(400)
-  expect plan(Move { ..move, end_speed: 4001 }) fails :end_above_cruise
-}
-
-test "a move needs the distance to slow to its end speed, and no more" {
-  move = Move { ..plotter, steps: 10, start_speed: 500, end_speed: 300, deceleration: 8000 }
-  expect phases_of(move) == (0, 0, 10)
-  expect (intervals_of(move)[0], intervals_of(move)[9]) == (2050, 3262)
-  expect plan(Move { ..move, start_speed: 501 }) fails :cannot_stop(500)
-}
-
-test "a move of no steps can't change its speed" {
-  move = Move { ..plotter, steps: 0, start_speed: 300, end_speed: 300 }
-  expect intervals_of(move).is_empty()
-  expect plan(Move { ..move, start_speed: 301 }) fails :cannot_stop(300)
-  expect plan(Move { ..move, end_speed: 301 }) fails :cannot_reach(300)
-}
-
 test "a cruise interval that isn't a whole number of ticks is rounded up" {
   expect intervals_of(Move { ..plotter, cruise_speed: 3000 }).min() == 334
 }
@@ -193,16 +214,6 @@ test "a fast move gains a whole tick as it begins to cruise" {
   expect intervals[124_999] == 21
   expect intervals[125_000..275_000].all(interval => interval == 20)
   expect total(intervals) == 13_130_468
-}
-
-test "a finished move stays finished" {
-  var profile = plan(Move { ..plotter, steps: 2 })
-  expect profile.next() == 15_812
-  expect (profile.position, profile.remaining_steps()) == (1, 1)
-  expect profile.next() == 11_587
-  expect profile.next() is none
-  expect profile.next() is none
-  expect (profile.position, profile.remaining_steps()) == (2, 0)
 }
 
 test "the slowest move on the fastest timer fits in 32 bits" {
@@ -229,20 +240,7 @@ test "a move of billions of steps is right around each of its corners" (_run: u6
   }
 }
 
-test "any move's ramps are within a step of their textbook lengths" (_run: u64) {
-  physics.check_ramp_lengths(any_move(each(20, u32.max_value())))
-}
-
-test "a ramp that ends a four-billionth of a step early is within a step of its length" {
-  physics.check_ramp_lengths(Move {
-    steps: u32.max_value(),
-    start_speed: 2,
-    cruise_speed: 92_682,
-    acceleration: 1,
-    deceleration: u32.max_value(),
-    timer_frequency: 92_682,
-  })
-}
+// How near those are to a smooth motor's.
 
 test "speed never changes faster per second than the move allows" (_run: u64) {
   move = any_move(200)
@@ -285,6 +283,18 @@ test "a ramp that's shorter than a step still takes its time" {
 
   expect intervals_of(crawl) == [12_500, 10_000, 12_500]
   expect physics.textbook_ticks(crawl.leg()).round() == 35_000.0
+}
+
+// Running a profile, by single calls and by batches.
+
+test "a finished move stays finished" {
+  var profile = plan(Move { ..plotter, steps: 2 })
+  expect profile.next() == 15_812
+  expect (profile.position, profile.remaining_steps()) == (1, 1)
+  expect profile.next() == 11_587
+  expect profile.next() is none
+  expect profile.next() is none
+  expect (profile.position, profile.remaining_steps()) == (2, 0)
 }
 
 test "a batch that passes the end of the move leaves the rest of the array alone" {
