@@ -45,6 +45,8 @@ fn run_path_in_batches(edit profile: PathProfile) -> Int {
   total
 }
 
+// A batch's total can't wrap. The operator only lets the loop be vectorized, so that adding up the
+// intervals takes little of the time that's measured.
 fn sum(intervals: [u32]) -> Int {
   var total = 0
   for interval in intervals { total +%= Int(interval) }

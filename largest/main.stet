@@ -7,6 +7,7 @@ const batches_per_comparison = 64
 
 data Mismatch { position: u32 }
 data WrongEnd { steps: Int, ticks: Int }
+data WrongLastStep { steps: Int, interval: Int }
 data TooSlow { took: Duration }
 
 fn compare(before: Profile, batch: [u32]) {
@@ -128,7 +129,7 @@ fn check_changes() {
     last = buffer[count - 1]
   }
 
-  if steps != u32.max_value() or last != 100_000 { fail WrongEnd { steps, ticks: last } }
+  if steps != u32.max_value() or last != 100_000 { fail WrongLastStep { steps, interval: last } }
 }
 
 fn main() {
