@@ -100,57 +100,59 @@ pub fn plan_path(path: Path) -> PathProfile fails PathError {
   if path.start_speed > segments[0].cruise_speed { fail :start_above_cruise }
   if path.end_speed > segments[segments.size - 1].cruise_speed { fail :end_above_cruise }
 
-  joints = path.joint_speeds()
+  squares = path.joints_squared()
 
   // The first joint falls short only if it can't slow in time, and the last if it can't be reached.
   proof ends_are_met(path)
-  (first, last) = (joints[0], joints[segments.size])
-  if first < squared(path.start_speed) { fail :cannot_stop(u32(first.isqrt())) }
-  if last < squared(path.end_speed) { fail :cannot_reach(u32(last.isqrt())) }
+  (first_squared, last_squared) = (squares[0], squares[segments.size])
+  if first_squared < squared(path.start_speed) { fail :cannot_stop(u32(first_squared.isqrt())) }
+  if last_squared < squared(path.end_speed) { fail :cannot_reach(u32(last_squared.isqrt())) }
 
   // A ramp can join each joint's speed to the next, so no segment has to be checked again.
   prove every at in 0..segments.size { path.leg(at).is_possible() } by { leg_is_possible(path, at) }
 
-  path.profile(joints)
+  path.profile(squares)
 }
 
 // Returns the square of each joint's speed. The first and last fall short of the start and end
 // speeds if the path can't meet those.
-fn Path.joint_speeds(self) -> List<u64> {
+fn Path.joints_squared(self) -> List<u64> {
   proved require @segments.size >= 1
   claim result.size == @segments.size + 1
-  claim every at, speed in result { speed == @joint_speed(at) }
+  claim every at, square in result { square == @joint_squared(at) }
 
   last = @segments.size
-  var joints = List.filled(last + 1, u64(0))
+  var squares = List.filled(last + 1, u64(0))
 
   // Backward: how fast the motor can be at each joint, and still slow in time.
-  joints[last] = min(squared(@end_speed), squared(@speed_limit(last)))
+  squares[last] = min(squared(@end_speed), squared(@speed_limit(last)))
   for at in reverse 0..last {
-    invariant every done in at..last + 1 { joints[done] == @stoppable(done) }
+    invariant every done in at..last + 1 { squares[done] == @stoppable_squared(done) }
 
-    joints[at] =
-      ramped(joints[at + 1], @deceleration, @segments[at].steps, squared(@speed_limit(at)))
+    limit_squared = squared(@speed_limit(at))
+    squares[at] =
+      squared_after_ramp(squares[at + 1], @deceleration, @segments[at].steps, limit_squared)
   }
 
   // Forward: how much of that it can reach.
-  joints[0] = min(joints[0], squared(@start_speed))
+  squares[0] = min(squares[0], squared(@start_speed))
   for at in 0..last {
     // The joints behind are settled.
-    invariant every done in 0..at + 1 { joints[done] == @joint_speed(done) }
+    invariant every done in 0..at + 1 { squares[done] == @joint_squared(done) }
 
     // Those ahead still hold what the backward pass left.
-    invariant every ahead in at + 1..last + 1 { joints[ahead] == @stoppable(ahead) }
+    invariant every ahead in at + 1..last + 1 { squares[ahead] == @stoppable_squared(ahead) }
 
-    joints[at + 1] = ramped(joints[at], @acceleration, @segments[at].steps, joints[at + 1])
+    squares[at + 1] =
+      squared_after_ramp(squares[at], @acceleration, @segments[at].steps, squares[at + 1])
   }
 
-  joints
+  squares
 }
 
-// Returns the square of the speed after a ramp, by v² = u² + 2ax, or `most` if that's lower.
-fn ramped(from: u64, rate: u32, steps: u32, most: u64) -> u64 {
-  u64(min(from + 2 * i128(rate) * steps, most))
+// Returns the square of the speed after a ramp, by v² = u² + 2ax, or the limit's if that's lower.
+fn squared_after_ramp(from_squared: u64, rate: u32, steps: u32, limit_squared: u64) -> u64 {
+  u64(min(from_squared + 2 * i128(rate) * steps, limit_squared))
 }
 
 // Returns the lowest of a joint's limit and its neighbors' cruise speeds.
@@ -167,9 +169,9 @@ fn Path.speed_limit(self, joint: Size) -> u32 {
   limit
 }
 
-fn Path.profile(self, joints: [u64]) -> PathProfile {
-  proved require @is_possible(), joints.size == @segments.size + 1
-  proved require every at, speed in joints { speed == @joint_speed(at) }
+fn Path.profile(self, squares: [u64]) -> PathProfile {
+  proved require @is_possible(), squares.size == @segments.size + 1
+  proved require every at, square in squares { square == @joint_squared(at) }
   proved require every at in 0..@segments.size { @leg(at).is_possible() }
   claim result.path == self and result.position() == 0
 
@@ -182,9 +184,9 @@ fn Path.profile(self, joints: [u64]) -> PathProfile {
     if segment.steps == 0 { continue }
     leg = Leg {
       steps: segment.steps,
-      start_squared: joints[at],
+      start_squared: squares[at],
       cruise_speed: segment.cruise_speed,
-      end_squared: joints[at + 1],
+      end_squared: squares[at + 1],
       acceleration: @acceleration,
       deceleration: @deceleration,
       timer_frequency: @timer_frequency,
@@ -325,17 +327,20 @@ fn PathProfile.advance(edit self, steps: u32) {
 // The rest of this file defines the terms that the claims use.
 
 pub spec fn Path.is_possible(self) -> Bool {
-  @passes_first_checks()
-    and @start_speed * @start_speed <= @stoppable(0)
-    and @end_speed * @end_speed <= @reachable(@segments.size)
+  @has_valid_segments()
+    and @has_valid_rates_and_timer()
+    and @start_speed * @start_speed <= @stoppable_squared(0)
+    and @end_speed * @end_speed <= @reachable_squared(@segments.size)
 }
 
-pub spec fn Path.passes_first_checks(self) -> Bool {
+// Whether there's a segment, and each has a cruise speed that the timer can give.
+pub spec fn Path.has_valid_segments(self) -> Bool {
   @segments.size >= 1
-    and (every segment in @segments { 1 <= segment.cruise_speed <= @timer_frequency })
-    and @timer_frequency <= max_timer_frequency
-    and @acceleration >= 1
-    and @deceleration >= 1
+    and every segment in @segments { 1 <= segment.cruise_speed <= @timer_frequency }
+}
+
+pub spec fn Path.has_valid_rates_and_timer(self) -> Bool {
+  @timer_frequency <= max_timer_frequency and @acceleration >= 1 and @deceleration >= 1
 }
 
 pub spec fn Path.has_fault(self, reason: PathError) -> Bool {
@@ -349,8 +354,9 @@ pub spec fn Path.has_fault(self, reason: PathError) -> Bool {
       @segments.find_where(segment => @timer_frequency < segment.cruise_speed) == at
     :start_above_cruise => @segments.first() is some(first) and @start_speed > first.cruise_speed
     :end_above_cruise => @segments.last() is some(last) and @end_speed > last.cruise_speed
-    :cannot_stop(highest) => highest < @start_speed and is_root(highest, @stoppable(0))
-    :cannot_reach(highest) => highest < @end_speed and is_root(highest, @reachable(@segments.size))
+    :cannot_stop(highest) => highest < @start_speed and is_root(highest, @stoppable_squared(0))
+    :cannot_reach(highest) =>
+      highest < @end_speed and is_root(highest, @reachable_squared(@segments.size))
   }
 }
 
@@ -360,24 +366,36 @@ pub spec fn is_root(speed: Int, square: Int) -> Bool {
 
 // The square of the highest speed at a joint from which the motor can slow in time for all that
 // follows.
-pub spec fn Path.stoppable(self, joint: Int) -> Int {
-  claim 0 <= result <= @most_at(joint)
+pub spec fn Path.stoppable_squared(self, joint: Int) -> Int {
+  claim 0 <= result <= @limit_squared(joint)
   decreases @segments.size - joint
 
-  if not (0 <= joint < @segments.size) { return min(@end_speed * @end_speed, @most_at(joint)) }
-  min(@stoppable(joint + 1) + 2 * @deceleration * @segments[joint].steps, @most_at(joint))
+  if not (0 <= joint < @segments.size) {
+    return min(@end_speed * @end_speed, @limit_squared(joint))
+  }
+
+  min(
+    @stoppable_squared(joint + 1) + 2 * @deceleration * @segments[joint].steps,
+    @limit_squared(joint),
+  )
 }
 
 // The square of the highest speed at a joint that the motor can get to from the start.
-pub spec fn Path.reachable(self, joint: Int) -> Int {
-  claim 0 <= result <= @most_at(joint)
+pub spec fn Path.reachable_squared(self, joint: Int) -> Int {
+  claim 0 <= result <= @limit_squared(joint)
   decreases joint
 
-  if not (0 < joint <= @segments.size) { return min(@start_speed * @start_speed, @most_at(joint)) }
-  min(@reachable(joint - 1) + 2 * @acceleration * @segments[joint - 1].steps, @most_at(joint))
+  if not (0 < joint <= @segments.size) {
+    return min(@start_speed * @start_speed, @limit_squared(joint))
+  }
+
+  min(
+    @reachable_squared(joint - 1) + 2 * @acceleration * @segments[joint - 1].steps,
+    @limit_squared(joint),
+  )
 }
 
-pub spec fn Path.most_at(self, joint: Int) -> Int {
+pub spec fn Path.limit_squared(self, joint: Int) -> Int {
   claim 0 <= result <= u64.max_value()
 
   if 0 <= joint <= @segments.size { @limit_at(joint) * @limit_at(joint) } else { 0 }
@@ -392,15 +410,17 @@ internal spec fn Path.limit_at(self, joint: Int) -> Int {
 }
 
 // The square of the speed at which a joint is passed.
-pub spec fn Path.joint_speed(self, joint: Int) -> Int { min(@stoppable(joint), @reachable(joint)) }
+pub spec fn Path.joint_squared(self, joint: Int) -> Int {
+  min(@stoppable_squared(joint), @reachable_squared(joint))
+}
 
 internal spec fn Path.leg(self, segment: Int) -> Leg {
   given = @segments.get(segment) else Segment { steps: 0, cruise_speed: 0 }
   Leg {
     steps: given.steps,
-    start_squared: u64(@joint_speed(segment)),
+    start_squared: u64(@joint_squared(segment)),
     cruise_speed: given.cruise_speed,
-    end_squared: u64(@joint_speed(segment + 1)),
+    end_squared: u64(@joint_squared(segment + 1)),
     acceleration: @acceleration,
     deceleration: @deceleration,
     timer_frequency: @timer_frequency,

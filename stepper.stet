@@ -81,10 +81,10 @@ pub fn plan(move: Move) -> Profile fails PlanError {
   if move.end_speed > move.cruise_speed { fail :end_above_cruise }
 
   (start_squared, end_squared) = (squared(move.start_speed), squared(move.end_speed))
-  stoppable = end_squared + 2 * i128(move.deceleration) * move.steps
-  reachable = start_squared + 2 * i128(move.acceleration) * move.steps
-  if start_squared > stoppable { fail :cannot_stop(u32(Int(stoppable).isqrt())) }
-  if end_squared > reachable { fail :cannot_reach(u32(Int(reachable).isqrt())) }
+  stoppable_squared = end_squared + 2 * i128(move.deceleration) * move.steps
+  reachable_squared = start_squared + 2 * i128(move.acceleration) * move.steps
+  if start_squared > stoppable_squared { fail :cannot_stop(u32(Int(stoppable_squared).isqrt())) }
+  if end_squared > reachable_squared { fail :cannot_reach(u32(Int(reachable_squared).isqrt())) }
 
   Profile { move, position: 0, schedule: move.leg().schedule() }
 }

@@ -13,7 +13,7 @@ proof fn cut_is_possible(path: Path, move: Move) {
 
 proof fn stoppable_is_the_moves(path: Path, move: Move, joint: Int) {
   require is_cut_from(path, move), 0 <= joint <= path.segments.size
-  claim 2 * path.stoppable(joint)
+  claim 2 * path.stoppable_squared(joint)
     == min(move.leg().exit_energy(path.steps_before(joint) - 1), move.leg().cruise_energy())
   decreases path.segments.size - joint
 
@@ -22,7 +22,7 @@ proof fn stoppable_is_the_moves(path: Path, move: Move, joint: Int) {
 
 proof fn reachable_is_the_moves(path: Path, move: Move, joint: Int) {
   require is_cut_from(path, move), 0 <= joint <= path.segments.size
-  claim 2 * path.reachable(joint)
+  claim 2 * path.reachable_squared(joint)
     == min(move.leg().entry_energy(path.steps_before(joint)), move.leg().cruise_energy())
   decreases joint
 

@@ -3,9 +3,9 @@ part of stepper
 
 proof fn ends_are_met(path: Path) {
   require path.segments.size >= 1
-  claim path.joint_speed(0) == min(path.start_speed * path.start_speed, path.stoppable(0))
-  claim path.joint_speed(path.segments.size)
-    == min(path.end_speed * path.end_speed, path.reachable(path.segments.size))
+  claim path.joint_squared(0) == min(path.start_speed * path.start_speed, path.stoppable_squared(0))
+  claim path.joint_squared(path.segments.size)
+    == min(path.end_speed * path.end_speed, path.reachable_squared(path.segments.size))
 }
 
 internal proof fn leg_is_possible(path: Path, segment: Int) {
@@ -17,10 +17,10 @@ internal proof fn leg_is_possible(path: Path, segment: Int) {
 
 internal proof fn limits_apply(path: Path, segment: Int) {
   require 0 <= segment < path.segments.size
-  claim max(path.most_at(segment), path.most_at(segment + 1))
+  claim max(path.limit_squared(segment), path.limit_squared(segment + 1))
     <= path.segments[segment].cruise_speed * path.segments[segment].cruise_speed
   claim if path.segments[segment].end_limit is some(limit) {
-    path.most_at(segment + 1) <= limit * limit
+    path.limit_squared(segment + 1) <= limit * limit
   }
 }
 

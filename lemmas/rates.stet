@@ -3,9 +3,9 @@ part of proved
 
 proof fn joints_follow(path: Path, early: Int, late: Int) {
   require path.is_possible(), 0 <= early <= late <= path.segments.size
-  claim path.joint_speed(late) - path.joint_speed(early)
+  claim path.joint_squared(late) - path.joint_squared(early)
     <= 2 * path.acceleration * (path.steps_before(late) - path.steps_before(early))
-  claim path.joint_speed(early) - path.joint_speed(late)
+  claim path.joint_squared(early) - path.joint_squared(late)
     <= 2 * path.deceleration * (path.steps_before(late) - path.steps_before(early))
   decreases late
 
@@ -59,7 +59,8 @@ proof fn speeds_up_across(path: Path, early: Step, late: Step, joint: Int) {
     late.is_in(path),
     early.segment < joint <= late.segment
   require path.steps_before(joint) == path.steps_before(early.segment + 1)
-  require joint == early.segment + 1 or path.stoppable(joint) == path.joint_speed(early.segment + 1)
+  require joint == early.segment + 1
+    or path.stoppable_squared(joint) == path.joint_squared(early.segment + 1)
   claim limits.gains_at_most(
     path.timer_frequency,
     early.interval - 1,
@@ -73,7 +74,7 @@ proof fn speeds_up_across(path: Path, early: Step, late: Step, joint: Int) {
   joints_follow(path, early.segment + 1, joint)
   joints_follow(path, joint, late.segment)
 
-  if leg.end_squared == path.most_at(joint) or only_rises(leg) {
+  if leg.end_squared == path.limit_squared(joint) or only_rises(leg) {
     leg_limits.rounding_keeps_bounds(
       other,
       late.at,
@@ -86,7 +87,7 @@ proof fn speeds_up_across(path: Path, early: Step, late: Step, joint: Int) {
     speeds_up_across(path, early, late, joint + 1)
   } else {
     // The next segment brakes all the way.
-    prove path.joint_speed(joint + 1) + 2 * path.deceleration * path.segments[joint].steps
+    prove path.joint_squared(joint + 1) + 2 * path.deceleration * path.segments[joint].steps
       <= leg.end_squared
     if joint < late.segment { joints_follow(path, joint + 1, late.segment) }
 
@@ -102,7 +103,7 @@ proof fn slows_across(path: Path, early: Step, late: Step, joint: Int) {
     late.is_in(path),
     early.segment < joint <= late.segment
   require path.steps_before(joint) == path.steps_before(late.segment)
-  require joint == late.segment or path.reachable(joint) == path.joint_speed(late.segment)
+  require joint == late.segment or path.reachable_squared(joint) == path.joint_squared(late.segment)
   claim limits.gains_at_most(
     path.timer_frequency,
     late.interval - 1,
@@ -117,7 +118,7 @@ proof fn slows_across(path: Path, early: Step, late: Step, joint: Int) {
   stepper.steps_add_up(path, early.segment + 1, joint)
   joints_follow(path, early.segment + 1, joint)
 
-  if leg.end_squared == path.most_at(joint) or only_rises(leg) {
+  if leg.end_squared == path.limit_squared(joint) or only_rises(leg) {
     leg_limits.rounding_keeps_bounds(
       other,
       early.at,
@@ -129,7 +130,7 @@ proof fn slows_across(path: Path, early: Step, late: Step, joint: Int) {
   } else if path.segments[joint - 1].steps == 0 {
     slows_across(path, early, late, joint - 1)
   } else {
-    prove path.joint_speed(joint - 1) + 2 * path.acceleration * path.segments[joint - 1].steps
+    prove path.joint_squared(joint - 1) + 2 * path.acceleration * path.segments[joint - 1].steps
       <= leg.end_squared
     if early.segment < joint - 1 { joints_follow(path, early.segment + 1, joint - 1) }
 

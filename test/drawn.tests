@@ -47,8 +47,8 @@ pub fn any_move_to_change(max_steps: Int) -> Move {
   if Sim.below(2) == 0 { any_move(max_steps) } else { any_coarse_move(max_steps) }
 }
 
-// Returns a path that passes the first checks, though it may not meet its start or end speed. Ramps
-// are often only a few steps long, so that many of them end beside a joint.
+// Returns a path with valid segments, rates and timer, though it may not meet its start or end
+// speed. Ramps are often only a few steps long, so that many of them end beside a joint.
 pub fn any_path(max_steps: Int) -> Path {
   timer_frequency = any_up_to(max_timer_frequency)
   top = Int(any_up_to(timer_frequency))

@@ -91,7 +91,7 @@ pub fn steps_of(path: Path) -> Int { path.segments.sum(each_segment => Int(each_
 
 // The plain version makes no passes. It tries a ramp to or from every bound in the path, and
 // returns the lowest squared speed that they allow at `step`.
-fn model_speed(path: Path, bounds: [Bound], step: Int) -> u64 {
+fn model_squared(path: Path, bounds: [Bound], step: Int) -> u64 {
   allowed = bounds.map(bound => {
     rate = if bound.step < step { path.acceleration } else { path.deceleration }
     i128(bound.speed) * bound.speed + 2 * i128(rate) * (bound.step - step).abs()
@@ -103,8 +103,8 @@ fn model_speed(path: Path, bounds: [Bound], step: Int) -> u64 {
 pub fn model_path_refusal(path: Path) -> PathError? {
   start = Bound { step: 0, speed: path.start_speed }
   end = Bound { step: steps_of(path), speed: path.end_speed }
-  highest_start = model_speed(path, bounds_of(path) + [end], start.step).isqrt()
-  highest_end = model_speed(path, bounds_of(path) + [start], end.step).isqrt()
+  highest_start = model_squared(path, bounds_of(path) + [end], start.step).isqrt()
+  highest_end = model_squared(path, bounds_of(path) + [start], end.step).isqrt()
   if start.speed > highest_start { return :cannot_stop(u32(highest_start)) }
   if end.speed > highest_end { return :cannot_reach(u32(highest_end)) }
   none
@@ -118,9 +118,9 @@ pub fn model_legs(path: Path) -> List<Leg> {
   for each_segment in path.segments {
     planned.push(Leg {
       steps: each_segment.steps,
-      start_squared: model_speed(path, bounds, step),
+      start_squared: model_squared(path, bounds, step),
       cruise_speed: each_segment.cruise_speed,
-      end_squared: model_speed(path, bounds, step + each_segment.steps),
+      end_squared: model_squared(path, bounds, step + each_segment.steps),
       acceleration: path.acceleration,
       deceleration: path.deceleration,
       timer_frequency: path.timer_frequency,
