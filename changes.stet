@@ -49,46 +49,54 @@ pub fn Profile.change_steps(edit self, steps: u32) fails ChangeError {
 // Whether the first `count` intervals are also those of the same move with more steps. It compares
 // just a few of them, however many there are.
 fn Profile.starts_like(self, longer: Profile, count: u32) -> Bool {
-  proved require @move == Move { ..longer.move, steps: @move.steps }
-  proved require count <= @move.steps < longer.move.steps
+  proved require @is_shortened(longer), count <= @move.steps
   claim result == @move.leg().starts_like(longer.move.leg(), count)
 
-  spec short = @move.leg()
-  spec long = longer.move.leg()
-
   // The first steps that can differ are the two around this move's turn to braking.
-  brake_from = Int(@schedule.brake_from)
-  proof legs.agree_before_braking(short, long, @schedule.cruise_from, brake_from)
-  for step in max(brake_from - 1, 0)..min(brake_from + 1, count) {
-    invariant short.starts_like(long, step)
+  turn = Int(@schedule.brake_from)
+  proof legs.agree_before_braking(@move.leg(), longer.move.leg(), @schedule.cruise_from, turn)
+  @agrees_step_by_step(longer, max(turn - 1, 0), min(turn + 1, count))
+    and @agrees_while_braking(longer, turn + 1, count)
+}
 
+// Whether the two moves have the same intervals for the steps in `from..to`.
+fn Profile.agrees_step_by_step(self, longer: Profile, from: Int, to: Int) -> Bool {
+  proved require @is_shortened(longer), from >= 0, to <= @move.steps
+  claim result == @move.leg().agrees_between(longer.move.leg(), from, to)
+
+  for step in from..to {
     (own, other) = (@interval_at(step), longer.interval_at(step))
-    proof legs.agree_if_equal(short, long, step, own, other)
+    proof legs.agree_if_equal(@move.leg(), longer.move.leg(), step, own, other)
     if own != other { return false }
   }
 
-  (first, last) = (brake_from + 1, Int(count) - 1)
-  if first > last { return true }
+  true
+}
 
-  // After those, this move only slows, and is never the faster. So they agree just if its slowest
-  // step is as quick as the longer move's quickest, which is next to where that stops accelerating.
-  peak = Int(longer.schedule.cruise_from)
-  before_peak = longer.interval_at((peak - 1).clamp(first, last))
-  after_peak = longer.interval_at(peak.clamp(first, last))
-  (slowest, quickest) = (@interval_at(last), min(before_peak, after_peak))
-  proof legs.peak_is_quickest(
-    long, peak, longer.schedule.brake_from, first, last, before_peak, after_peak,
-  )
-  proof legs.agree_while_braking(
-    short,
-    long,
-    first,
-    last,
-    slowest,
-    quickest,
-    if before_peak <= after_peak { (peak - 1).clamp(first, last) } else { peak.clamp(first, last) },
-  )
+// This gives the same answer without a loop, for steps after this move's first braking one. There
+// it only slows, and is never the faster. So the two agree just if its slowest step is as quick as
+// the longer move's quickest.
+fn Profile.agrees_while_braking(self, longer: Profile, from: Int, to: Int) -> Bool {
+  proved require @is_shortened(longer), from > @schedule.brake_from, to <= @move.steps
+  claim result == @move.leg().agrees_between(longer.move.leg(), from, to)
+
+  if from >= to { return true }
+  (slowest, quickest) = (@interval_at(to - 1), longer.quickest_interval(from, to - 1))
+  proof legs.agree_while_braking(@move.leg(), longer.move.leg(), from, to - 1, slowest, quickest)
   slowest <= quickest
+}
+
+// Returns the shortest interval of the steps from `first` to `last`. It's one of the two that are
+// nearest to where the move stops accelerating.
+fn Profile.quickest_interval(self, first: Int, last: Int) -> u32 {
+  proved require 0 <= first <= last < @move.steps
+  claim @move.leg().has_quickest(first, last, result)
+
+  peak = Int(@schedule.cruise_from)
+  before = @interval_at((peak - 1).clamp(first, last))
+  after = @interval_at(peak.clamp(first, last))
+  proof legs.peak_is_quickest(@move.leg(), peak, @schedule.brake_from, first, last, before, after)
+  min(before, after)
 }
 
 fn Profile.interval_at(self, step: Int) -> u32 {
@@ -116,4 +124,9 @@ pub spec fn Profile.refuses(self, steps: u32, reason: ChangeError) -> Bool {
     :too_late_to_shorten => @position <= steps < @move.steps and changed.is_possible()
     :too_late_to_lengthen => steps > @move.steps and changed.is_possible()
   }
+}
+
+// Whether this profile's move is the other's with fewer steps.
+spec fn Profile.is_shortened(self, longer: Profile) -> Bool {
+  @move.steps < longer.move.steps and @move == Move { ..longer.move, steps: @move.steps }
 }

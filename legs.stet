@@ -256,7 +256,11 @@ pub spec fn Leg.has_interval(self, step: Int, interval: Int) -> Bool {
 
 // Whether the two legs have the same first `count` intervals.
 pub spec fn Leg.starts_like(self, other: Leg, count: Int) -> Bool {
-  every step in 0..count { @agrees_at(other, step) }
+  @agrees_between(other, 0, count)
+}
+
+pub spec fn Leg.agrees_between(self, other: Leg, from: Int, to: Int) -> Bool {
+  every step in from..to { @agrees_at(other, step) }
 }
 
 pub spec fn Leg.agrees_at(self, other: Leg, step: Int) -> Bool {
@@ -285,6 +289,18 @@ pub spec fn Leg.is_at_most(self, step: Int, limit: Int) -> Bool {
   every interval: u32 {
     if @has_interval(step, interval) { interval <= limit }
   }
+}
+
+spec fn Leg.is_at_least(self, step: Int, limit: Int) -> Bool {
+  every interval: u32 {
+    if @has_interval(step, interval) { interval >= limit }
+  }
+}
+
+// Whether this is the shortest interval of the steps from `first` to `last`.
+pub spec fn Leg.has_quickest(self, first: Int, last: Int, interval: Int) -> Bool {
+  (every step in first..last + 1 { @is_at_least(step, interval) })
+    and (any step in first..last + 1 { @has_interval(step, interval) })
 }
 
 pub spec fn Leg.has_corner_interval(self, step: Int, interval: Int) -> Bool {

@@ -60,12 +60,6 @@ proof fn exit_is_later(short: Leg, long: Leg, step: Int) {
     or long.exit_energy(step) >= short.exit_energy(step) + 8 * short.deceleration
 }
 
-spec fn Leg.is_at_least(self, step: Int, limit: Int) -> Bool {
-  every interval: u32 {
-    if @has_interval(step, interval) { interval >= limit }
-  }
-}
-
 internal proof fn peak_is_quickest(
   leg: Leg,
   cruise_from: Int,
@@ -78,7 +72,9 @@ internal proof fn peak_is_quickest(
   require leg.is_possible(), leg.has_phases(cruise_from, brake_from), 0 <= first <= last < leg.steps
   require leg.has_interval((cruise_from - 1).clamp(first, last), before)
   require leg.has_interval(cruise_from.clamp(first, last), after)
-  claim every step in first..last + 1 { leg.is_at_least(step, min(before, after)) } by {
+  claim leg.has_quickest(first, last, min(before, after))
+
+  prove every step in first..last + 1 { leg.is_at_least(step, min(before, after)) } by {
     if step < cruise_from {
       quickens(leg, step, (cruise_from - 1).clamp(first, last), before)
     } else {
@@ -150,21 +146,23 @@ internal proof fn agree_while_braking(
   last: Int,
   slowest: u32,
   quickest: u32,
-  at: Int,
 ) {
-  require short.is_shortened(long), 1 <= first <= at <= last < short.steps
+  require short.is_shortened(long), 1 <= first <= last < short.steps
   require short.decelerates_at(first - 1), short.has_interval(last, slowest)
-  require long.has_interval(at, quickest)
-  require every step in first..last + 1 { long.is_at_least(step, quickest) }
-  claim (slowest <= quickest) == every step in first..last + 1 { short.agrees_at(long, step) }
+  require long.has_quickest(first, last, quickest)
+  claim (slowest <= quickest) == short.agrees_between(long, first, last + 1)
 
   if slowest <= quickest {
     prove every step in first..last + 1 { short.agrees_at(long, step) } by {
       is_squeezed(short, long, step, last, slowest, quickest)
     }
-  } else if every step in first..last + 1 { short.agrees_at(long, step) } {
-    // This can't happen, since the shorter leg would never slow from its interval at `at`.
-    stays_level(short, long, at, quickest, last, slowest)
+  } else if short.agrees_between(long, first, last + 1) {
+    // This can't happen, since the shorter leg would never slow from the quickest interval.
+    prove every step in first..last + 1 { not long.has_interval(step, quickest) } by {
+      if long.has_interval(step, quickest) {
+        stays_level(short, long, step, quickest, last, slowest)
+      }
+    }
   }
 }
 
@@ -183,7 +181,7 @@ proof fn is_squeezed(short: Leg, long: Leg, step: Int, last: Int, slowest: u32, 
 proof fn stays_level(short: Leg, long: Leg, step: Int, own: u32, last: Int, slowest: u32) {
   require short.is_shortened(long), 0 <= step <= last < short.steps, short.falls_throughout(step)
   require short.has_interval(step, own), short.has_interval(last, slowest)
-  require every later in step + 1..last + 1 { short.agrees_at(long, later) }
+  require short.agrees_between(long, step + 1, last + 1)
   claim slowest <= own
   decreases last - step
 
