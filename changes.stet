@@ -113,8 +113,16 @@ pub spec fn Profile.can_change_to(self, steps: u32) -> Bool {
   steps >= @position
     and changed.is_possible()
     and @move.leg().starts_like(changed.leg(), @position)
-    and (steps <= @move.steps or @position == 0 or @position < @move.steps)
+    and not @would_restart(steps)
 }
+
+// Whether this count would lengthen a move that has ended. Its motor may have stopped by then, and
+// would stall if it went on at speed.
+pub spec fn Profile.would_restart(self, steps: u32) -> Bool { @has_ended() and steps > @move.steps }
+
+// A move has *ended* once it has given at least one interval and has none left. So one of no steps
+// never has.
+pub spec fn Profile.has_ended(self) -> Bool { @position >= 1 and @position >= @move.steps }
 
 pub spec fn Profile.refuses(self, steps: u32, reason: ChangeError) -> Bool {
   changed = Move { ..@move, steps }

@@ -60,7 +60,7 @@ pub type PathProfile {
   stages: List<Stage>,
   steps: i128,
   longest: u32?,
-  stage_index: Size,    // The stage that the next step is in, or past the last once finished.
+  stage_index: Size,    // The stage that the next step is in, or past the last if there is none.
   stage_position: u32,  // The number of that stage's intervals that have been given out.
 }
   claim @path.is_possible() and @steps == @path.steps()
@@ -220,7 +220,7 @@ pub fn PathProfile.remaining_steps(self) -> i128 {
   @steps - stage.first_step - @stage_position
 }
 
-// Returns the segment that the next step belongs to, or none once the path is over.
+// Returns the segment that the next step belongs to, or none if no steps are left.
 pub fn PathProfile.current_segment(self) -> SegmentProgress? {
   claim (result is none) == (@position() == @path.steps())
   claim if result is some(current) {
@@ -236,7 +236,7 @@ pub fn PathProfile.current_segment(self) -> SegmentProgress? {
 }
 
 pub PathProfile is Iterator {
-  // Returns the ticks to wait before the next pulse, or none once the path is over.
+  // Returns the ticks to wait before the next pulse, or none if no steps are left.
   fn next(edit self) -> u32? {
     claim never allocates
     claim never frees
@@ -256,7 +256,7 @@ pub PathProfile is Iterator {
 }
 
 // Writes the next intervals to the start of `out`, and returns how many there are. That's less than
-// `out.size` only when the path ends, and the rest of `out` is then left as it was.
+// `out.size` only if the steps run out, and the rest of `out` is then left as it was.
 pub fn PathProfile.fill(edit self, edit out: [u32]) -> Size {
   claim same as PathProfile.plain_fill
   claim result == min(out.size, @path.steps() - (old self).position())
@@ -311,7 +311,7 @@ fn PathProfile.plain_fill(edit self, edit out: [u32]) -> Size {
   out.size
 }
 
-// Moves on within the current stage, and to the next if that finishes it.
+// Moves on within the current stage, and to the next if that leaves it no steps.
 fn PathProfile.advance(edit self, steps: u32) {
   proved require @stage_index < @stages.size
   proved require @stage_position + steps <= @stages[@stage_index].leg.steps

@@ -248,7 +248,7 @@ test "one step passes over 100,000 empty segments" {
   expect profile.current_segment() is none
 }
 
-test "a path of empty segments is finished from the start" {
+test "a path of empty segments has no steps left from the start" {
   var profile = plan_path(path_of(8000, [segment(0, 4000), segment(0, 4000)]))
   expect profile.longest_interval() is none
   expect profile.current_segment() is none

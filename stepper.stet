@@ -107,7 +107,7 @@ pub fn Profile.remaining_steps(self) -> u32 {
 }
 
 pub Profile is Iterator {
-  // Returns the ticks to wait before the next pulse, or none once the move is over.
+  // Returns the ticks to wait before the next pulse, or none if no steps are left.
   fn next(edit self) -> u32? {
     claim never allocates
     claim never frees
@@ -130,7 +130,7 @@ pub Profile is Iterator {
 }
 
 // Writes the next intervals to the start of `out`, and returns how many there are. That's less than
-// `out.size` only when the move ends, and the rest of `out` is then left as it was.
+// `out.size` only if the steps run out, and the rest of `out` is then left as it was.
 pub fn Profile.fill(edit self, edit out: [u32]) -> Size {
   claim same as Profile.plain_fill
   claim result == min(out.size, (old self).remaining_steps())

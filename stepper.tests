@@ -287,7 +287,7 @@ test "a ramp that's shorter than a step still takes its time" {
 
 // Running a profile, by single calls and by batches.
 
-test "a finished move stays finished" {
+test "a move that has ended gives no more intervals" {
   var profile = plan(Move { ..plotter, steps: 2 })
   expect profile.next() == 15_812
   expect (profile.position, profile.remaining_steps()) == (1, 1)
