@@ -254,6 +254,16 @@ pub spec fn Leg.has_interval(self, step: Int, interval: Int) -> Bool {
   }
 }
 
+// Whether these are all of the leg's intervals.
+pub spec fn Leg.has_intervals(self, intervals: [u32]) -> Bool {
+  intervals.size == @steps and @has_first_intervals(intervals)
+}
+
+// Whether these are its intervals so far, however many that is.
+pub spec fn Leg.has_first_intervals(self, intervals: [u32]) -> Bool {
+  every step, interval in intervals { @has_interval(step, interval) }
+}
+
 // Whether the two legs have the same first `count` intervals.
 pub spec fn Leg.starts_like(self, other: Leg, count: Int) -> Bool {
   @agrees_between(other, 0, count)

@@ -463,6 +463,11 @@ pub spec fn Path.has_interval(self, step: Int, interval: Int) -> Bool {
   @leg(segment).has_interval(step - @steps_before(segment), interval)
 }
 
+// Whether these are all of the path's intervals.
+internal spec fn Path.has_intervals(self, intervals: [u32]) -> Bool {
+  intervals.size == @steps() and every step, interval in intervals { @has_interval(step, interval) }
+}
+
 // Whether this is the longest interval in the first `count` segments.
 pub spec fn Path.has_longest(self, count: Int, longest: u32?) -> Bool {
   ticks = longest else return @steps_before(count) == 0

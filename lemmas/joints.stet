@@ -8,7 +8,7 @@ proof fn are_within_limits(path: Path, squares: [Int]) {
 }
 
 proof fn step_before_joint_brakes(path: Path, intervals: [u32], joint: Int, speed: Int) {
-  require path.is_possible(), are_intervals(path, intervals), 0 <= joint <= path.segments.size
+  require path.is_possible(), path.has_intervals(intervals), 0 <= joint <= path.segments.size
   require speed >= 0, path.joint_squared(joint) <= speed * speed
   claim brakes_for(path, intervals, joint, speed)
   decreases joint

@@ -2,7 +2,7 @@
 part of proved
 
 proof fn keeps_to_rules(leg: Leg, intervals: [u32]) {
-  require leg.is_possible(), total_time.are_intervals(leg, intervals)
+  require leg.is_possible(), leg.has_intervals(intervals)
   claim every step, interval in intervals {
     interval * leg.cruise_speed >= leg.timer_frequency
   } by {
@@ -33,7 +33,7 @@ proof fn keeps_to_rules(leg: Leg, intervals: [u32]) {
 }
 
 proof fn is_longest(path: Path, intervals: [u32], longest: u32) {
-  require path.is_possible(), are_intervals(path, intervals)
+  require path.is_possible(), path.has_intervals(intervals)
   require path.has_longest(path.segments.size, longest)
   claim every step, interval in intervals { interval <= longest } by {
     segment = path.segment_of(step, path.segments.size)

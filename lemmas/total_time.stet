@@ -9,11 +9,6 @@ import ./ramps { Ramp }
 
 part total_time_lower, total_time_upper
 
-pub spec fn are_intervals(leg: Leg, intervals: [u32]) -> Bool {
-  intervals.size == leg.steps
-    and every step, interval in intervals { leg.has_interval(step, interval) }
-}
-
 spec fn ramp_up(leg: Leg, ends: Ends) -> Ramp {
   Ramp {
     frequency: leg.timer_frequency,

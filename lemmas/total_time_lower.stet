@@ -4,7 +4,7 @@ part of total_time
 // Each ramp's whole steps take at least as long as a smooth ramp's. The steps between them take as
 // long as at the top speed, plus what's lost to the rest of each ramp.
 pub proof fn is_no_quicker(leg: Leg, ends: Ends, intervals: [u32]) {
-  require leg.is_possible(), ends.are_rounded_up(leg), are_intervals(leg, intervals)
+  require leg.is_possible(), ends.are_rounded_up(leg), leg.has_intervals(intervals)
   claim takes_at_most(leg, ends, intervals.sum(), leg.timer_frequency)
 
   if intervals.is_empty() {
@@ -138,7 +138,7 @@ spec fn Lost.is_covered(self, top: Int, frequency: Int, steps: Int, ticks: Int) 
 }
 
 proof fn middle_is_long_enough(leg: Leg, intervals: [u32], from: Int, to: Int, lost: Lost) {
-  require leg.is_possible(), are_intervals(leg, intervals), 0 <= from < to <= leg.steps
+  require leg.is_possible(), leg.has_intervals(intervals), 0 <= from < to <= leg.steps
   require leg.top_energy() < min(leg.entry_energy(from + 1), leg.exit_energy(to - 2))
   require lost.is_allowed(leg.stretch_up(from), leg.stretch_down(to - 1))
   claim lost.is_covered(leg.top_energy(), leg.timer_frequency, to - from, intervals[from..to].sum())

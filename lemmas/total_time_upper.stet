@@ -11,7 +11,7 @@ pub proof fn is_not_much_slower(
 ) {
   require leg.is_possible(),
     ends.are_rounded_down(leg),
-    are_intervals(leg, intervals),
+    leg.has_intervals(intervals),
     intervals.size >= 1
   require leg.has_phases(cruise_from, brake_from)
   claim not takes_at_most(
@@ -77,7 +77,7 @@ proof fn rising_keeps_up(
 ) {
   require leg.is_possible(),
     ends.are_rounded_down(leg),
-    are_intervals(leg, intervals),
+    leg.has_intervals(intervals),
     intervals.size >= 2
   require leg.has_phases(cruise_from, brake_from)
   claim is_on_time(
@@ -114,7 +114,7 @@ proof fn falling_keeps_up(
 ) {
   require leg.is_possible(),
     ends.are_rounded_down(leg),
-    are_intervals(leg, intervals),
+    leg.has_intervals(intervals),
     intervals.size >= 2
   require leg.has_phases(cruise_from, brake_from)
   claim is_on_time(

@@ -7,16 +7,16 @@ pub type Call = next | fill(u16) | change_steps(u32)
 // along with every interval that was given.
 fn run_calls(move: Move, calls: [Call]) -> (u32, List<u32>) {
   claim succeeds == move.is_possible()
-  claim if succeeds {
-    are_moves_intervals(Move { ..move, steps: result.0 }, result.1)
-  }
-
   claim if succeeds { result.1.size == result.0 }
+  claim if succeeds {
+    last = Move { ..move, steps: result.0 }
+    last.is_possible() and last.leg().has_intervals(result.1)
+  }
 
   var profile = stepper.plan(move), accepted = move.steps, given = List<u32>()
   for call in calls {
     invariant profile.move == Move { ..move, steps: accepted } and given.size == profile.position
-    invariant are_moves_intervals(profile.move, given)
+    invariant profile.move.leg().has_first_intervals(given)
 
     match call {
       :next => if profile.next() is some(interval) { given.push(interval) }
@@ -34,17 +34,13 @@ fn run_calls(move: Move, calls: [Call]) -> (u32, List<u32>) {
 
   while profile.next() is some(interval) {
     invariant profile.move == Move { ..move, steps: accepted } and given.size == profile.position
-    invariant are_moves_intervals(profile.move, given)  // As in the loop above.
+    invariant profile.move.leg().has_first_intervals(given)  // As in the loop above.
     decreases accepted - profile.position
 
     given.push(interval)
   }
 
   (accepted, given)
-}
-
-spec fn are_moves_intervals(move: Move, given: [u32]) -> Bool {
-  move.is_possible() and every step, interval in given { move.has_interval(step, interval) }
 }
 
 // Returns the intervals that a changed move gives, and those of a move that was planned with its

@@ -6,9 +6,7 @@ pub fn run(move: Move) -> List<u32> {
   claim terminates
   claim succeeds == move.is_possible()
   claim if succeeds { result.size == move.steps }
-  claim if succeeds {
-    every step, interval in result { move.has_interval(step, interval) }
-  }
+  claim if succeeds { move.leg().has_intervals(result) }
 
   // No step is faster than the cruise speed.
   claim if succeeds {

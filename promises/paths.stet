@@ -5,7 +5,7 @@ part of proved
 pub fn run_path(path: Path) -> List<u32> {
   claim terminates
   claim succeeds == path.is_possible()
-  claim if succeeds { are_intervals(path, result) }
+  claim if succeeds { path.has_intervals(result) }
 
   var profile = stepper.plan_path(path), intervals = List<u32>()
   while profile.next() is some(interval) {
@@ -16,11 +16,6 @@ pub fn run_path(path: Path) -> List<u32> {
   }
 
   intervals
-}
-
-spec fn are_intervals(path: Path, intervals: [u32]) -> Bool {
-  intervals.size == path.steps()
-    and every step, interval in intervals { path.has_interval(step, interval) }
 }
 
 // Runs a path, and returns the intervals of one of its segments.
