@@ -18,13 +18,8 @@ proof fn keeps_to_rules(leg: Leg, intervals: [u32]) {
   }
 
   claim every ends: Ends {
-    if intervals.size >= 1 and ends.are_rounded_down(leg) {
-      not textbook.takes_at_most(
-        leg,
-        ends,
-        3 * (intervals.sum() - leg.steps) - intervals[0] - intervals[leg.steps - 1],
-        3 * leg.timer_frequency,
-      )
+    if ends.are_rounded_down(leg) {
+      textbook.is_within_allowance(leg, ends, intervals, leg.timer_frequency)
     }
   } by {
     schedule = leg.schedule()

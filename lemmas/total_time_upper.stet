@@ -9,22 +9,14 @@ pub proof fn is_not_much_slower(
   cruise_from: Int,
   brake_from: Int,
 ) {
-  require leg.is_possible(),
-    ends.are_rounded_down(leg),
-    leg.has_intervals(intervals),
-    intervals.size >= 1
+  require leg.is_possible(), ends.are_rounded_down(leg), leg.has_intervals(intervals)
   require leg.has_phases(cruise_from, brake_from)
-  claim not takes_at_most(
-    leg,
-    ends,
-    3 * (intervals.sum() - leg.steps) - intervals[0] - intervals[leg.steps - 1],
-    3 * leg.timer_frequency,
-  )
+  claim textbook.is_within_allowance(leg, ends, intervals, leg.timer_frequency)
 
-  time = 3 * (intervals.sum() - leg.steps) - intervals[0] - intervals[leg.steps - 1]
+  time = textbook.thirds_less_allowance(intervals)
   if leg.steps == 1 {
     only_step_keeps_up(leg, ends, intervals[0], time)
-  } else {
+  } else if leg.steps > 1 {
     (rising, falling) = (intervals[..cruise_from], intervals[brake_from..].reversed())
     cruising = intervals[cruise_from..brake_from]
     rising_keeps_up(leg, ends, intervals, cruise_from, brake_from)

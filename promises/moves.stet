@@ -150,29 +150,25 @@ pub fn run_against_textbook(move: Move) -> List<u32> {
     )
   }
 
-  // The textbook's time is more than the total, less a tick for each step and a third of the first
-  // and last intervals.
-  claim if succeeds and result.first() is some(first) and result.last() is some(last) {
-    not textbook.takes_at_most(
+  // Nor does it take much longer than that.
+  claim if succeeds {
+    textbook.is_within_allowance(
       move.leg(),
       textbook.exact_ends(move),
-      3 * (result.sum() - move.steps) - first - last,
-      3 * move.timer_frequency,
+      result,
+      move.timer_frequency,
     )
   }
 
   (phases, intervals) = (stepper.plan(move).phases(), run(move))
   proof total_time.is_no_quicker(move.leg(), textbook.exact_ends(move), intervals)
-  if not intervals.is_empty() {
-    spec brake_from = phases.accelerating + phases.cruising
-    proof total_time.is_not_much_slower(
-      move.leg(),
-      textbook.exact_ends(move),
-      intervals,
-      phases.accelerating,
-      brake_from,
-    )
-  }
+  proof total_time.is_not_much_slower(
+    move.leg(),
+    textbook.exact_ends(move),
+    intervals,
+    phases.accelerating,
+    phases.accelerating + phases.cruising,
+  )
 
   intervals
 }

@@ -40,15 +40,10 @@ pub fn run_segment(path: Path, segment: Size) -> List<u32> {
     }
   }
 
-  claim if succeeds and result.first() is some(first) and result.last() is some(last) {
+  claim if succeeds {
     every ends: Ends {
       if ends.are_rounded_down(path.leg(segment)) {
-        not textbook.takes_at_most(
-          path.leg(segment),
-          ends,
-          3 * (result.sum() - result.size) - first - last,
-          3 * path.timer_frequency,
-        )
+        textbook.is_within_allowance(path.leg(segment), ends, result, path.timer_frequency)
       }
     }
   }

@@ -42,6 +42,19 @@ pub spec fn takes_at_most(leg: Leg, ends: Ends, time: Int, per_second: Int) -> B
   }
 }
 
+// Whether these intervals exceed the textbook's time by less than their *allowance*, which is a
+// tick for each step, plus a third of the first and last intervals.
+pub spec fn is_within_allowance(leg: Leg, ends: Ends, intervals: [u32], frequency: Int) -> Bool {
+  intervals.is_empty()
+    or not takes_at_most(leg, ends, thirds_less_allowance(intervals), 3 * frequency)
+}
+
+// The intervals' total less their allowance, in thirds of a tick.
+pub spec fn thirds_less_allowance(intervals: [u32]) -> Int {
+  if intervals.is_empty() { return 0 }
+  3 * (intervals.sum() - intervals.size) - intervals[0] - intervals[intervals.size - 1]
+}
+
 // This is down * start + up * end + up * down * seconds, times `per_second` and the scale.
 pub spec fn weighted_speeds(leg: Leg, ends: Ends, time: Int, per_second: Int) -> Int {
   (up, down) = (leg.acceleration, leg.deceleration)
