@@ -1,6 +1,6 @@
 // Shows that a leg's intervals keep to its limits.
 import ../legs { Leg }
-import ../promises/limits
+import ../promises/limits { leg_rates }
 
 pub proof fn first_has_time(leg: Leg, interval: Int, speed: Int) {
   require leg.is_possible(), leg.steps >= 1, leg.has_interval(0, interval)
@@ -21,7 +21,7 @@ pub proof fn last_has_time(leg: Leg, interval: Int, speed: Int) {
 pub proof fn one_step(leg: Leg, step: Int, interval: Int) {
   require leg.is_possible(), 0 <= step < leg.steps, leg.has_interval(step, interval)
   claim interval * leg.cruise_speed >= leg.timer_frequency
-  claim limits.follows_start(leg, interval, step + 1)
+  claim limits.follows_start(leg_rates(leg), leg.start_squared, interval, step + 1)
 
   // The ramps stay within what the start speed allows, and the rest is rounding.
   start_energy = 2 * leg.start_squared
@@ -33,7 +33,7 @@ pub proof fn one_step(leg: Leg, step: Int, interval: Int) {
 
 pub proof fn cruising_step(leg: Leg, step: Int, interval: Int) {
   require leg.is_possible(), leg.cruises_at(step), leg.has_interval(step, interval)
-  claim limits.is_cruise_interval(leg, interval)
+  claim limits.is_cruise_interval(leg.timer_frequency, interval, leg.cruise_speed)
 }
 
 pub proof fn rounding_keeps_bounds(leg: Leg, step: Int, interval: Int, low: Int, high: Int) {
@@ -47,7 +47,7 @@ pub proof fn rounding_keeps_bounds(leg: Leg, step: Int, interval: Int, low: Int,
 pub proof fn two_steps(leg: Leg, early: Int, earlier: Int, late: Int, later: Int) {
   require leg.is_possible(), 0 <= early < late < leg.steps
   require leg.has_interval(early, earlier), leg.has_interval(late, later)
-  claim limits.follows(leg, earlier, later, late - early)
+  claim limits.follows(leg_rates(leg), earlier, later, late - early)
 
   rounding_gains_nothing(leg, early, earlier, late, later, 2 * leg.acceleration * (late - early))
   rounding_gains_nothing(leg, late, later, early, earlier, 2 * leg.deceleration * (late - early))
@@ -56,7 +56,7 @@ pub proof fn two_steps(leg: Leg, early: Int, earlier: Int, late: Int, later: Int
 pub proof fn neighbors(leg: Leg, step: Int, earlier: Int, later: Int) {
   require leg.is_possible(), 1 <= step < leg.steps
   require leg.has_interval(step - 1, earlier), leg.has_interval(step, later)
-  claim limits.follows_in_time(leg, earlier, later)
+  claim limits.follows_in_time(leg_rates(leg), earlier, later)
 
   two_steps(leg, step - 1, earlier, step, later)
   distance_is_stricter(leg.timer_frequency, earlier - 1, later, leg.acceleration)

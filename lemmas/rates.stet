@@ -14,14 +14,19 @@ proof fn joints_follow(path: Path, early: Int, late: Int) {
 
 proof fn one_path_step(path: Path, position: Int, interval: Int) {
   require path.is_possible(), 0 <= position < path.steps(), path.has_interval(position, interval)
-  claim limits.follows_start(path.leg(0), interval, position + 1)
+  claim limits.follows_start(
+    limits.path_rates(path),
+    path.start_speed * path.start_speed,
+    interval,
+    position + 1,
+  )
 
   step = step_at(path, position, interval)
   step_is_found(path, position, interval)
   joints_follow(path, 0, step.segment)
   leg_limits.one_step(path.leg(step.segment), step.at, interval)
 
-  (start, own) = (path.leg(0).start_squared, path.leg(step.segment).start_squared)
+  (start, own) = (path.start_speed * path.start_speed, path.leg(step.segment).start_squared)
   mul_monotonic(
     own + 2 * path.acceleration * (step.at + 1),
     start + 2 * path.acceleration * (position + 1),
@@ -37,7 +42,7 @@ proof fn one_path_step(path: Path, position: Int, interval: Int) {
 proof fn two_path_steps(path: Path, first: Int, earlier: Int, second: Int, later: Int) {
   require path.is_possible(), 0 <= first < second < path.steps()
   require path.has_interval(first, earlier), path.has_interval(second, later)
-  claim limits.follows(path.leg(0), earlier, later, second - first)
+  claim limits.follows(limits.path_rates(path), earlier, later, second - first)
 
   (early, late) = (step_at(path, first, earlier), step_at(path, second, later))
   step_is_found(path, first, earlier)

@@ -3,6 +3,9 @@ part of proved
 
 // Runs a move as a caller would, until it gives no more intervals.
 pub fn run(move: Move) -> List<u32> {
+  spec rates = limits.move_rates(move)
+  spec start_squared = move.start_speed * move.start_speed
+
   claim terminates
   claim succeeds == move.is_possible()
   claim if succeeds { result.size == move.steps }
@@ -24,14 +27,16 @@ pub fn run(move: Move) -> List<u32> {
   }
 
   claim if succeeds {
-    every step, interval in result { limits.follows_start(move.leg(), interval, step + 1) }
+    every step, interval in result {
+      limits.follows_start(rates, start_squared, interval, step + 1)
+    }
   }
 
   // This covers every two steps, and not just neighbors, so the tick of slack can't add up.
   claim if succeeds {
     every late in 0..result.size {
       every early in 0..late {
-        limits.follows(move.leg(), result[early], result[late], late - early)
+        limits.follows(rates, result[early], result[late], late - early)
       }
     }
   }
@@ -39,7 +44,7 @@ pub fn run(move: Move) -> List<u32> {
   // The limits also hold when a change of speed is measured over time, and not distance.
   claim if succeeds {
     every step in 1..result.size {
-      limits.follows_in_time(move.leg(), result[step - 1], result[step])
+      limits.follows_in_time(rates, result[step - 1], result[step])
     }
   }
 
@@ -53,7 +58,7 @@ pub fn run(move: Move) -> List<u32> {
 
   prove every step, interval in intervals {
     interval * move.cruise_speed >= move.timer_frequency
-      and limits.follows_start(move.leg(), interval, step + 1)
+      and limits.follows_start(rates, start_squared, interval, step + 1)
   } by {
     leg_limits.one_step(move.leg(), step, interval)
   }
@@ -65,14 +70,14 @@ pub fn run(move: Move) -> List<u32> {
 
   prove every late in 0..intervals.size {
     every early in 0..late {
-      limits.follows(move.leg(), intervals[early], intervals[late], late - early)
+      limits.follows(rates, intervals[early], intervals[late], late - early)
     }
   } by {
     leg_limits.two_steps(move.leg(), early, intervals[early], late, intervals[late])
   }
 
   prove every step in 1..intervals.size {
-    limits.follows_in_time(move.leg(), intervals[step - 1], intervals[step])
+    limits.follows_in_time(rates, intervals[step - 1], intervals[step])
   } by {
     leg_limits.neighbors(move.leg(), step, intervals[step - 1], intervals[step])
   }
@@ -98,7 +103,7 @@ pub fn run_in_phases(move: Move) -> (Phases, List<u32>) {
   }
 
   prove every step in cruise_from..brake_from {
-    limits.is_cruise_interval(move.leg(), intervals[step])
+    limits.is_cruise_interval(move.timer_frequency, intervals[step], move.cruise_speed)
   } by {
     leg_limits.cruising_step(move.leg(), step, intervals[step])
   }
@@ -117,7 +122,7 @@ spec fn describes(move: Move, phases: Phases, intervals: [u32]) -> Bool {
   intervals.size == brake_from + phases.decelerating
     and (every step in 1..cruise_from { intervals[step] <= intervals[step - 1] })
     and (every step in cruise_from..brake_from {
-      limits.is_cruise_interval(move.leg(), intervals[step])
+      limits.is_cruise_interval(move.timer_frequency, intervals[step], move.cruise_speed)
     })
     and (every step in brake_from + 1..intervals.size { intervals[step] >= intervals[step - 1] })
 }
