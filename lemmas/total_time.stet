@@ -4,6 +4,7 @@ import ../corners
 import ../legs { Leg }
 import ../promises/textbook { Ends, reaches_cruise, takes_at_most, weighted_peak, weighted_speeds }
 import ./arithmetic
+import ./leg_limits
 import ./losses { Stretch }
 import ./ramps { Ramp }
 

@@ -25,7 +25,7 @@ pub proof fn is_not_much_slower(
     prove every step, interval in cruising {
       (interval - 1) * leg.cruise_speed <= leg.timer_frequency
     } by {
-      follows_cruise(leg, cruise_from + step, interval)
+      leg_limits.cruising_step(leg, cruise_from + step, interval)
     }
 
     cruise_keeps_up(leg, cruising)
@@ -385,11 +385,6 @@ proof fn triangle_keeps_up(leg: Leg, ends: Ends, steps: Split, thirds: Split, ti
   } else {
     phases_add_up(leg, ends, steps, thirds, time)
   }
-}
-
-proof fn follows_cruise(leg: Leg, step: Int, interval: Int) {
-  require leg.is_possible(), leg.has_interval(step, interval), leg.cruises_at(step)
-  claim (interval - 1) * leg.cruise_speed <= leg.timer_frequency
 }
 
 proof fn cruise_keeps_up(leg: Leg, intervals: [u32]) {
