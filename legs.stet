@@ -35,14 +35,12 @@ pub type Schedule {
   first_braking_interval: u32,
 }
 
+// A `proved require` uses this, so it mustn't call an ordinary function such as `tick_energy`. If
+// it did, a program that says `must not panic` couldn't be released (see the top of stepper.stet).
 pub spec fn Schedule.fits(self, leg: Leg) -> Bool {
   leg.is_possible()
     and leg.has_phases(@cruise_from, @brake_from)
-    and ticks.is_interval(
-      @cruise_interval,
-      2 * leg.timer_frequency * leg.timer_frequency,
-      leg.cruise_energy(),
-    )
+    and ticks.is_interval(@cruise_interval, leg.spec_tick_energy(), leg.cruise_energy())
     and (@cruise_from == 0 or leg.has_interval(@cruise_from - 1, @last_accelerating_interval))
     and (@brake_from == leg.steps or leg.has_interval(@brake_from, @first_braking_interval))
 }
@@ -250,7 +248,7 @@ pub spec fn Leg.has_interval(self, step: Int, interval: Int) -> Bool {
   if @is_corner(step) {
     @has_corner_interval(step, interval)
   } else {
-    ticks.is_interval(interval, 2 * @timer_frequency * @timer_frequency, @energy(step))
+    ticks.is_interval(interval, @spec_tick_energy(), @energy(step))
   }
 }
 
@@ -327,7 +325,7 @@ pub spec fn Leg.is_long_enough(self, step: Int, interval: Int) -> Bool {
 
 // Whether a step with this interval has at most this energy.
 pub spec fn Leg.keeps_to(self, energy: Int, interval: Int) -> Bool {
-  2 * @timer_frequency * @timer_frequency <= interval * interval * energy
+  @spec_tick_energy() <= interval * interval * energy
 }
 
 // The energy of a step, counted from 0, is the lowest that the two ramps and the cruise speed
@@ -343,6 +341,9 @@ pub spec fn Leg.rising_energy(self, step: Int) -> Int { @entry_energy(step) + @a
 pub spec fn Leg.falling_energy(self, step: Int) -> Int { @exit_energy(step) + @deceleration }
 
 pub spec fn Leg.cruise_energy(self) -> Int { 2 * @cruise_speed * @cruise_speed }
+
+// The energy of a step that takes one tick. Claims use this, and the code uses `tick_energy`.
+pub spec fn Leg.spec_tick_energy(self) -> Int { 2 * @timer_frequency * @timer_frequency }
 
 // The most that the acceleration allows as a step begins.
 pub spec fn Leg.entry_energy(self, step: Int) -> Int {

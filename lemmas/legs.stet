@@ -45,9 +45,9 @@ proof fn top_is_between(entry: Int, up: Int, exit: Int, down: Int, cruise: Int, 
 
 proof fn corner_takes_both(leg: Leg, step: Int, plain: Int, ramped: Int, slowest: Int) {
   require leg.is_possible(), 0 <= step < leg.steps, leg.is_corner(step)
-  require ticks.is_interval(plain, leg.tick_energy(), leg.energy(step))
+  require ticks.is_interval(plain, leg.spec_tick_energy(), leg.energy(step))
   require corners.is_interval(ramped, leg.top_energy(), leg.corner_length(step))
-  require ticks.is_interval(slowest, leg.tick_energy(), leg.slow_end_energy(step))
+  require ticks.is_interval(slowest, leg.spec_tick_energy(), leg.slow_end_energy(step))
     or (leg.slow_end_energy(step) == 0 and slowest >= ramped)
   claim leg.has_corner_interval(step, max(plain, min(ramped, slowest)))
 

@@ -174,6 +174,9 @@ proof fn step_is_long_enough(leg: Leg, step: Int, interval: Int, lost: Lost) {
   losses.length_is_enough(down, frequency, lost.down, lost.scale)
   if not leg.is_corner(step) {
     prove lost.up == 0 and lost.down == 0
+
+    // The step cruises at the top speed. Without this, the search for that can give out.
+    speed_is_low_enough(frequency, top, top, interval, whole, lost.scale)
   } else if leg.keeps_to(leg.slow_end_energy(step), interval) {
     legs.top_is_in_corner(leg, step)
     losses.slow_end_is_enough(up, down, lost.up, lost.down, lost.scale)
