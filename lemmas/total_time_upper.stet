@@ -358,6 +358,9 @@ proof fn triangle_keeps_up(leg: Leg, ends: Ends, steps: Split, thirds: Split, ti
   require time < thirds.up + thirds.level + thirds.down
   claim not takes_at_most(leg, ends, time, 3 * leg.timer_frequency)
 
+  // No step cruises. Without this, each case below is slow to prove.
+  prove thirds.level <= 0 by { arithmetic.cancel(thirds.level, 0, leg.cruise_speed) }
+
   (top, both) = (leg.top_energy(), thirds.up + thirds.down)
   top_is_below_crossing(leg)
   ramps.starts_in_place(ramp_up(leg, ends))
