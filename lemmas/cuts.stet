@@ -75,7 +75,6 @@ proof fn ends_settle_interval(one: Leg, step: Int, other: Leg, other_step: Int, 
     legs.top_is_in_corner(one, step)
     legs.top_is_in_corner(other, other_step)
     if max(one.entry_energy(step), one.exit_energy(step)) < one.cruise_energy() {
-      prove one.entry_energy(step) == other.entry_energy(other_step)
       crossing_is_local(one, step)
       crossing_is_local(other, other_step)
     }

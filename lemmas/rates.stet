@@ -46,7 +46,7 @@ proof fn two_path_steps(path: Path, first: Int, earlier: Int, second: Int, later
 
   (early, late) = (step_at(path, first, earlier), step_at(path, second, later))
   step_is_found(path, first, earlier)
-  step_is_found(path, second, later)
+  step_is_found(path, second, later)  // So both steps are known to be in their segments.
   if early.segment == late.segment {
     leg_limits.two_steps(path.leg(early.segment), early.at, earlier, late.at, later)
   } else {
@@ -162,8 +162,6 @@ proof fn runs_backward(leg: Leg, step: Int, interval: Int) {
   prove back.entry_energy(at) == leg.exit_energy(step)
     and back.exit_energy(at) == leg.entry_energy(step)
   prove back.crossing() == leg.crossing()
-  prove back.top_energy() == leg.top_energy()
-  prove back.corner_length(at) == leg.corner_length(step)
   prove back.has_corner_interval(at, interval) == leg.has_corner_interval(step, interval)
 }
 

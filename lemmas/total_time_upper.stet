@@ -359,7 +359,7 @@ proof fn triangle_keeps_up(leg: Leg, ends: Ends, steps: Split, thirds: Split, ti
   claim not takes_at_most(leg, ends, time, 3 * leg.timer_frequency)
 
   // No step cruises. Without this, each case below is slow to prove.
-  prove thirds.level <= 0 by { arithmetic.cancel(thirds.level, 0, leg.cruise_speed) }
+  prove thirds.level <= 0
 
   (top, both) = (leg.top_energy(), thirds.up + thirds.down)
   top_is_below_crossing(leg)
